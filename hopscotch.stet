@@ -3,14 +3,16 @@
 
 pub module
 
+import ./core/arc
 import ./core/movement
 
-pub type Height = movement.Height
-
+pub type Arc = arc.Arc
 pub type Footing = movement.Footing
+pub type Height = movement.Height
 pub type Hero = movement.Hero
 pub type Input = movement.Input
 pub type Length = movement.Length
+pub type NoArc = arc.NoArc
 pub type Pose = movement.Pose
 pub type Rect = movement.Rect
 pub type Strength = movement.Strength

@@ -1,0 +1,100 @@
+// The path of one jump through the air, measured from where it takes off.
+
+import ./movement { Hero, Strength }
+
+// An arc stores a height for each tick. Without this limit, a hero with almost no gravity would
+// fill the memory. It's over four hours at 60 ticks a second.
+pub const max_air_ticks = 1_000_000
+
+pub type NoArc = too_high | too_long
+
+NoArc is Shown {
+  fn text(self) -> Text {
+    match self {
+      :too_high => "the hero can't jump that high"
+      :too_long => "the hero would be in the air for more than {max_air_ticks} ticks"
+    }
+  }
+}
+
+pub type Arc {
+  pub readonly hero: Hero,
+  pub readonly strength: Strength,
+  // The height of the feet at takeoff, and then after each tick up to the landing.
+  pub readonly heights: List<Int>,
+}
+  claim @heights.size >= 3 and @heights[0] == 0
+  claim is_free_flight(@hero, @strength, @heights, @heights.size - 1)
+
+  // The last tick would take the feet below the landing, which stops them.
+  claim {
+    last = @heights.size - 2
+    0 >= @heights[last + 1] - @heights[last] > speed_on_tick(@hero, @strength, last)
+  }
+
+// Works out a jump that lands `rise` above its takeoff, or below it if that's negative.
+pub fn Arc.new(hero: Hero, strength: Strength, rise: Int) -> Arc fails NoArc {
+  claim if succeeds {
+    result.hero == hero and result.strength == strength and result.rise() == rise
+  }
+
+  var heights: List<Int> = [0]
+  var y = 0, speed: Int = hero.launch_speed(strength)
+  while speed >= 0 or y + speed >= rise {
+    invariant 1 <= heights.size <= max_air_ticks
+      and heights[0] == 0
+      and heights[heights.size - 1] == y
+    invariant speed == speed_on_tick(hero, strength, heights.size - 1)
+    invariant is_free_flight(hero, strength, heights, heights.size)
+    decreases max_air_ticks - heights.size
+
+    if heights.size == max_air_ticks { fail :too_long }
+    y += speed
+    heights.push(y)
+    speed = max(speed - hero.gravity, -hero.max_fall_speed)
+  }
+
+  if y < rise { fail :too_high }
+  heights.push(rise)
+  Arc { hero, strength, heights }
+}
+
+// The number of ticks from the press until the hero can jump again.
+pub fn Arc.ticks(self) -> Int { @heights.size - 1 }
+
+pub fn Arc.rise(self) -> Int { @heights[@ticks()] }
+
+pub fn Arc.peak(self) -> Int { @heights.max() else panic("an arc has heights") }
+
+// The height this many ticks after the press. The hero runs level before the arc and after it.
+pub fn Arc.height_after(self, ticks: Int) -> Int { @heights[ticks.clamp(0, @ticks())] }
+
+// The most ticks that a window for this jump can have. The earliest press spends the arc's first
+// ticks above the platform that it leaves, and the latest spends the last ones above the other.
+pub fn Arc.widest_window(self) -> Int {
+  claim 1 <= result <= @ticks() and @allows_window(result)
+
+  airborne = @heights[..@ticks()]
+  above_takeoff = airborne.find_where(height => height < 0) else airborne.size
+  last_below_landing = airborne.find_last_where(height => height < @rise()) else -1
+  min(above_takeoff, airborne.size - 1 - last_below_landing)
+}
+
+pub spec fn Arc.allows_window(self, window: Int) -> Bool {
+  ticks = @heights.size - 1
+  window <= ticks and every at, height in @heights {
+    (at >= window or height >= 0) and (at < ticks - window or height >= @heights[ticks])
+  }
+}
+
+// The vertical speed on a tick of a jump, where the press is tick 0.
+pub spec fn speed_on_tick(hero: Hero, strength: Strength, tick: Int) -> Int {
+  max(hero.launch_speed(strength) - tick * hero.gravity, -hero.max_fall_speed)
+}
+
+// Whether only gravity acts between the first `count` heights.
+spec fn is_free_flight(hero: Hero, strength: Strength, heights: [Int], count: Int) -> Bool {
+  count <= heights.size and every at in 1..count {
+    heights[at] == heights[at - 1] + speed_on_tick(hero, strength, at - 1)
+  }
+}

@@ -1,0 +1,32 @@
+import ./movement { Footing, Rect, max_length }
+import ./samples { SmallHero, frog }
+
+expect Arc(frog, :hop, 0).heights == [0, 4, 6, 6, 4, 0, 0]
+expect Arc(frog, :full, 7).heights == [0, 6, 10, 12, 12, 10, 7]
+expect Arc(frog, :full, -9).heights == [0, 6, 10, 12, 12, 10, 6, 0, -8, -9]
+
+test "a jump reaches its peak and no higher" {
+  expect Arc(frog, :full, 12).peak() == 12
+  expect Arc(frog, :full, 13) fails :too_high
+}
+
+test "a step up narrows the widest window, and a drop doesn't widen it" {
+  expect [0, 7, 12, -50].map(rise => Arc(frog, :full, rise).widest_window()) == [8, 4, 2, 8]
+}
+
+test "a fall that would fill the memory is refused" {
+  expect Arc(Hero { ..frog, max_fall_speed: 1 }, :full, -max_length) fails :too_long
+}
+
+type Drop = Int where 0 <= it <= 40
+
+test "an arc is what the movement rules do" (small: SmallHero, strength: Strength, drop: Drop) {
+  hero = small.hero()
+  arc = Arc(hero, strength, -drop)
+  floor = Rect { left: 0, right: max_length, bottom: -99, top: -drop }
+  var pose = hero.pose_at(Footing { tick: 0, y: 0 })
+  for tick in 1..=arc.ticks() {
+    pose = hero.step([floor], pose, :jump(strength)) else panic("crashed")
+    expect pose.y == arc.height_after(tick) and pose.is_grounded == (tick == arc.ticks())
+  }
+}
