@@ -4,6 +4,7 @@
 pub module
 
 import ./core/arc
+import ./core/jump
 import ./core/movement
 
 pub type Arc = arc.Arc
@@ -11,6 +12,7 @@ pub type Footing = movement.Footing
 pub type Height = movement.Height
 pub type Hero = movement.Hero
 pub type Input = movement.Input
+pub type Jump = jump.Jump
 pub type Length = movement.Length
 pub type NoArc = arc.NoArc
 pub type Pose = movement.Pose

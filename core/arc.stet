@@ -71,13 +71,31 @@ pub fn Arc.height_after(self, ticks: Int) -> Int { @heights[ticks.clamp(0, @tick
 
 // The most ticks that a window for this jump can have. The earliest press spends the arc's first
 // ticks above the platform that it leaves, and the latest spends the last ones above the other.
+// A wider window also means a narrower gap, which mustn't be one that needs no jump at all.
 pub fn Arc.widest_window(self) -> Int {
-  claim 1 <= result <= @ticks() and @allows_window(result)
+  claim result >= 1 and @allows_window(result)
 
   airborne = @heights[..@ticks()]
   above_takeoff = airborne.find_where(height => height < 0) else airborne.size
   last_below_landing = airborne.find_last_where(height => height < @rise()) else -1
-  min(above_takeoff, airborne.size - 1 - last_below_landing)
+  above_landing = airborne.size - 1 - last_below_landing
+  min(min(above_takeoff, above_landing), @ticks() - @ticks_to_fall())
+}
+
+// How long a hero that ran off the edge would take to drop below the landing.
+fn Arc.ticks_to_fall(self) -> Int {
+  claim 0 <= result < @ticks()
+
+  var ticks = 0, y = 0
+  while y >= @rise() {
+    invariant 0 <= ticks < @ticks() and y < @heights[ticks + 1]
+    decreases @ticks() - ticks
+
+    ticks += 1
+    y -= min(ticks * @hero.gravity, @hero.max_fall_speed)
+  }
+
+  ticks
 }
 
 pub spec fn Arc.allows_window(self, window: Int) -> Bool {

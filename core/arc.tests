@@ -10,8 +10,14 @@ test "a jump reaches its peak and no higher" {
   expect Arc(frog, :full, 13) fails :too_high
 }
 
-test "a step up narrows the widest window, and a drop doesn't widen it" {
-  expect [0, 7, 12, -50].map(rise => Arc(frog, :full, rise).widest_window()) == [8, 4, 2, 8]
+test "a step up or down narrows the widest window" {
+  expect [0, 7, 12, -50].map(rise => Arc(frog, :full, rise).widest_window()) == [7, 4, 2, 5]
+}
+
+test "no window is so wide that the hero could just run over the gap" {
+  flea = Hero { ..frog, jump_speed: 2, hop_speed: 1, gravity: 4, max_fall_speed: 5 }
+  expect Arc(flea, :hop, 0).widest_window() == 1
+  expect Arc(flea, :full, -4).widest_window() == 1
 }
 
 test "a fall that would fill the memory is refused" {

@@ -1,0 +1,117 @@
+// A jump at its place in a course: when to press, and where the edges of its gap have to be.
+
+import ./arc { Arc }
+import ./movement { Footing, Height, Input, Rect, Tick }
+
+pub type Jump {
+  pub readonly arc: Arc,
+  // Where the window opens.
+  pub readonly start: Footing,
+  // The press in the supplied inputs, which is in the middle of the window.
+  pub readonly tick: Tick,
+  // The last tick of the window.
+  pub readonly latest: Tick,
+  // Where the hero is back on the ground, even after the latest press.
+  pub readonly end: Footing,
+}
+  claim @start.tick <= @tick <= @latest and @arc.allows_window(@latest - @start.tick + 1)
+  claim @end.tick == @latest + @arc.ticks() and @end.y == @start.y + @arc.rise()
+
+// The ticks of a window that come before its middle. If there's an odd one over it goes after,
+// since players press late more often than early.
+pub fn ticks_before_press(window: Int) -> Int {
+  require window >= 1
+
+  (window - 1) / 2
+}
+
+// Returns none if the jump would end outside the range of a Footing.
+internal fn Jump.new(take arc: Arc, start: Footing, window: Int) -> Jump? {
+  require 1 <= window <= arc.widest_window()
+  claim if result is some(jump) {
+    jump.arc == old arc
+      and jump.start == start
+      and jump.window() == window
+      and jump.tick == start.tick + ticks_before_press(window)
+  }
+
+  latest = try Tick.of(start.tick + window - 1)
+  end = Footing { tick: try Tick.of(latest + arc.ticks()), y: try Height.of(start.y + arc.rise()) }
+  Jump { arc, start, tick: start.tick + ticks_before_press(window), latest, end }
+}
+
+pub fn Jump.input(self) -> Input { :jump(@arc.strength) }
+
+// The first tick of the window.
+pub fn Jump.earliest(self) -> Tick { @start.tick }
+
+// The number of ticks on which a press is sure to get across.
+pub fn Jump.window(self) -> Int { @latest - @earliest() + 1 }
+
+pub fn Jump.early_slack(self) -> Int { @tick - @earliest() }
+
+pub fn Jump.late_slack(self) -> Int { @latest - @tick }
+
+// The left edge of the gap, which is just under the hero's heels at the latest press.
+pub fn Jump.takeoff_edge(self) -> Int { @arc.hero.x_at(@latest) - @arc.hero.width + @foothold() }
+
+// The right edge of the gap, which is just under its toes when it lands from the earliest press.
+pub fn Jump.landing_edge(self) -> Int { @arc.hero.x_at(@start.tick + @arc.ticks()) - @foothold() }
+
+// How much of the body is on an edge. More than one tick's travel would widen the window.
+fn Jump.foothold(self) -> Int { min(@arc.hero.width, @arc.hero.run_speed) }
+
+// Whether some press in the window would bring the hero's body into rect.
+pub fn Jump.is_obstructed_by(self, rect: Rect) -> Bool {
+  claim result == not @is_clear_of(rect)
+
+  // Each press follows the same arc, only later. So at each point of the arc, it's enough to try
+  // the earliest press that has brought the hero as far as rect.
+  hero = @arc.hero
+  arrival = max(rect.left.floor_div(hero.run_speed), @start.tick)
+  for since_press in @start.tick - @latest..@end.tick - @start.tick {
+    invariant every press in @start.tick..=@latest {
+      every tick in @start.tick..min(@end.tick, press + since_press) {
+        not @sweeps(rect, press, tick)
+      }
+    }
+
+    tick = max(arrival, @start.tick + since_press)
+    if tick >= @end.tick or tick - since_press > @latest { continue }
+    from_y = @start.y + @arc.height_after(since_press)
+    to_y = @start.y + @arc.height_after(since_press + 1)
+    if hero.hits(rect, hero.x_at(tick), from_y, to_y) {
+      prove @sweeps(rect, tick - since_press, tick)
+      return true
+    }
+  }
+
+  false
+}
+
+// The terms that claims use.
+
+spec fn Jump.height_at(self, press: Int, tick: Int) -> Int {
+  @start.y + @arc.heights[max(0, min(tick - press, @arc.heights.size - 1))]
+}
+
+spec fn Jump.sweeps(self, rect: Rect, press: Int, tick: Int) -> Bool {
+  x = tick * @arc.hero.run_speed
+  @arc.hero.sweeps(rect, x, @height_at(press, tick), @height_at(press, tick + 1))
+}
+
+pub spec fn Jump.is_clear_of(self, rect: Rect) -> Bool {
+  every press in @start.tick..=@latest {
+    every tick in @start.tick..@end.tick { not @sweeps(rect, press, tick) }
+  }
+}
+
+// No press hits the ground on either side of the gap, or anything before or after the jump.
+pub proof fn ground_is_clear(jump: Jump, rect: Rect) {
+  require rect.right <= jump.arc.hero.x_at(jump.start.tick) - jump.arc.hero.width
+    or (rect.right <= jump.takeoff_edge() and rect.top <= jump.start.y)
+    or (rect.left >= jump.landing_edge() and rect.top <= jump.end.y)
+    or rect.left >= jump.arc.hero.x_at(jump.end.tick)
+
+  claim jump.is_clear_of(rect)
+}

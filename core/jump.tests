@@ -1,0 +1,57 @@
+import ./movement { Hero, Strength, max_tick }
+import ./samples { Small, SmallHero, frog }
+
+fn sample() -> Jump {
+  Jump(Arc(frog, :full, 0), Footing { tick: 10, y: 0 }, 4) else panic("it's in range")
+}
+
+test "a jump's slack and gap follow from its window" {
+  jump = sample()
+  expect (jump.tick, jump.early_slack(), jump.late_slack()) == (11, 1, 2)
+  expect (jump.takeoff_edge(), jump.landing_edge()) == (38, 51)
+  expect jump.end == Footing { tick: 21, y: 0 }
+}
+
+test "a block that only the latest press would hit is an obstruction" {
+  // The latest press is the only one whose head is at 20 when it gets to 53.
+  block = Rect { left: 53, right: 54, bottom: 19, top: 30 }
+  expect sample().is_obstructed_by(block)
+  expect not sample().is_obstructed_by(Rect { ..block, bottom: 20 })
+  expect not sample().is_obstructed_by(Rect { ..block, left: 54, right: 55 })
+}
+
+expect Jump(Arc(frog, :full, 0), Footing { tick: max_tick - 7, y: 0 }, 1) is none
+
+fn gets_across(hero: Hero, jump: Jump, press: Int) -> Bool {
+  ground = [
+    Rect { left: -99, right: jump.takeoff_edge(), bottom: -99, top: jump.start.y },
+    Rect { left: jump.landing_edge(), right: 9999, bottom: -99, top: jump.end.y },
+  ]
+
+  var pose = hero.pose_at(Footing { tick: 0, y: 0 })
+  for tick in 0..jump.end.tick {
+    pose =
+      hero.step(ground, pose, if tick == press { jump.input() } else { :run }) else return false
+  }
+
+  pose == hero.pose_at(jump.end)
+}
+
+type Rise = Int where -20 <= it <= 20
+
+test "the presses that get across are those in the window" (
+  small: SmallHero,
+  strength: Strength,
+  rise: Rise,
+  window: Small,
+) {
+  hero = small.hero()
+  arc = Arc(hero, strength, min(rise, Arc(hero, strength, 0).peak()))
+  jump = Jump(arc, Footing { tick: 3, y: 0 }, min(window, arc.widest_window()))
+    else panic("it's in range")
+  expect jump.landing_edge() - jump.takeoff_edge() >= hero.width
+
+  for press in 0..=jump.latest + 3 {
+    expect gets_across(hero, jump, press) == (jump.earliest() <= press <= jump.latest)
+  }
+}
