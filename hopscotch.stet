@@ -6,6 +6,7 @@ pub module
 import ./core/arc
 import ./core/jump
 import ./core/movement
+import ./core/section
 
 pub type Arc = arc.Arc
 pub type Footing = movement.Footing
@@ -17,5 +18,6 @@ pub type Length = movement.Length
 pub type NoArc = arc.NoArc
 pub type Pose = movement.Pose
 pub type Rect = movement.Rect
+pub type Section = section.Section
 pub type Strength = movement.Strength
 pub type Tick = movement.Tick
