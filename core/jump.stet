@@ -1,7 +1,7 @@
 // A jump at its place in a course: when to press, and where the edges of its gap have to be.
 
-import ./arc { Arc }
-import ./movement { Footing, Height, Input, Rect, Tick }
+import ./arc { Arc, speed_on_tick }
+import ./movement { Footing, Height, Input, Pose, Rect, Tick }
 
 pub type Jump {
   pub readonly arc: Arc,
@@ -51,6 +51,11 @@ pub fn Jump.window(self) -> Int { @latest - @earliest() + 1 }
 pub fn Jump.early_slack(self) -> Int { @tick - @earliest() }
 
 pub fn Jump.late_slack(self) -> Int { @latest - @tick }
+
+// The hero's body stays between left and right, from the window's opening until the jump's end.
+pub fn Jump.left(self) -> Int { @arc.hero.x_at(@start.tick) - @arc.hero.width }
+
+pub fn Jump.right(self) -> Int { @arc.hero.x_at(@end.tick) }
 
 // The left edge of the gap, which is just under the hero's heels at the latest press.
 pub fn Jump.takeoff_edge(self) -> Int { @arc.hero.x_at(@latest) - @arc.hero.width + @foothold() }
@@ -106,12 +111,66 @@ pub spec fn Jump.is_clear_of(self, rect: Rect) -> Bool {
   }
 }
 
+// Whether pose is where a press puts the hero at this tick.
+pub spec fn Jump.has_pose(self, press: Int, tick: Int, pose: Pose) -> Bool {
+  pose.x == tick * @arc.hero.run_speed
+    and if press < tick < press + @arc.ticks() {
+      pose.is_flying(
+        @height_at(press, tick),
+        speed_on_tick(@arc.hero, @arc.strength, tick - press - 1),
+      )
+    } else {
+      pose.is_standing(@height_at(press, tick))
+    }
+}
+
+// Whether these platforms are under the hero whenever it's meant to be on the ground.
+pub spec fn Jump.is_between(self, takeoff: Rect, landing: Rect) -> Bool {
+  (takeoff.top, takeoff.right) == (@start.y, @takeoff_edge())
+    and (landing.top, landing.left) == (@end.y, @landing_edge())
+    and takeoff.left <= @start.tick * @arc.hero.run_speed
+    and landing.right >= @end.tick * @arc.hero.run_speed
+}
+
+pub proof fn edges_are_in_order(jump: Jump) {
+  claim jump.left() < jump.takeoff_edge() <= jump.landing_edge() < jump.right()
+}
+
 // No press hits the ground on either side of the gap, or anything before or after the jump.
 pub proof fn ground_is_clear(jump: Jump, rect: Rect) {
-  require rect.right <= jump.arc.hero.x_at(jump.start.tick) - jump.arc.hero.width
+  require rect.right <= jump.left()
     or (rect.right <= jump.takeoff_edge() and rect.top <= jump.start.y)
     or (rect.left >= jump.landing_edge() and rect.top <= jump.end.y)
-    or rect.left >= jump.arc.hero.x_at(jump.end.tick)
+    or rect.left >= jump.right()
 
   claim jump.is_clear_of(rect)
+}
+
+// The movement rules keep the hero on the arc, if nothing is in its way.
+pub proof fn step_follows_arc(
+  jump: Jump,
+  solids: [Rect],
+  takeoff: Size,
+  press: Int,
+  tick: Int,
+  pose: Pose,
+  input: Input,
+) {
+  require takeoff + 1 < solids.size and jump.is_between(solids[takeoff], solids[takeoff + 1])
+  require every solid in solids { jump.is_clear_of(solid) }
+  require jump.start.tick <= press <= jump.latest and jump.start.tick <= tick < jump.end.tick
+  require input == if tick == press { jump.input() } else { :run }
+  require jump.has_pose(press, tick, pose)
+  claim jump.arc.hero.step(solids, pose, input) is some(next)
+    and jump.has_pose(press, tick + 1, next)
+
+  prove every solid in solids { not jump.sweeps(solid, press, tick) }
+  prove jump.arc.hero.is_clear(solids, pose.x, pose.y, jump.height_at(press, tick + 1))
+  prove if tick < press {
+    jump.arc.hero.is_over(solids[takeoff], pose.x + jump.arc.hero.run_speed)
+  }
+
+  prove if tick + 1 >= press + jump.arc.ticks() {
+    jump.arc.hero.is_over(solids[takeoff + 1], pose.x + jump.arc.hero.run_speed)
+  }
 }

@@ -1,0 +1,136 @@
+// Why well-timed inputs cross a section.
+
+part of section
+
+spec fn Section.is_platform(self, index: Size, rect: Rect) -> Bool {
+  index <= @jumps.size
+    and rect.top == run_start(@start, @jumps, index).y
+    and rect.left == (if index == 0 { @left() } else { @jumps[index - 1].landing_edge() })
+    and rect.right == (if index == @jumps.size { @right() } else { @jumps[index].takeoff_edge() })
+}
+
+// Whether solids begins with the platforms, and has nothing in the hero's way.
+spec fn Section.is_passable(self, solids: [Rect]) -> Bool {
+  solids.size > @jumps.size
+    and (every index in 0..=@jumps.size { @is_platform(index, solids[index]) })
+    and every solid in solids { @is_clear_of(solid) }
+}
+
+// Whether the hero is where it should be at this tick, in run `index` or the jump after it.
+spec fn Section.is_on_leg(self, index: Size, presses: [Int], tick: Int, pose: Pose) -> Bool {
+  from = run_start(@start, @jumps, index)
+  if index == @jumps.size or tick < @jumps[index].start.tick {
+    tick >= from.tick and pose.x == tick * @hero.run_speed and pose.is_standing(from.y)
+  } else {
+    tick < @jumps[index].end.tick and @jumps[index].has_pose(presses[index], tick, pose)
+  }
+}
+
+spec fn Section.is_on_course(self, presses: [Int], tick: Int, pose: Pose) -> Bool {
+  any index in 0..=@jumps.size { @is_on_leg(index, presses, tick, pose) }
+}
+
+proof fn runs_are_in_order(section: Section, earlier: Size, later: Size) {
+  require earlier <= later <= section.jumps.size
+  claim run_start(section.start, section.jumps, earlier).tick
+    <= run_start(section.start, section.jumps, later).tick
+  decreases later
+
+  if earlier < later { runs_are_in_order(section, earlier, later - 1) }
+}
+
+proof fn run_up_covers_body(hero: Hero, from: Tick, to: Tick) {
+  require from + run_up_ticks(hero) <= to
+  claim from < to and hero.x_at(from) <= hero.x_at(to) - hero.width
+}
+
+proof fn jumps_are_in_order(section: Section) {
+  spec jumps = section.jumps
+
+  claim every index, jump in jumps {
+    section.start.tick < jump.start.tick <= jump.latest < jump.end.tick <= section.end.tick
+      and section.left() <= jump.left() < jump.takeoff_edge()
+      and jump.takeoff_edge() <= jump.landing_edge() < jump.right() <= section.right()
+  } by {
+    edges_are_in_order(jump)
+    runs_are_in_order(section, 0, index)
+    runs_are_in_order(section, index + 1, jumps.size)
+    run_up_covers_body(section.hero, section.start.tick, jump.start.tick)
+  }
+
+  claim every later, jump in jumps {
+    every earlier in 0..later {
+      jumps[earlier].end.tick < jump.start.tick and jumps[earlier].right() <= jump.left()
+    }
+  } by {
+    runs_are_in_order(section, earlier + 1, later)
+    run_up_covers_body(section.hero, jumps[earlier].end.tick, jump.start.tick)
+  }
+}
+
+proof fn platform_is_clear(section: Section, index: Size, platform: Rect) {
+  require section.is_platform(index, platform)
+  claim section.is_clear_of(platform)
+
+  jumps_are_in_order(section)
+  prove every jump in section.jumps { jump.is_clear_of(platform) } by {
+    ground_is_clear(jump, platform)
+  }
+}
+
+proof fn step_stays_on_course(
+  section: Section,
+  solids: [Rect],
+  inputs: [Input],
+  presses: [Int],
+  at: Size,
+  pose: Pose,
+) {
+  spec tick = section.start.tick + at
+
+  require section.is_passable(solids)
+    and section.is_well_timed(inputs, presses)
+    and at < inputs.size
+  require section.is_on_course(presses, tick, pose)
+
+  claim section.hero.step(solids, pose, inputs[at]) is some(next)
+    and section.is_on_course(presses, tick + 1, next)
+
+  legs = range_list(0, section.jumps.size + 1)
+  if legs.first_where(index => section.is_on_leg(index, presses, tick, pose)) is some(index) {
+    step_stays_on_leg(section, solids, inputs, presses, at, pose, index)
+  }
+}
+
+proof fn step_stays_on_leg(
+  section: Section,
+  solids: [Rect],
+  inputs: [Input],
+  presses: [Int],
+  at: Size,
+  pose: Pose,
+  index: Size,
+) {
+  spec tick = section.start.tick + at
+
+  require section.is_passable(solids)
+    and section.is_well_timed(inputs, presses)
+    and at < inputs.size
+  require index <= section.jumps.size and section.is_on_leg(index, presses, tick, pose)
+
+  claim section.hero.step(solids, pose, inputs[at]) is some(next)
+    and (section.is_on_leg(index, presses, tick + 1, next)
+      or index < section.jumps.size and section.is_on_leg(index + 1, presses, tick + 1, next))
+
+  jumps_are_in_order(section)
+  prove section.is_platform(index, solids[index])
+  if index == section.jumps.size or tick < section.jumps[index].start.tick {
+    prove inputs[at] == :run
+    prove every solid in solids { section.run_is_clear_of(index, solid) }
+    prove section.hero.is_clear(solids, pose.x, pose.y, pose.y)
+    prove section.hero.is_over(solids[index], pose.x + section.hero.run_speed)
+  } else {
+    prove section.is_platform(index + 1, solids[index + 1])
+    step_follows_arc(section.jumps[index], solids, index, presses[index], tick, pose, inputs[at])
+  }
+}
