@@ -16,8 +16,11 @@ pub type Input = movement.Input
 pub type Jump = jump.Jump
 pub type Length = movement.Length
 pub type NoArc = arc.NoArc
+pub type Piece = section.Piece
+pub type PieceKind = section.PieceKind
 pub type Pose = movement.Pose
 pub type Rect = movement.Rect
+pub type Rejection = section.Rejection
 pub type Section = section.Section
 pub type Strength = movement.Strength
 pub type Tick = movement.Tick

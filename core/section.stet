@@ -8,15 +8,36 @@ part proofs/section
 import ./jump { Jump, edges_are_in_order, ground_is_clear, step_follows_arc }
 import ./movement { Footing, Hero, Input, Pose, Rect, Tick }
 
+// The kind is only for drawing. Every piece counts as solid, so a game is free to make it so.
+pub type PieceKind = platform | ceiling | decoration
+
+// Something that's added around the route, once the route is fixed.
+pub data Piece { kind: PieceKind, rect: Rect }
+
+// A number is an index into the section's platforms or its jumps.
+pub type Rejection = outside_section | obstructs_run(Size) | obstructs_jump(Size)
+
+Rejection is Shown {
+  fn text(self) -> Text {
+    match self {
+      :outside_section => "the piece reaches outside the section"
+      :obstructs_run(index) => "the piece obstructs the run on platform {index}"
+      :obstructs_jump(index) => "the piece obstructs jump {index}"
+    }
+  }
+}
+
 pub type Section {
   pub readonly hero: Hero,
   pub readonly start: Footing,
   pub readonly end: Footing,
   pub readonly jumps: List<Jump>,
+  pub readonly pieces: List<Piece> = [],
 }
   claim @start.tick < @end.tick and is_route(@hero, @start, @jumps)
   claim @end.y == run_start(@start, @jumps, @jumps.size).y
   claim @end.tick >= run_start(@start, @jumps, @jumps.size).tick
+  claim every piece in @pieces { @spans(piece.rect) and @is_clear_of(piece.rect) }
 
 internal fn Section.new(
   hero: Hero,
@@ -80,7 +101,7 @@ pub fn Section.solids(self) -> List<Rect> {
     platform_is_clear(self, index, platform)
   }
 
-  platforms
+  platforms + @pieces.map(piece => piece.rect)
 }
 
 // The inputs that complete the section, one for each tick from its start.
@@ -131,6 +152,55 @@ pub fn Section.replay(self, inputs: [Input]) -> Pose? {
   pose
 }
 
+// Adds a piece, unless the hero could hit it with its jumps timed anywhere in their windows. It has
+// to be inside the section, where it can't obstruct the sections on either side.
+pub fn Section.place(edit self, piece: Piece) fails Rejection {
+  claim succeeds == ((old self).spans(piece.rect) and (old self).is_clear_of(piece.rect))
+  claim @pieces == if succeeds { old @pieces + [piece] } else { old @pieces }
+  claim @hero == old @hero and @start == old @start and @end == old @end and @jumps == old @jumps
+
+  if piece.rect.left < @left() or piece.rect.right > @right() { fail :outside_section }
+  if @find_obstruction(piece.rect) is some(rejection) { fail rejection }
+  @pieces.push(piece)
+}
+
+// Only the runs and jumps beside rect are looked at, so a long section is no slower to add to.
+fn Section.find_obstruction(self, rect: Rect) -> Rejection? {
+  claim (result is none) == @is_clear_of(rect)
+
+  proof jumps_are_in_order(self)
+  first = @jumps.partition_point(jump => jump.right() <= rect.left)
+  last = @jumps.partition_point(jump => jump.left() < rect.right)
+  for index in first..last + 1 {
+    invariant every done in 0..index { @run_is_clear_of(done, rect) }
+
+    if @run_area(index).overlaps(rect) { return :obstructs_run(index) }
+  }
+
+  for index in first..last {
+    invariant every done in first..index { @jumps[done].is_clear_of(rect) }
+
+    if @jumps[index].is_obstructed_by(rect) { return :obstructs_jump(index) }
+  }
+
+  prove every index, jump in @jumps { jump.is_clear_of(rect) } by {
+    if not (first <= index < last) { ground_is_clear(jump, rect) }
+  }
+
+  none
+}
+
+// The space that the hero's body passes through on a run.
+fn Section.run_area(self, index: Size) -> Rect {
+  from = run_start(@start, @jumps, index)
+  Rect {
+    left: @hero.x_at(from.tick) - @hero.width,
+    right: @hero.x_at(@run_end(index).tick),
+    bottom: from.y,
+    top: from.y + @hero.height,
+  }
+}
+
 // The terms that claims use.
 
 // Whether each jump takes off from the ground that the last one landed on, after a run-up.
@@ -153,6 +223,10 @@ pub spec fn Section.is_well_timed(self, inputs: [Input], presses: [Int]) -> Bool
       jump.start.tick <= presses[index] <= jump.latest
         and inputs.get(presses[index] - @start.tick) == jump.input()
     }
+}
+
+pub spec fn Section.spans(self, rect: Rect) -> Bool {
+  @start.tick * @hero.run_speed <= rect.left and rect.right <= @end.tick * @hero.run_speed
 }
 
 // Whether the hero's body stays out of rect, however its jumps are timed within their windows.

@@ -62,3 +62,64 @@ test "so do presses anywhere in the windows" (small: SmallHero, wishes: List<Wis
   inputs = section.delayed_inputs(jump => Sim.below(jump.window()))
   expect section.replay(inputs) == section.hero.pose_at(section.end)
 }
+
+fn speck(x: Int, y: Int) -> Piece {
+  Piece { kind: :decoration, rect: Rect { left: x, right: x + 1, bottom: y, top: y + 1 } }
+}
+
+test "a piece that's in the way is rejected, and changes nothing" {
+  var section = step_up()
+  expect section.place(speck(1, 7)) fails :obstructs_run(0)
+  expect section.place(speck(22, 19)) fails :obstructs_jump(0)
+  expect section.place(speck(38, 7)) fails :obstructs_run(1)
+  expect section.place(speck(-1, 99)) fails :outside_section
+  expect section.place(speck(39, 99)) fails :outside_section
+  expect section == step_up()
+}
+
+test "a piece can touch an arc from above or below" {
+  var section = step_up()
+  section.place(speck(22, 20))
+  section.place(speck(22, 5))
+  expect section.solids().size == 4
+  expect section.replay(section.inputs()) == frog.pose_at(section.end)
+}
+
+test "a piece can have any size that an Int holds" {
+  var section = step_up()
+  sky = Rect { left: 0, right: 39, bottom: 20, top: Int.max_value() }
+  section.place(Piece { kind: :ceiling, rect: sky })
+  wall = Rect { ..sky, left: 22, right: 23, bottom: Int.min_value() }
+  expect section.place(Piece { kind: :platform, rect: wall }) fails :obstructs_jump(0)
+}
+
+// Whether adding rect would change any tick of any well-timed replay.
+fn Section.is_disturbed_by(self, rect: Rect) -> Bool {
+  before = @solids()
+  after = before + [rect]
+  for delay in 0..(@jumps.map(jump => jump.window()).max() else 1) {
+    var pose = @hero.pose_at(@start)
+    for input in @delayed_inputs(jump => min(delay, jump.window() - 1)) {
+      next = @hero.step(before, pose, input) else panic("crashed")
+      if @hero.step(after, pose, input) != next { return true }
+      pose = next
+    }
+  }
+
+  false
+}
+
+test "a piece is rejected exactly when it would change a replay" (
+  small: SmallHero,
+  wishes: [Wish; 3],
+  y: Rise,
+  width: Small,
+  height: Small,
+) {
+  var section = section_of(small.hero(), origin, wishes, 12)
+  left = Sim.below(section.right() - width + 1)
+  rect = Rect { left, right: left + width, bottom: y, top: y + height }
+  is_in_the_way = section.is_disturbed_by(rect)
+  section.place(Piece { kind: :platform, rect }) catch _ {}
+  expect section.pieces.is_empty() == is_in_the_way
+}
