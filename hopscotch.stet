@@ -16,6 +16,7 @@ pub type Input = movement.Input
 pub type Jump = jump.Jump
 pub type Length = movement.Length
 pub type NoArc = arc.NoArc
+pub type NotConsecutive = section.NotConsecutive
 pub type Piece = section.Piece
 pub type PieceKind = section.PieceKind
 pub type Pose = movement.Pose

@@ -6,3 +6,12 @@ pub fn supplied_inputs_reach_the_end(section: Section) -> Bool {
 
   section.replay(section.inputs()) == section.hero.pose_at(section.end)
 }
+
+// With the law above, this covers a course of any number of sections.
+pub fn joining_sections_joins_their_inputs(edit section: Section, next: Section) -> Bool {
+  claim if succeeds { result }
+
+  inputs = section.inputs() + next.inputs()
+  section.append(next)
+  section.inputs() == inputs
+}

@@ -27,6 +27,13 @@ Rejection is Shown {
   }
 }
 
+// The sections are for different heroes, or the second doesn't start where the first ends.
+pub data NotConsecutive {}
+
+NotConsecutive is Shown {
+  fn text(self) -> Text { "the second section doesn't continue the first" }
+}
+
 pub type Section {
   pub readonly hero: Hero,
   pub readonly start: Footing,
@@ -152,6 +159,28 @@ pub fn Section.replay(self, inputs: [Input]) -> Pose? {
   pose
 }
 
+// Joins on the section that comes next. The two platforms at the seam become one.
+pub fn Section.append(edit self, next: Section) fails NotConsecutive {
+  claim succeeds == (next.hero == old @hero and next.start == old @end)
+  claim if fails { self == old self }
+  claim if succeeds {
+    @hero == old @hero
+      and @start == old @start
+      and @end == next.end
+      and @jumps == old @jumps + next.jumps
+      and @pieces == old @pieces + next.pieces
+  }
+
+  if next.hero != @hero or next.start != @end { fail NotConsecutive {} }
+  prove every piece in @pieces + next.pieces { is_clear_when_joined(self, next, piece.rect) } by {
+    piece_stays_clear(self, next, piece)
+  }
+
+  @end = next.end
+  @jumps.extend(next.jumps)
+  @pieces.extend(next.pieces)
+}
+
 // Adds a piece, unless the hero could hit it with its jumps timed anywhere in their windows. It has
 // to be inside the section, where it can't obstruct the sections on either side.
 pub fn Section.place(edit self, piece: Piece) fails Rejection {
@@ -172,7 +201,7 @@ fn Section.find_obstruction(self, rect: Rect) -> Rejection? {
   first = @jumps.partition_point(jump => jump.right() <= rect.left)
   last = @jumps.partition_point(jump => jump.left() < rect.right)
   for index in first..last + 1 {
-    invariant every done in 0..index { @run_is_clear_of(done, rect) }
+    invariant every done in 0..index { run_is_clear_of(@hero, @start, @end, @jumps, done, rect) }
 
     if @run_area(index).overlaps(rect) { return :obstructs_run(index) }
   }
@@ -232,13 +261,21 @@ pub spec fn Section.spans(self, rect: Rect) -> Bool {
 // Whether the hero's body stays out of rect, however its jumps are timed within their windows.
 pub spec fn Section.is_clear_of(self, rect: Rect) -> Bool {
   (every jump in @jumps { jump.is_clear_of(rect) })
-    and every index in 0..=@jumps.size { @run_is_clear_of(index, rect) }
+    and every index in 0..=@jumps.size { run_is_clear_of(@hero, @start, @end, @jumps, index, rect) }
 }
 
-spec fn Section.run_is_clear_of(self, index: Size, rect: Rect) -> Bool {
-  from = run_start(@start, @jumps, index)
-  rect.right <= from.tick * @hero.run_speed - @hero.width
-    or rect.left >= @run_end(index).tick * @hero.run_speed
+spec fn run_is_clear_of(
+  hero: Hero,
+  start: Footing,
+  end: Footing,
+  jumps: [Jump],
+  index: Int,
+  rect: Rect,
+) -> Bool {
+  from = jumps.get(index - 1)?.end else start
+  to = jumps.get(index)?.start else end
+  rect.right <= from.tick * hero.run_speed - hero.width
+    or rect.left >= to.tick * hero.run_speed
     or rect.top <= from.y
-    or rect.bottom >= from.y + @hero.height
+    or rect.bottom >= from.y + hero.height
 }

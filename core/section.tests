@@ -123,3 +123,39 @@ test "a piece is rejected exactly when it would change a replay" (
   section.place(Piece { kind: :platform, rect }) catch _ {}
   expect section.pieces.is_empty() == is_in_the_way
 }
+
+test "only the section that comes next can be joined on" {
+  var section = step_up()
+  expect section.append(step_up()) fails NotConsecutive {}
+  expect section.append(
+    section_of(Hero { ..frog, width: 5 }, section.end, [], 4)
+  ) fails NotConsecutive {}
+  section.append(section_of(frog, section.end, [], 4))
+  expect section.platforms().last() == Rect { left: 24, right: 51, bottom: 3, top: 7 }
+}
+
+// Puts a speck wherever one is accepted near either end.
+fn Section.clutter_ends(edit self) {
+  for offset in -12..12 {
+    for y in -2..26 {
+      @place(speck(@left() + offset, @start.y + y)) catch _ {}
+      @place(speck(@right() + offset, @end.y + y)) catch _ {}
+    }
+  }
+}
+
+test "pieces in one section don't obstruct its neighbor" (small: SmallHero, wishes: [Wish; 2]) {
+  hero = small.hero()
+  var first = section_of(hero, origin, wishes[..1], 0)
+  var second = section_of(hero, first.end, wishes[1..], 0)
+  first.clutter_ends()
+  second.clutter_ends()
+  solids = first.solids() + second.solids()
+  inputs = first.delayed_inputs(jump => jump.window() - 1) + second.delayed_inputs(_ => 0)
+  var pose = hero.pose_at(origin)
+  for input in inputs { pose = hero.step(solids, pose, input) else panic("crashed") }
+  expect pose == hero.pose_at(second.end)
+
+  first.append(second)
+  expect first.replay(inputs) == pose
+}

@@ -126,11 +126,51 @@ proof fn step_stays_on_leg(
   prove section.is_platform(index, solids[index])
   if index == section.jumps.size or tick < section.jumps[index].start.tick {
     prove inputs[at] == :run
-    prove every solid in solids { section.run_is_clear_of(index, solid) }
+    prove every solid in solids {
+      run_is_clear_of(section.hero, section.start, section.end, section.jumps, index, solid)
+    }
+
     prove section.hero.is_clear(solids, pose.x, pose.y, pose.y)
     prove section.hero.is_over(solids[index], pose.x + section.hero.run_speed)
   } else {
     prove section.is_platform(index + 1, solids[index + 1])
     step_follows_arc(section.jumps[index], solids, index, presses[index], tick, pose, inputs[at])
+  }
+}
+
+spec fn is_clear_when_joined(first: Section, second: Section, rect: Rect) -> Bool {
+  jumps = first.jumps + second.jumps
+  (every jump in jumps { jump.is_clear_of(rect) }) and every index in 0..=jumps.size {
+    run_is_clear_of(first.hero, first.start, second.end, jumps, index, rect)
+  }
+}
+
+proof fn piece_stays_clear(first: Section, second: Section, piece: Piece) {
+  require first.hero == second.hero and first.end == second.start
+  require first.pieces.has(piece) or second.pieces.has(piece)
+  claim is_clear_when_joined(first, second, piece.rect)
+
+  jumps_are_in_order(first)
+  jumps_are_in_order(second)
+  (hero, rect, seam) = (first.hero, piece.rect, first.jumps.size)
+  jumps = first.jumps + second.jumps
+  prove every jump in jumps { jump.is_clear_of(rect) } by {
+    if rect.right <= jump.left() or rect.left >= jump.right() { ground_is_clear(jump, rect) }
+  }
+
+  prove every index in 0..=jumps.size {
+    run_is_clear_of(hero, first.start, second.end, jumps, index, rect)
+  } by {
+    if first.pieces.has(piece) {
+      if index <= seam {
+        prove run_is_clear_of(hero, first.start, first.end, first.jumps, index, rect)
+      } else {
+        prove rect.right <= second.jumps[index - seam - 1].end.tick * hero.run_speed - hero.width
+      }
+    } else if index >= seam {
+      prove run_is_clear_of(hero, second.start, second.end, second.jumps, index - seam, rect)
+    } else {
+      prove rect.left >= first.jumps[index].start.tick * hero.run_speed
+    }
   }
 }
