@@ -4,11 +4,16 @@
 pub module
 
 import ./core/arc
+import ./core/difficulty
 import ./core/jump
 import ./core/movement
 import ./core/section
 
 pub type Arc = arc.Arc
+pub type BadCurve = difficulty.BadCurve
+pub type Curve = difficulty.Curve
+pub type CurvePoint = difficulty.CurvePoint
+pub type Difficulty = difficulty.Difficulty
 pub type Footing = movement.Footing
 pub type Height = movement.Height
 pub type Hero = movement.Hero
@@ -17,11 +22,14 @@ pub type Jump = jump.Jump
 pub type Length = movement.Length
 pub type NoArc = arc.NoArc
 pub type NotConsecutive = section.NotConsecutive
+pub type Percent = difficulty.Percent
 pub type Piece = section.Piece
 pub type PieceKind = section.PieceKind
 pub type Pose = movement.Pose
 pub type Rect = movement.Rect
 pub type Rejection = section.Rejection
+pub type Relief = difficulty.Relief
 pub type Section = section.Section
 pub type Strength = movement.Strength
 pub type Tick = movement.Tick
+pub type Ticks = difficulty.Ticks
