@@ -4,13 +4,20 @@
 pub module
 
 import ./core/arc
+import ./core/course
 import ./core/difficulty
 import ./core/jump
+import ./core/layout
 import ./core/movement
+import ./core/rhythm
 import ./core/section
 
+pub type Action = rhythm.Action
 pub type Arc = arc.Arc
 pub type BadCurve = difficulty.BadCurve
+pub type BadRhythm = course.BadRhythm
+pub type Course = course.Course
+pub type Cue = rhythm.Cue
 pub type Curve = difficulty.Curve
 pub type CurvePoint = difficulty.CurvePoint
 pub type Difficulty = difficulty.Difficulty
@@ -19,7 +26,10 @@ pub type Height = movement.Height
 pub type Hero = movement.Hero
 pub type Input = movement.Input
 pub type Jump = jump.Jump
+pub type Leap = rhythm.Leap
 pub type Length = movement.Length
+pub type Misfit = layout.Misfit
+pub type Move = rhythm.Move
 pub type NoArc = arc.NoArc
 pub type NotConsecutive = section.NotConsecutive
 pub type Percent = difficulty.Percent

@@ -7,6 +7,7 @@ part proofs/section
 
 import ./jump { Jump, edges_are_in_order, ground_is_clear, step_follows_arc }
 import ./movement { Footing, Hero, Input, Pose, Rect, Tick }
+import ./rhythm { Cue }
 
 // The kind is only for drawing. Every piece counts as solid, so a game is free to make it so.
 pub type PieceKind = platform | ceiling | decoration
@@ -38,6 +39,8 @@ pub type Section {
   pub readonly hero: Hero,
   pub readonly start: Footing,
   pub readonly end: Footing,
+  // The rhythm that it was built from.
+  pub readonly cues: List<Cue>,
   pub readonly jumps: List<Jump>,
   pub readonly pieces: List<Piece> = [],
 }
@@ -51,12 +54,13 @@ internal fn Section.new(
   start: Footing,
   take jumps: List<Jump>,
   end_tick: Tick,
+  take cues: List<Cue> = [],
 ) -> Section {
   proved require is_route(hero, start, jumps)
   proved require start.tick < end_tick and run_start(start, jumps, jumps.size).tick <= end_tick
 
   end = Footing { tick: end_tick, y: run_start(start, jumps, jumps.size).y }
-  Section { hero, start, end, jumps }
+  Section { hero, start, end, cues, jumps }
 }
 
 // The shortest run before a jump's window. It brings the whole body onto the platform, so that no
@@ -167,6 +171,7 @@ pub fn Section.append(edit self, next: Section) fails NotConsecutive {
     @hero == old @hero
       and @start == old @start
       and @end == next.end
+      and @cues == old @cues + next.cues
       and @jumps == old @jumps + next.jumps
       and @pieces == old @pieces + next.pieces
   }
@@ -177,6 +182,7 @@ pub fn Section.append(edit self, next: Section) fails NotConsecutive {
   }
 
   @end = next.end
+  @cues.extend(next.cues)
   @jumps.extend(next.jumps)
   @pieces.extend(next.pieces)
 }
@@ -186,7 +192,8 @@ pub fn Section.append(edit self, next: Section) fails NotConsecutive {
 pub fn Section.place(edit self, piece: Piece) fails Rejection {
   claim succeeds == ((old self).spans(piece.rect) and (old self).is_clear_of(piece.rect))
   claim @pieces == if succeeds { old @pieces + [piece] } else { old @pieces }
-  claim @hero == old @hero and @start == old @start and @end == old @end and @jumps == old @jumps
+  claim @hero == old @hero and @start == old @start and @end == old @end
+  claim @cues == old @cues and @jumps == old @jumps
 
   if piece.rect.left < @left() or piece.rect.right > @right() { fail :outside_section }
   if @find_obstruction(piece.rect) is some(rejection) { fail rejection }

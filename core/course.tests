@@ -1,0 +1,69 @@
+import ./difficulty { CurvePoint, Difficulty, Ticks }
+import ./movement { Rect, max_tick }
+import ./samples { frog }
+
+fn steady(min_window: Ticks) -> Course {
+  Course(frog, Curve.steady(Difficulty { min_window, beat: 4 }))
+}
+
+test "a rhythm becomes platforms, and presses on its own ticks" {
+  var course = steady(3)
+  section = course.build([
+    Action.run(4),
+    Action.jump(12, rise: 7),
+    Action.jump(8, strength: :hop),
+    Action.rest(6),
+  ])
+  expect section.jumps.map(jump => (jump.earliest(), jump.tick, jump.latest))
+    == [(3, 4, 5), (15, 16, 17)]
+  expect section.platforms() == [
+    Rect { left: 0, right: 14, bottom: -4, top: 0 },
+    Rect { left: 24, right: 50, bottom: 3, top: 7 },
+    Rect { left: 60, right: 90, bottom: 3, top: 7 },
+  ]
+
+  inputs = section.inputs()
+  expect inputs[4] == :jump(:full) and inputs[16] == :jump(:hop)
+  expect section.replay(inputs) == frog.pose_at(Footing { tick: 30, y: 7 })
+  expect course.build([Action.rest(1)]).start == section.end
+}
+
+test "extra slack widens a window as far as the arc has room" {
+  var course = steady(3)
+  section =
+    course.build([Action.run(9), Action.jump(20, extra_slack: 2), Action.jump(20, extra_slack: 50)])
+  expect section.jumps.map(jump => jump.window()) == [5, 7]
+}
+
+test "each jump gets the window for its own tick, even where the curve eases" {
+  var course = Course(frog, Curve([
+    CurvePoint { tick: 10, difficulty: Difficulty { min_window: 1, beat: 4 } },
+    CurvePoint { tick: 50, difficulty: Difficulty { min_window: 7, beat: 4 } },
+  ]))
+
+  section = course.build([Action.run(10), Action.jump(20), Action.jump(20), Action.jump(20)])
+  expect section.jumps.map(jump => jump.window()) == [1, 4, 7]
+}
+
+test "a rhythm that the hero can't follow is refused with the reason, and changes nothing" {
+  var course = steady(3)
+  run = Action.run(4)
+  expect course.build([]) fails :empty
+  expect course.build([Action.jump(20)]) fails :misfit(0, :short_run_up(3))
+  expect course.build([run, Action.jump(8)]) fails :misfit(1, :still_in_air(1))
+  expect course.build([run, Action.jump(11), Action.jump(9)]) fails :misfit(2, :short_run_up(1))
+  expect course.build([run, Action.jump(20, rise: 12)]) fails :misfit(1, :window_too_narrow(2))
+  expect course.build([run, Action.jump(20, rise: Int.max_value())]) fails :misfit(
+    1,
+    :no_arc(:too_high),
+  )
+  expect course.build([run, Action.jump(20, rise: Int.min_value())]) fails :misfit(
+    1,
+    :no_arc(:too_long),
+  )
+  expect course.build([run, Action.rest(max_tick)]) fails :misfit(1, :end_of_world)
+  expect course == steady(3)
+
+  // This is the tightest rhythm that does fit.
+  expect course.build([Action.run(3), Action.jump(12), Action.jump(9)]).jumps.size == 2
+}

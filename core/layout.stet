@@ -1,0 +1,113 @@
+// Lays a rhythm out on the ground, an action at a time.
+
+import ./arc { Arc, NoArc }
+import ./difficulty { Curve }
+import ./jump { Jump, ticks_before_press }
+import ./movement { Footing, Hero, Tick, max_tick }
+import ./rhythm { Action, Cue, Leap }
+import ./section { Section, is_route, run_start, run_up_ticks }
+
+// Why an action can't come next.
+pub type Misfit =
+  | no_arc(NoArc)
+  | window_too_narrow(widest: Int)
+  | short_run_up(missing_ticks: Int)
+  | still_in_air(missing_ticks: Int)
+  | end_of_world
+
+Misfit is Shown {
+  fn text(self) -> Text {
+    match self {
+      :no_arc(reason) => "{reason}"
+      :window_too_narrow(widest) => "the difficulty asks for a wider window than this jump's {widest.with_noun("tick", "ticks")}"
+      :short_run_up(missing) =>
+        "the run before the jump is {missing.with_noun("tick", "ticks")} too short"
+      :still_in_air(missing) =>
+        "the jump ends {missing.with_noun("tick", "ticks")} before the hero is sure to have landed"
+      :end_of_world => "the course would pass tick {max_tick}, or leave the range of heights"
+    }
+  }
+}
+
+pub type Layout {
+  pub readonly hero: Hero,
+  pub readonly curve: Curve,
+  pub readonly start: Footing,
+  pub readonly end: Footing,
+  pub readonly jumps: List<Jump> = [],
+  pub readonly cues: List<Cue> = [],
+}
+  claim is_route(@hero, @start, @jumps)
+    and keeps_to_curve(@jumps, @curve)
+    and keeps_time(@jumps, @cues)
+  claim @end.y == run_start(@start, @jumps, @jumps.size).y
+  claim @end.tick >= run_start(@start, @jumps, @jumps.size).tick
+  claim @end.tick >= @start.tick + @cues.size
+
+pub fn Layout.new(hero: Hero, take curve: Curve, start: Footing) -> Layout {
+  Layout { hero, curve, start, end: start }
+}
+
+pub fn Layout.add(edit self, action: Action) fails Misfit {
+  claim @hero == old @hero and @curve == old @curve and @start == old @start
+  claim if fails { self == old self }
+  claim if succeeds {
+    @cues == old @cues + [Cue { start: old @end, action }]
+      and @end.tick == old @end.tick + action.ticks
+  }
+
+  cue = Cue { start: @end, action }
+  end_tick = Tick.of(@end.tick + action.ticks) else fail :end_of_world
+  if action.move is :jump(leap) {
+    jump = @fit(leap)
+    if jump.end.tick > end_tick { fail :still_in_air(jump.end.tick - end_tick) }
+    @end.y = jump.end.y
+    @jumps.push(jump)
+  }
+
+  @end.tick = end_tick
+  @cues.push(cue)
+}
+
+// Returns the jump that's pressed where the layout now ends.
+fn Layout.fit(self, leap: Leap) -> Jump fails Misfit {
+  claim if succeeds {
+    result.arc.hero == @hero
+      and result.tick == @end.tick
+      and result.start.y == @end.y
+      and result.start.tick >= run_start(@start, @jumps, @jumps.size).tick + run_up_ticks(@hero)
+      and @curve.allows_window(result.tick, result.window())
+  }
+
+  arc = Arc(@hero, leap.strength, leap.rise) catch reason { fail :no_arc(reason) }
+  narrowest = @curve.at(@end.tick).min_window
+  widest = arc.widest_window()
+  if widest < narrowest { fail :window_too_narrow(widest) }
+  window = min(narrowest + leap.extra_slack, widest)
+
+  opening = @end.tick - ticks_before_press(window)
+  ready = run_start(@start, @jumps, @jumps.size).tick + run_up_ticks(@hero)
+  if opening < ready { fail :short_run_up(ready - opening) }
+  Jump(arc, Footing { tick: opening, y: @end.y }, window) else fail :end_of_world
+}
+
+pub fn Layout.finish(self) -> Section {
+  require not @cues.is_empty()
+  claim result.hero == @hero and result.start == @start and result.end == @end
+  claim result.jumps == @jumps and result.cues == @cues
+
+  Section(@hero, @start, @jumps, @end.tick, @cues)
+}
+
+// Whether no window is narrower than the curve allows at the tick of its jump.
+pub spec fn keeps_to_curve(jumps: [Jump], curve: Curve) -> Bool {
+  every jump in jumps {
+    curve.allows_window(jump.tick, jump.latest - jump.start.tick + 1)
+  }
+}
+
+// Whether the presses are on just the ticks where the rhythm's jumps start.
+pub spec fn keeps_time(jumps: [Jump], cues: [Cue]) -> Bool {
+  jumps.map(jump => jump.tick)
+    == cues.filter(cue => cue.action.move is :jump(_)).map(cue => cue.start.tick)
+}
