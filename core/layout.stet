@@ -1,6 +1,7 @@
 // Lays a rhythm out on the ground, an action at a time.
 
 import ./arc { Arc, NoArc }
+import ./ceilings { add_ceilings }
 import ./difficulty { Curve }
 import ./jump { Jump, ticks_before_press }
 import ./movement { Footing, Hero, Tick, max_tick }
@@ -96,7 +97,9 @@ pub fn Layout.finish(self) -> Section {
   claim result.hero == @hero and result.start == @start and result.end == @end
   claim result.jumps == @jumps and result.cues == @cues
 
-  Section(@hero, @start, @jumps, @end.tick, @cues)
+  var section = Section(@hero, @start, copy @jumps, @end.tick, copy @cues)
+  add_ceilings(edit section)
+  section
 }
 
 // Whether no window is narrower than the curve allows at the tick of its jump.

@@ -3,7 +3,7 @@
 import ./difficulty { Ticks }
 import ./movement { Footing, Strength, Tick }
 
-// The hero keeps running through a rest, which is a breather on level ground.
+// The hero keeps running through a rest, which is a breather on level ground under open sky.
 pub type Move = run | jump(Leap) | rest
 
 pub data Leap {
@@ -15,17 +15,21 @@ pub data Leap {
 }
 
 // A jump is pressed on its action's first tick. The hero runs for whatever time is left.
-pub data Action { move: Move, ticks: Ticks }
+pub data Action { move: Move, ticks: Ticks, has_ceiling: Bool = false }
+  where not (has_ceiling and move is :rest), "a rest can't have a ceiling"
 
-pub fn Action.run(ticks: Ticks) -> Action { Action { move: :run, ticks } }
+pub fn Action.run(ticks: Ticks, has_ceiling: Bool = false) -> Action {
+  Action { move: :run, ticks, has_ceiling }
+}
 
 pub fn Action.jump(
   ticks: Ticks,
   rise: Int = 0,
   strength: Strength = :full,
   extra_slack: Tick = 0,
+  has_ceiling: Bool = false,
 ) -> Action {
-  Action { move: :jump(Leap { strength, rise, extra_slack }), ticks }
+  Action { move: :jump(Leap { strength, rise, extra_slack }), ticks, has_ceiling }
 }
 
 pub fn Action.rest(ticks: Ticks) -> Action { Action { move: :rest, ticks } }

@@ -67,6 +67,9 @@ internal fn Section.new(
 // arc reaches back into another jump or another section.
 pub fn run_up_ticks(hero: Hero) -> Int { hero.width.ceil_div(hero.run_speed) }
 
+// How thick the platforms and ceilings are.
+pub fn slab_thickness(hero: Hero) -> Int { hero.height.ceil_div(2) }
+
 internal fn run_start(start: Footing, jumps: [Jump], index: Size) -> Footing {
   require index <= jumps.size
 
@@ -98,7 +101,7 @@ fn Section.platform(self, index: Size) -> Rect {
   Rect {
     left: if index == 0 { @left() } else { @jumps[index - 1].landing_edge() },
     right: if index == @jumps.size { @right() } else { @jumps[index].takeoff_edge() },
-    bottom: top - @hero.height.ceil_div(2),
+    bottom: top - slab_thickness(@hero),
     top,
   }
 }
@@ -192,8 +195,7 @@ pub fn Section.append(edit self, next: Section) fails NotConsecutive {
 pub fn Section.place(edit self, piece: Piece) fails Rejection {
   claim succeeds == ((old self).spans(piece.rect) and (old self).is_clear_of(piece.rect))
   claim @pieces == if succeeds { old @pieces + [piece] } else { old @pieces }
-  claim @hero == old @hero and @start == old @start and @end == old @end
-  claim @cues == old @cues and @jumps == old @jumps
+  claim @has_same_route(old self)
 
   if piece.rect.left < @left() or piece.rect.right > @right() { fail :outside_section }
   if @find_obstruction(piece.rect) is some(rejection) { fail rejection }
@@ -259,6 +261,15 @@ pub spec fn Section.is_well_timed(self, inputs: [Input], presses: [Int]) -> Bool
       jump.start.tick <= presses[index] <= jump.latest
         and inputs.get(presses[index] - @start.tick) == jump.input()
     }
+}
+
+// Whether the sections are the same, apart from their pieces.
+pub spec fn Section.has_same_route(self, other: Section) -> Bool {
+  @hero == other.hero
+    and @start == other.start
+    and @end == other.end
+    and @cues == other.cues
+    and @jumps == other.jumps
 }
 
 pub spec fn Section.spans(self, rect: Rect) -> Bool {

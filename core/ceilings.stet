@@ -1,0 +1,43 @@
+// Ceilings, which hang just above the hero's route.
+
+import ./movement { Rect }
+import ./rhythm { Cue }
+import ./section { Piece, Section, slab_thickness }
+
+// Puts a ceiling over each of the section's actions that asks for one.
+pub fn add_ceilings(edit section: Section) {
+  claim section.has_same_route(old section)
+
+  for index in 0..section.cues.size {
+    invariant section.has_same_route(old section)
+
+    rect = ceiling_over(section, section.cues[index]) else continue
+    section.place(Piece { kind: :ceiling, rect }) catch _ {
+      panic("a ceiling is shaped to clear the route")
+    }
+  }
+}
+
+fn ceiling_over(section: Section, cue: Cue) -> Rect? {
+  if not cue.action.has_ceiling { return none }
+  hero = section.hero
+  left = hero.x_at(cue.start.tick)
+  var right = hero.x_at(cue.start.tick + cue.action.ticks), highest_feet: Int = cue.start.y
+
+  // This is the cue's own jump, or else the one that its run leads up to.
+  upcoming = section.jumps.partition_point(jump => jump.tick < cue.start.tick)
+  if section.jumps.get(upcoming) is some(jump) {
+    if jump.tick == cue.start.tick {
+      right = jump.right()
+      highest_feet += jump.arc.peak()
+    } else {
+      right = min(right, jump.left())
+    }
+  }
+
+  // A short run may be all run-up, which leaves no room for a low ceiling.
+  if right <= left { return none }
+  headroom = hero.height / 4
+  bottom = highest_feet + hero.height + headroom
+  Rect { left, right, bottom, top: bottom + slab_thickness(hero) }
+}
