@@ -9,6 +9,7 @@ import ./core/difficulty
 import ./core/jump
 import ./core/layout
 import ./core/movement
+import ./core/phrase
 import ./core/rhythm
 import ./core/section
 
@@ -21,6 +22,7 @@ pub type Cue = rhythm.Cue
 pub type Curve = difficulty.Curve
 pub type CurvePoint = difficulty.CurvePoint
 pub type Difficulty = difficulty.Difficulty
+pub type EndOfWorld = phrase.EndOfWorld
 pub type Footing = movement.Footing
 pub type Height = movement.Height
 pub type Hero = movement.Hero
@@ -43,3 +45,4 @@ pub type Section = section.Section
 pub type Strength = movement.Strength
 pub type Tick = movement.Tick
 pub type Ticks = difficulty.Ticks
+pub type Unplayable = course.Unplayable

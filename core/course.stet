@@ -1,8 +1,12 @@
 // A course that's made a section at a time. It doesn't keep the sections, so it never grows.
 
+import random { Rng }
+
+import ./arc { Arc, NoArc }
 import ./difficulty { Curve }
 import ./layout { Layout, Misfit, keeps_time, keeps_to_curve }
 import ./movement { Footing, Hero }
+import ./phrase { EndOfWorld, add_phrase }
 import ./rhythm { Action }
 import ./section { Section }
 
@@ -11,6 +15,19 @@ pub type Course {
   pub readonly curve: Curve,
   // Where the next section will start.
   pub readonly end: Footing = Footing { tick: 0, y: 0 },
+}
+
+// Why the hero has no jump that suits the curve. `point` is an index into the curve's points.
+pub type Unplayable = no_arc(NoArc) | window_too_narrow(point: Size, widest: Int)
+
+Unplayable is Shown {
+  fn text(self) -> Text {
+    match self {
+      :no_arc(reason) => "{reason}"
+      :window_too_narrow(point, widest) =>
+        "the hero's widest window is {widest}, and point {point} of the curve asks for more"
+    }
+  }
 }
 
 pub type BadRhythm = empty | misfit(index: Size, reason: Misfit)
@@ -24,7 +41,28 @@ BadRhythm is Shown {
   }
 }
 
-pub fn Course.new(hero: Hero, take curve: Curve) -> Course { Course { hero, curve } }
+// The whole curve is checked now, so that a game doesn't find out in the middle of a run.
+pub fn Course.new(hero: Hero, take curve: Curve) -> Course fails Unplayable {
+  claim if succeeds { result.hero == hero and result.curve == old curve }
+
+  level = Arc(hero, :full, 0) catch reason { fail :no_arc(reason) }
+  widest = level.widest_window()
+  if curve.points.find_where(point => point.difficulty.min_window > widest) is some(index) {
+    fail :window_too_narrow(index, widest)
+  }
+
+  Course { hero, curve }
+}
+
+// Makes the next section from a random phrase, which ends in a rest.
+pub fn Course.grow(edit self, edit rng: Rng) -> Section fails EndOfWorld {
+  claim if succeeds { (old self).is_continued(result, self) } else { self == old self }
+
+  var layout = Layout(@hero, copy @curve, @end)
+  add_phrase(edit layout, edit rng)
+  @end = layout.end
+  layout.finish()
+}
 
 // Makes the next section from a rhythm of your own.
 pub fn Course.build(edit self, rhythm: [Action]) -> Section fails BadRhythm {

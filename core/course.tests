@@ -67,3 +67,13 @@ test "a rhythm that the hero can't follow is refused with the reason, and change
   // This is the tightest rhythm that does fit.
   expect course.build([Action.run(3), Action.jump(12), Action.jump(9)]).jumps.size == 2
 }
+
+test "a hero that can't keep to the whole curve is refused at the start" {
+  curve = Curve([
+    CurvePoint { tick: 0, difficulty: Difficulty { min_window: 7, beat: 4 } },
+    CurvePoint { tick: max_tick, difficulty: Difficulty { min_window: 8, beat: 4 } },
+  ])
+
+  expect Course(frog, curve) fails :window_too_narrow(1, 7)
+  expect Course(Hero { ..frog, jump_speed: 1_000_000 }, curve) fails :no_arc(:too_long)
+}

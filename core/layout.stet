@@ -2,9 +2,9 @@
 
 import ./arc { Arc, NoArc }
 import ./ceilings { add_ceilings }
-import ./difficulty { Curve }
+import ./difficulty { Curve, Difficulty }
 import ./jump { Jump, ticks_before_press }
-import ./movement { Footing, Hero, Tick, max_tick }
+import ./movement { Footing, Hero, Tick }
 import ./rhythm { Action, Cue, Leap }
 import ./section { Section, is_route, run_start, run_up_ticks }
 
@@ -25,7 +25,7 @@ Misfit is Shown {
         "the run before the jump is {missing.with_noun("tick", "ticks")} too short"
       :still_in_air(missing) =>
         "the jump ends {missing.with_noun("tick", "ticks")} before the hero is sure to have landed"
-      :end_of_world => "the course would pass tick {max_tick}, or leave the range of heights"
+      :end_of_world => "the course would leave the range of ticks or heights"
     }
   }
 }
@@ -49,8 +49,11 @@ pub fn Layout.new(hero: Hero, take curve: Curve, start: Footing) -> Layout {
   Layout { hero, curve, start, end: start }
 }
 
+// The difficulty where the layout starts.
+pub fn Layout.difficulty(self) -> Difficulty { @curve.at(@start.tick) }
+
 pub fn Layout.add(edit self, action: Action) fails Misfit {
-  claim @hero == old @hero and @curve == old @curve and @start == old @start
+  claim @has_same_setting(old self)
   claim if fails { self == old self }
   claim if succeeds {
     @cues == old @cues + [Cue { start: old @end, action }]
@@ -100,6 +103,12 @@ pub fn Layout.finish(self) -> Section {
   var section = Section(@hero, @start, copy @jumps, @end.tick, copy @cues)
   add_ceilings(edit section)
   section
+}
+
+// The terms that claims use.
+
+pub spec fn Layout.has_same_setting(self, other: Layout) -> Bool {
+  @hero == other.hero and @curve == other.curve and @start == other.start
 }
 
 // Whether no window is narrower than the curve allows at the tick of its jump.

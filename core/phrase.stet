@@ -1,0 +1,154 @@
+// Grows a phrase as a tune is written: a short motif is repeated and varied, and then there's a
+// rest.
+
+import random { Rng }
+
+import ./arc { Arc }
+import ./difficulty { Difficulty, Percent, Ticks }
+import ./layout { Layout }
+import ./movement { Strength }
+import ./rhythm { Action, Leap, Move }
+
+// The course has reached the last tick or height that a Footing can hold.
+pub data EndOfWorld {}
+
+EndOfWorld is Shown {
+  fn text(self) -> Text { "the course would leave the range of ticks or heights" }
+}
+
+// An action before it's fitted to a hero, a beat and the ground so far.
+data Note { shape: Shape, beats: Int, has_ceiling: Bool = false }
+
+// A slope is the rise, as a percentage of the jump's peak. Leeway is a percentage of the narrowest
+// window, to add to it.
+type Shape = run | jump(strength: Strength, slope: Int, leeway: Percent) | rest
+
+type Variation = repeat | invert | reverse | contrast
+
+const slopes = [-60, -30, 0, 0, 30, 60]
+const leeways: [Percent; 4] = [0, 0, 25, 50]
+
+pub fn add_phrase(edit layout: Layout, edit rng: Rng) fails EndOfWorld {
+  claim layout.has_same_setting(old layout)
+  claim if succeeds { not layout.cues.is_empty() }
+
+  for note in compose(layout.difficulty(), edit rng) {
+    invariant layout.has_same_setting(old layout)
+
+    add_note(edit layout, note)
+  }
+
+  add_note(edit layout, Note { shape: :rest, beats: rng.between(2, 3) })
+}
+
+fn compose(difficulty: Difficulty, edit rng: Rng) -> List<Note> {
+  motif = random_motif(difficulty, edit rng)
+  var notes = copy motif
+  for _ in 0..rng.between(1, 2) {
+    notes += match Variation.all[rng.below(Variation.all.size)] {
+      :repeat => copy motif
+      :invert => motif.map(inverted)
+      :reverse => motif.reversed()
+      :contrast => random_motif(difficulty, edit rng)
+    }
+  }
+
+  notes
+}
+
+fn random_motif(difficulty: Difficulty, edit rng: Rng) -> List<Note> {
+  var notes = List<Note>()
+  for _ in 0..rng.between(2, 4) { notes.push(random_note(difficulty, edit rng)) }
+  notes
+}
+
+fn random_note(difficulty: Difficulty, edit rng: Rng) -> Note {
+  has_ceiling = rng.below(100) < difficulty.ceiling_percent
+  if rng.below(100) >= difficulty.jump_percent {
+    return Note { shape: :run, beats: rng.between(1, 2), has_ceiling }
+  }
+
+  strength = Strength.all[rng.below(Strength.all.size)]
+  slope = slopes[rng.below(slopes.size)]
+  leeway = leeways[rng.below(leeways.size)]
+  Note { shape: :jump(strength, slope, leeway), beats: 1, has_ceiling }
+}
+
+fn inverted(note: Note) -> Note {
+  :jump(strength, slope, leeway) = note.shape else return note
+  Note { ..note, shape: :jump(strength, -slope, leeway) }
+}
+
+// Offers the note to the layout, and mends whatever doesn't fit until it's accepted.
+fn add_note(edit layout: Layout, note: Note) fails EndOfWorld {
+  claim layout.has_same_setting(old layout)
+  claim if succeeds { not layout.cues.is_empty() }
+
+  // A phrase keeps the beat that it began with.
+  beat = layout.difficulty().beat
+  var action = Action {
+    move: move_for(note.shape, layout),
+    ticks: in_whole_beats(note.beats * beat, beat),
+    has_ceiling: note.has_ceiling,
+  }
+
+  loop {
+    invariant layout.has_same_setting(old layout)
+
+    layout.add(action) catch misfit {
+      match misfit {
+        :no_arc(_) | :window_too_narrow(_) => action.move = easier(action.move)
+        :still_in_air(missing) => action.ticks = in_whole_beats(action.ticks + missing, beat)
+        :short_run_up(missing) => {
+          // The end of the world is all that can stop a run.
+          run = Action.run(in_whole_beats(missing, beat))
+          layout.add(run) catch _ { fail EndOfWorld {} }
+        }
+        :end_of_world => fail EndOfWorld {}
+      }
+
+      continue
+    }
+
+    return
+  }
+}
+
+fn in_whole_beats(ticks: Int, beat: Ticks) -> Ticks fails EndOfWorld {
+  Ticks.of(ticks.round_up(beat)) else fail EndOfWorld {}
+}
+
+fn move_for(shape: Shape, layout: Layout) -> Move {
+  match shape {
+    :run => :run
+    :rest => :rest
+    :jump(wanted, slope, leeway) => {
+      hero = layout.hero
+      difficulty = layout.difficulty()
+      strength = if hero.hop_speed < hero.jump_speed { wanted } else { Strength.full }
+      level = Arc(hero, strength, 0) catch _ { panic("a course's hero can make a level jump") }
+      rise = steered(level.peak() * slope / 100, layout.end.y, difficulty.relief)
+      :jump(Leap { strength, rise, extra_slack: difficulty.min_window * leeway / 100 })
+    }
+  }
+}
+
+// Cuts a rise short to keep the ground between 0 and relief, or turns it back if it's outside.
+fn steered(rise: Int, y: Int, relief: Int) -> Int {
+  require relief >= 0
+  claim result.abs() <= rise.abs()
+  claim min(y, 0) <= y + result <= max(y, relief)
+
+  target = (y + rise).clamp(0, relief)
+  (target - y).clamp(-rise.abs(), rise.abs())
+}
+
+// Each call comes closer to a full, level jump, which Course.new has checked against the whole
+// curve.
+fn easier(move: Move) -> Move {
+  match move {
+    :jump(leap) if leap.rise != 0 => :jump(Leap { ..leap, rise: leap.rise / 2 })
+    :jump(leap) if leap.strength == :hop => :jump(Leap { ..leap, strength: :full })
+    else => panic("a run, a rest and a full, level jump suit any difficulty on the curve")
+  }
+}
