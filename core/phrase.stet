@@ -19,8 +19,7 @@ EndOfWorld is Shown {
 // An action before it's fitted to a hero, a beat and the ground so far.
 data Note { shape: Shape, beats: Int, has_ceiling: Bool = false }
 
-// A slope is the rise, as a percentage of the jump's peak. Leeway is a percentage of the narrowest
-// window, to add to it.
+// A slope is the rise, as a percentage of the jump's peak. Leeway is how much extra slack it gets.
 type Shape = run | jump(strength: Strength, slope: Int, leeway: Percent) | rest
 
 type Variation = repeat | invert | reverse | contrast
@@ -57,21 +56,34 @@ fn compose(difficulty: Difficulty, edit rng: Rng) -> List<Note> {
 }
 
 fn random_motif(difficulty: Difficulty, edit rng: Rng) -> List<Note> {
+  size = rng.between(2, 4)
+
+  // A motif of nothing but runs is dull, so one note is a jump unless the difficulty wants none.
+  accent = rng.below(size)
   var notes = List<Note>()
-  for _ in 0..rng.between(2, 4) { notes.push(random_note(difficulty, edit rng)) }
+  for index in 0..size {
+    is_jump = if index == accent {
+      difficulty.jump_percent > 0
+    } else {
+      rng.below(100) < difficulty.jump_percent
+    }
+
+    has_ceiling = rng.below(100) < difficulty.ceiling_percent
+    if is_jump {
+      notes.push(Note { shape: random_jump(edit rng), beats: 1, has_ceiling })
+    } else {
+      notes.push(Note { shape: :run, beats: rng.between(1, 2), has_ceiling })
+    }
+  }
+
   notes
 }
 
-fn random_note(difficulty: Difficulty, edit rng: Rng) -> Note {
-  has_ceiling = rng.below(100) < difficulty.ceiling_percent
-  if rng.below(100) >= difficulty.jump_percent {
-    return Note { shape: :run, beats: rng.between(1, 2), has_ceiling }
-  }
-
+fn random_jump(edit rng: Rng) -> Shape {
   strength = Strength.all[rng.below(Strength.all.size)]
   slope = slopes[rng.below(slopes.size)]
   leeway = leeways[rng.below(leeways.size)]
-  Note { shape: :jump(strength, slope, leeway), beats: 1, has_ceiling }
+  :jump(strength, slope, leeway)
 }
 
 fn inverted(note: Note) -> Note {
@@ -128,7 +140,10 @@ fn move_for(shape: Shape, layout: Layout) -> Move {
       strength = if hero.hop_speed < hero.jump_speed { wanted } else { Strength.full }
       level = Arc(hero, strength, 0) catch _ { panic("a course's hero can make a level jump") }
       rise = steered(level.peak() * slope / 100, layout.end.y, difficulty.relief)
-      :jump(Leap { strength, rise, extra_slack: difficulty.min_window * leeway / 100 })
+
+      // Slack shrinks the gap, so it only takes a share of what the arc has to spare.
+      spare = (level.widest_window() - difficulty.min_window).clamp(0, difficulty.min_window)
+      :jump(Leap { strength, rise, extra_slack: spare * leeway / 100 })
     }
   }
 }

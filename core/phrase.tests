@@ -85,6 +85,18 @@ test "a chance of 0 means never" {
   expect grown(frog, Curve.steady(calm), 1, 50).all(section => section.solids().size == 1)
 }
 
+test "any other chance of a jump puts one in every phrase" {
+  rare = Difficulty { ..busy, jump_percent: 1 }
+  expect grown(frog, Curve.steady(rare), 1, 50).all(section => not section.jumps.is_empty())
+}
+
+test "extra slack doesn't use up a gap" {
+  sections = grown(frog, Curve.steady(Difficulty { min_window: 5, beat: 4 }), 1, 50)
+  full_jumps =
+    sections.flat_map(section => section.jumps.filter(jump => jump.arc.strength == :full))
+  expect full_jumps.all(jump => jump.window() < jump.arc.widest_window())
+}
+
 test "a hero with one kind of jump is never asked to hop" {
   sections = grown(Hero { ..frog, hop_speed: frog.jump_speed }, Curve.steady(busy), 1, 20)
   expect not sections.any(section => section.inputs().has(:jump(:hop)))
