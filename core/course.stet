@@ -55,7 +55,7 @@ pub fn Course.new(hero: Hero, take curve: Curve) -> Course fails Unplayable {
 }
 
 // Makes the next section from a random phrase, which ends in a rest.
-pub fn Course.grow(edit self, edit rng: Rng) -> Section fails EndOfWorld {
+pub fn Course.grow(edit self, edit rng: Rng) -> Section fails EndOfWorld uses nothing {
   claim if succeeds { (old self).is_continued(result, self) } else { self == old self }
 
   var layout = Layout(@hero, copy @curve, @end)

@@ -109,6 +109,7 @@ fn Section.platform(self, index: Size) -> Rect {
 // Everything that the hero could land on or crash into.
 pub fn Section.solids(self) -> List<Rect> {
   claim @is_passable(result)
+  claim result[@jumps.size + 1..] == @pieces.map(piece => piece.rect)
 
   platforms = @platforms()
   prove every index, platform in platforms { @is_clear_of(platform) } by {
