@@ -45,7 +45,6 @@ pub fn Arc.new(hero: Hero, strength: Strength, rise: Int) -> Arc fails NoArc {
       and heights[0] == 0
       and heights[heights.size - 1] == y
     invariant speed == speed_on_tick(hero, strength, heights.size - 1)
-    invariant is_free_flight(hero, strength, heights, heights.size)
     decreases max_air_ticks - heights.size
 
     if heights.size == max_air_ticks { fail :too_long }

@@ -9,8 +9,6 @@ pub fn add_ceilings(edit section: Section) {
   claim section.has_same_route(old section)
 
   for index in 0..section.cues.size {
-    invariant section.has_same_route(old section)
-
     rect = ceiling_over(section, section.cues[index]) else continue
     section.place(Piece { kind: :ceiling, rect }) catch _ {
       panic("a ceiling is shaped to clear the route")

@@ -79,7 +79,6 @@ pub fn Course.build(edit self, rhythm: [Action]) -> Section fails BadRhythm {
   if rhythm.is_empty() { fail :empty }
   var layout = Layout(@hero, copy @curve, @end)
   for index, action in rhythm {
-    invariant layout.hero == @hero and layout.curve == @curve and layout.start == @end
     invariant layout.cues.size == index and layout.end.tick == @end.tick + duration(rhythm[..index])
     invariant every at, cue in layout.cues {
       cue.action == rhythm[at] and cue.start.tick == @end.tick + duration(rhythm[..at])

@@ -46,10 +46,6 @@ pub fn Curve.new(points: [CurvePoint]) -> Curve fails BadCurve {
 
   if points.is_empty() { fail :no_points }
   for index in 1..points.size {
-    invariant every later in 0..index {
-      every earlier in 0..later { points[earlier].tick < points[later].tick }
-    }
-
     if points[index].tick <= points[index - 1].tick { fail :out_of_order(index) }
   }
 

@@ -132,10 +132,6 @@ pub spec fn Jump.is_between(self, takeoff: Rect, landing: Rect) -> Bool {
     and landing.right >= @end.tick * @arc.hero.run_speed
 }
 
-pub proof fn edges_are_in_order(jump: Jump) {
-  claim jump.left() < jump.takeoff_edge() <= jump.landing_edge() < jump.right()
-}
-
 // No press hits the ground on either side of the gap, or anything before or after the jump.
 pub proof fn ground_is_clear(jump: Jump, rect: Rect) {
   require rect.right <= jump.left()
@@ -168,9 +164,5 @@ pub proof fn step_follows_arc(
   prove jump.arc.hero.is_clear(solids, pose.x, pose.y, jump.height_at(press, tick + 1))
   prove if tick < press {
     jump.arc.hero.is_over(solids[takeoff], pose.x + jump.arc.hero.run_speed)
-  }
-
-  prove if tick + 1 >= press + jump.arc.ticks() {
-    jump.arc.hero.is_over(solids[takeoff + 1], pose.x + jump.arc.hero.run_speed)
   }
 }

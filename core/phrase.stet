@@ -31,11 +31,7 @@ pub fn add_phrase(edit layout: Layout, edit rng: Rng) fails EndOfWorld {
   claim layout.has_same_setting(old layout)
   claim if succeeds { not layout.cues.is_empty() }
 
-  for note in compose(layout.difficulty(), edit rng) {
-    invariant layout.has_same_setting(old layout)
-
-    add_note(edit layout, note)
-  }
+  for note in compose(layout.difficulty(), edit rng) { add_note(edit layout, note) }
 
   add_note(edit layout, Note { shape: :rest, beats: rng.between(2, 3) })
 }
@@ -105,8 +101,6 @@ fn add_note(edit layout: Layout, note: Note) fails EndOfWorld {
   }
 
   loop {
-    invariant layout.has_same_setting(old layout)
-
     layout.add(action) catch misfit {
       match misfit {
         :no_arc(_) | :window_too_narrow(_) => action.move = easier(action.move)

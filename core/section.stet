@@ -5,7 +5,7 @@
 
 part proofs/section
 
-import ./jump { Jump, edges_are_in_order, ground_is_clear, step_follows_arc }
+import ./jump { Jump, ground_is_clear, step_follows_arc }
 import ./movement { Footing, Hero, Input, Pose, Rect, Tick }
 import ./rhythm { Cue }
 
@@ -125,12 +125,8 @@ pub fn Section.inputs(self) -> List<Input> {
 
   proof jumps_are_in_order(self)
   var inputs = List.filled(@end.tick - @start.tick, Input.run)
-  for index, jump in @jumps {
+  for jump in @jumps {
     invariant inputs.size == @end.tick - @start.tick
-    invariant every done in @jumps[..index] { inputs[done.tick - @start.tick] == done.input() }
-    invariant every at, input in inputs {
-      input == :run or any done in @jumps { done.tick == @start.tick + at }
-    }
 
     inputs[jump.tick - @start.tick] = jump.input()
   }
@@ -147,6 +143,12 @@ pub fn Section.replay(self, inputs: [Input]) -> Pose? {
 
   solids = @solids()
   var pose = @hero.pose_at(@start)
+
+  // Whatever the presses, the hero starts on the first run.
+  prove every presses: List<Int> { @is_on_leg(0, presses, @start.tick, pose) } by {
+    jumps_are_in_order(self)
+  }
+
   for at, input in inputs {
     invariant every presses: List<Int> {
       if @is_well_timed(inputs, presses) { @is_on_course(presses, @start.tick + at, pose) }

@@ -52,8 +52,6 @@ proof fn jumps_are_in_order(section: Section) {
       and section.left() <= jump.left() < jump.takeoff_edge()
       and jump.takeoff_edge() <= jump.landing_edge() < jump.right() <= section.right()
   } by {
-    edges_are_in_order(jump)
-    runs_are_in_order(section, 0, index)
     runs_are_in_order(section, index + 1, jumps.size)
     run_up_covers_body(section.hero, section.start.tick, jump.start.tick)
   }
@@ -154,6 +152,8 @@ proof fn piece_stays_clear(first: Section, second: Section, piece: Piece) {
   jumps_are_in_order(second)
   (hero, rect, seam) = (first.hero, piece.rect, first.jumps.size)
   jumps = first.jumps + second.jumps
+
+  // The other section's jumps are wholly to one side of the piece.
   prove every jump in jumps { jump.is_clear_of(rect) } by {
     if rect.right <= jump.left() or rect.left >= jump.right() { ground_is_clear(jump, rect) }
   }
@@ -162,9 +162,7 @@ proof fn piece_stays_clear(first: Section, second: Section, piece: Piece) {
     run_is_clear_of(hero, first.start, second.end, jumps, index, rect)
   } by {
     if first.pieces.has(piece) {
-      if index <= seam {
-        prove run_is_clear_of(hero, first.start, first.end, first.jumps, index, rect)
-      } else {
+      if index > seam {
         prove rect.right <= second.jumps[index - seam - 1].end.tick * hero.run_speed - hero.width
       }
     } else if index >= seam {
