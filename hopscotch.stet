@@ -1,5 +1,8 @@
 // Turns a rhythm of runs, jumps and rests into ground that an endless runner's hero can cross,
 // together with the inputs that cross it.
+//
+// Start with a Course, which takes a Hero and a Curve and returns Sections. README.md has an
+// example.
 
 pub module
 
