@@ -1,5 +1,9 @@
-// Heroes that the tests share.
-import ./movement { Hero }
+// Heroes, courses and rhythms that the tests share.
+import ./arc { Arc }
+import ./course { Course }
+import ./difficulty { Curve, CurvePoint, Difficulty }
+import ./movement { Hero, Strength }
+import ./rhythm { Action }
 
 // Its full jump passes the heights 6, 10, 12, 12, 10, 6 and 0, and its hop 4, 6, 6, 4 and 0.
 pub const frog = Hero { run_speed: 3, jump_speed: 6, hop_speed: 4, gravity: 2, width: 4, height: 8 }
@@ -26,4 +30,62 @@ pub fn SmallHero.hero(self) -> Hero {
     width: @width,
     height: @height,
   }
+}
+
+// A course to generate. Its window changes as it goes, up to the widest that its hero can manage.
+pub data SmallCourse { small: SmallHero, windows: [Small; 3] }
+
+pub fn SmallCourse.course(self) -> Course {
+  hero = @small.hero()
+  widest = Arc(hero, :full, 0).widest_window()
+  Course(hero, Curve(List.filled_by(3, index => CurvePoint {
+    tick: 5 + 40 * index,
+    difficulty: Difficulty { min_window: min(@windows[index], widest), beat: 1 },
+  })))
+}
+
+pub type Kind = run | rest | jump(Strength) | plunge(Strength)
+pub type Rise = Int where -12 <= it <= 12
+pub type Slack = Int where 0 <= it <= 6
+
+// An action to generate. A plunge is a drop of many times the hero's height.
+pub data Sketch { kind: Kind, ticks: Small, rise: Rise, slack: Slack, has_ceiling: Bool }
+
+pub type Sketches = List<Sketch> where it.size <= 10
+
+pub fn Sketch.action(self) -> Action {
+  extra_slack = @slack.pow(@slack / 2 + 1)  // This is 0 to 1296, and often small.
+  match @kind {
+    :run => Action.run(@ticks, @has_ceiling)
+    :rest => Action.rest(@ticks)
+    :jump(strength) => Action.jump(@ticks, @rise, strength, extra_slack, @has_ceiling)
+    :plunge(strength) => Action.jump(@ticks, 5 * @rise - 90, strength, extra_slack, @has_ceiling)
+  }
+}
+
+// Makes a rhythm that the course accepts, by adding just the ticks that each refusal asks for.
+// A jump that the hero can't make is left out. `on_try` sees each rhythm that's offered.
+pub fn tightest_rhythm(course: Course, sketches: [Sketch], on_try: fn([Action])) -> List<Action> {
+  var rhythm: List<Action> = [Action.run(1)]
+  for sketch in sketches {
+    var action = sketch.action()
+    loop {
+      on_try(rhythm + [action])
+      var trial = copy course
+      _ = trial.build(rhythm + [action]) catch refusal {
+        match refusal {
+          :misfit(_, :short_run_up(ticks)) => rhythm.push(Action.run(ticks, sketch.has_ceiling))
+          :misfit(_, :still_in_air(ticks)) => action.ticks += ticks
+          else => break
+        }
+
+        continue
+      }
+
+      rhythm.push(action)
+      break
+    }
+  }
+
+  rhythm
 }
