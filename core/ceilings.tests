@@ -1,7 +1,8 @@
 import ./course { Course }
 import ./difficulty { Curve, Difficulty }
+import ./movement { Pose }
 import ./rhythm { Action }
-import ./samples { frog }
+import ./samples { Sketches, SmallCourse, frog, tightest_rhythm }
 
 fn built(rhythm: [Action]) -> Section {
   var course = Course(frog, Curve.steady(Difficulty { min_window: 3, beat: 4 }))
@@ -31,4 +32,46 @@ test "a hop's ceiling is too low for a full jump" {
   expect section.replay(inputs) == frog.pose_at(section.end)
   inputs[4] = :jump(:full)
   expect section.replay(inputs) is none
+}
+
+// The ceilings that NOTES.md describes, found from where the hero goes when it's played.
+fn expected_ceilings(section: Section) -> List<Rect> {
+  hero = section.hero
+  ground = section.platforms()
+  var pose = hero.pose_at(section.start), poses: List<Pose> = [pose]
+  for input in section.inputs() {
+    pose = hero.step(ground, pose, input) else panic("crashed")
+    poses.push(pose)
+  }
+
+  var ceilings = List<Rect>()
+  for cue in section.cues.filter(cue => cue.action.has_ceiling) {
+    passed = poses[cue.start.tick - section.start.tick..][..cue.action.ticks + 1]
+    bottom = (passed.map(each => each.y).max() else panic("no poses")) + hero.height * 5 / 4
+    var right = passed[cue.action.ticks].x
+    for jump in section.jumps {
+      if jump.tick == cue.start.tick { right = hero.x_at(jump.latest + jump.arc.ticks()) }
+      if jump.tick > cue.start.tick { right = min(right, hero.x_at(jump.earliest()) - hero.width) }
+    }
+
+    left = passed[0].x
+    if left < right {
+      ceilings.push(Rect { left, right, bottom, top: bottom + (hero.height + 1) / 2 })
+    }
+  }
+
+  ceilings
+}
+
+test "a caller's own rhythm gets the ceilings that it asks for, and can still be crossed" (
+  small: SmallCourse,
+  rhythms: [Sketches; 2],
+) {
+  var course = small.course()
+  for sketches in rhythms {
+    section = course.build(tightest_rhythm(course, sketches, _ => {}))
+    expect section.pieces.map(piece => piece.rect) == expected_ceilings(section)
+    expect section.pieces.all(piece => piece.kind == :ceiling)
+    expect section.replay(section.inputs()) == section.hero.pose_at(section.end)
+  }
 }
