@@ -1,6 +1,9 @@
+import random
+import sim
+
 import ./difficulty { CurvePoint, Difficulty, Ticks }
-import ./movement { Rect, max_tick }
-import ./samples { frog }
+import ./movement { Input, Rect, max_tick }
+import ./samples { Sketches, SmallCourse, frog, tightest_rhythm }
 
 fn steady(min_window: Ticks) -> Course {
   Course(frog, Curve.steady(Difficulty { min_window, beat: 4 }))
@@ -76,4 +79,42 @@ test "a hero that can't keep to the whole curve is refused at the start" {
 
   expect Course(frog, curve) fails :window_too_narrow(1, 7)
   expect Course(Hero { ..frog, jump_speed: 1_000_000 }, curve) fails :no_arc(:too_long)
+}
+
+// Moves each press to every tick from the landing before it to its own, and leaves it out too.
+// The other jumps are pressed anywhere in their windows.
+fn expect_only_windows_get_across(section: Section) {
+  start = section.start.tick
+  presses = section.jumps.map(jump => jump.earliest() + Sim.below(jump.window()))
+  var inputs = List.filled(section.end.tick - start, Input.run)
+  for index, jump in section.jumps { inputs[presses[index] - start] = jump.input() }
+
+  goal = section.hero.pose_at(section.end)
+  var landed: Int = start
+  for index, jump in section.jumps {
+    var others = copy inputs
+    others[presses[index] - start] = :run
+    expect section.replay(others) != goal
+
+    for press in landed..jump.end.tick {
+      var moved = copy others
+      moved[press - start] = jump.input()
+      expect (section.replay(moved) == goal) == (jump.earliest() <= press <= jump.latest)
+    }
+
+    landed = presses[index] + jump.arc.ticks()
+  }
+}
+
+test "a press outside its window misses, among a rhythm's other platforms and ceilings" (
+  small: SmallCourse,
+  sketches: Sketches,
+) {
+  var course = small.course()
+  expect_only_windows_get_across(course.build(tightest_rhythm(course, sketches, _ => {})))
+}
+
+test "it misses in a grown section too" (small: SmallCourse, seed: Int) {
+  var course = small.course(), rng = random.new(seed)
+  expect_only_windows_get_across(course.grow(edit rng))
 }

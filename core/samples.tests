@@ -40,7 +40,12 @@ pub fn SmallCourse.course(self) -> Course {
   widest = Arc(hero, :full, 0).widest_window()
   Course(hero, Curve(List.filled_by(3, index => CurvePoint {
     tick: 5 + 40 * index,
-    difficulty: Difficulty { min_window: min(@windows[index], widest), beat: 1 },
+    difficulty: Difficulty {
+      min_window: min(@windows[index], widest),
+      beat: 1,
+      ceiling_percent: 50,
+      relief: 20,
+    },
   })))
 }
 
