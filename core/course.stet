@@ -4,11 +4,12 @@ import random { Rng }
 
 import ./arc { Arc, NoArc }
 import ./difficulty { Curve }
-import ./layout { Layout, Misfit, keeps_time, keeps_to_curve }
+import ./layout { Layout, Misfit, keeps_to_curve }
 import ./movement { Footing, Hero }
 import ./phrase { EndOfWorld, add_phrase }
 import ./rhythm { Action }
 import ./section { Section }
+import ./timing { follows_rhythm }
 
 pub type Course {
   pub readonly hero: Hero,
@@ -100,6 +101,6 @@ pub spec fn Course.is_continued(self, section: Section, after: Course) -> Bool {
   section.hero == @hero
     and section.start == @end
     and keeps_to_curve(section.jumps, @curve)
-    and keeps_time(section.jumps, section.cues)
+    and follows_rhythm(section.start, section.jumps, section.cues, section.end)
     and after == Course { ..self, end: section.end }
 }

@@ -7,6 +7,7 @@ import ./jump { Jump, ticks_before_press }
 import ./movement { Footing, Hero, Tick }
 import ./rhythm { Action, Cue, Leap }
 import ./section { Section, is_route, run_start, run_up_ticks }
+import ./timing { follows_rhythm }
 
 // Why an action can't come next.
 pub type Misfit =
@@ -38,9 +39,9 @@ pub type Layout {
   pub readonly jumps: List<Jump> = [],
   pub readonly cues: List<Cue> = [],
 }
-  claim is_route(@hero, @start, @jumps)
-    and keeps_to_curve(@jumps, @curve)
-    and keeps_time(@jumps, @cues)
+  claim is_route(@hero, @start, @jumps) and keeps_to_curve(@jumps, @curve)
+  claim follows_rhythm(@start, @jumps, @cues, @end)
+  claim every jump in @jumps { jump.end.tick <= @end.tick }
   claim @end.y == run_start(@start, @jumps, @jumps.size).y
   claim @end.tick >= run_start(@start, @jumps, @jumps.size).tick
   claim @end.tick >= @start.tick + @cues.size
@@ -77,6 +78,8 @@ pub fn Layout.add(edit self, action: Action) fails Misfit {
 fn Layout.fit(self, leap: Leap) -> Jump fails Misfit {
   claim if succeeds {
     result.arc.hero == @hero
+      and result.arc.strength == leap.strength
+      and result.arc.rise() == leap.rise
       and result.tick == @end.tick
       and result.start.y == @end.y
       and result.start.tick >= run_start(@start, @jumps, @jumps.size).tick + run_up_ticks(@hero)
@@ -116,10 +119,4 @@ pub spec fn keeps_to_curve(jumps: [Jump], curve: Curve) -> Bool {
   every jump in jumps {
     curve.allows_window(jump.tick, jump.latest - jump.start.tick + 1)
   }
-}
-
-// Whether the presses are on just the ticks where the rhythm's jumps start.
-pub spec fn keeps_time(jumps: [Jump], cues: [Cue]) -> Bool {
-  jumps.map(jump => jump.tick)
-    == cues.filter(cue => cue.action.move is :jump(_)).map(cue => cue.start.tick)
 }

@@ -1,0 +1,58 @@
+// What it means for a section's jumps and ground to follow its rhythm. Only claims use these terms.
+
+import ./jump { Jump }
+import ./movement { Footing }
+import ./rhythm { Cue }
+import ./section { run_start }
+
+pub spec fn follows_rhythm(start: Footing, jumps: [Jump], cues: [Cue], end: Footing) -> Bool {
+  is_unbroken(start, cues, end)
+    and keeps_time(jumps, cues)
+    and (every cue in cues {
+      every jump in jumps { agrees_with(jump, cue) }
+    })
+    and every cue in cues { is_on_ground(cue.start, start, jumps) }
+}
+
+// Whether the first cue is at start, and each one leads to the next, or the last of them to end.
+spec fn is_unbroken(start: Footing, cues: [Cue], end: Footing) -> Bool {
+  (cues.first()?.start else end) == start and every index, cue in cues {
+    next = cues.get(index + 1)?.start else end
+    rise = if cue.action.move is :jump(leap) { leap.rise } else { 0 }
+    next.tick == cue.start.tick + cue.action.ticks
+      and next.y == cue.start.y + rise
+      and start.tick <= cue.start.tick
+      and next.tick <= end.tick
+  }
+}
+
+// Whether the presses are on just the ticks where the rhythm's jumps start.
+spec fn keeps_time(jumps: [Jump], cues: [Cue]) -> Bool {
+  jumps.map(jump => jump.tick)
+    == cues.filter(cue => cue.action.move is :jump(_)).map(cue => cue.start.tick)
+}
+
+// A jump that's pressed on a cue is the one that it asks for, and lands before the cue is over.
+// Any other has landed before the cue, or is pressed after it.
+spec fn agrees_with(jump: Jump, cue: Cue) -> Bool {
+  cue_end = cue.start.tick + cue.action.ticks
+  if jump.tick == cue.start.tick {
+    cue.action.move is :jump(leap)
+      and jump.arc.strength == leap.strength
+      and jump.start.y == cue.start.y
+      and jump.end.y == cue.start.y + leap.rise
+      and jump.end.tick <= cue_end
+  } else {
+    jump.end.tick <= cue.start.tick or jump.tick >= cue_end
+  }
+}
+
+// Whether footing has the height of the platform that the hero is on at its tick.
+spec fn is_on_ground(footing: Footing, start: Footing, jumps: [Jump]) -> Bool {
+  every index in 0..=jumps.size {
+    landing = run_start(start, jumps, index)
+    footing.tick < landing.tick
+      or (index < jumps.size and footing.tick > jumps[index].tick)
+      or footing.y == landing.y
+  }
+}
