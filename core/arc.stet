@@ -1,6 +1,6 @@
 // The path of one jump through the air, measured from where it takes off.
 
-import ./movement { Hero, Strength }
+import ./movement { Hero, Strength, max_length }
 
 // An arc stores a height for each tick. Without this limit, a hero with almost no gravity would
 // fill the memory. It's over four hours at 60 ticks a second.
@@ -23,7 +23,8 @@ pub type Arc {
   // The height of the feet at takeoff, and then after each tick up to the landing.
   pub readonly heights: List<Int>,
 }
-  claim @heights.size >= 3 and @heights[0] == 0
+  claim 3 <= @heights.size <= max_air_ticks + 1 and @heights[0] == 0
+  claim every at, height in @heights { -at * max_length <= height <= at * max_length }
   claim is_free_flight(@hero, @strength, @heights, @heights.size - 1)
 
   // The last tick would take the feet below the landing, which stops them.
@@ -45,6 +46,7 @@ pub fn Arc.new(hero: Hero, strength: Strength, rise: Int) -> Arc fails NoArc {
       and heights[0] == 0
       and heights[heights.size - 1] == y
     invariant speed == speed_on_tick(hero, strength, heights.size - 1)
+    invariant every at, height in heights { -at * max_length <= height <= at * max_length }
     decreases max_air_ticks - heights.size
 
     if heights.size == max_air_ticks { fail :too_long }
@@ -63,7 +65,11 @@ pub fn Arc.ticks(self) -> Int { @heights.size - 1 }
 
 pub fn Arc.rise(self) -> Int { @heights[@ticks()] }
 
-pub fn Arc.peak(self) -> Int { @heights.max() else panic("an arc has heights") }
+pub fn Arc.peak(self) -> Int {
+  claim @heights.has(result) and every height in @heights { height <= result }
+
+  @heights.max() else panic("an arc has heights")
+}
 
 // The height this many ticks after the press. The hero runs level before the arc and after it.
 pub fn Arc.height_after(self, ticks: Int) -> Int { @heights[ticks.clamp(0, @ticks())] }

@@ -1,14 +1,22 @@
 // Ceilings, which hang just above the hero's route.
 
+part proofs/ceilings
+
+import ./jump { ground_is_clear, sky_is_clear }
 import ./movement { Rect }
 import ./rhythm { Cue }
-import ./section { Piece, Section, slab_thickness }
+import ./section { Piece, Section, jumps_are_in_order, run_is_clear_of, run_start, slab_thickness }
+import ./timing { follows_rhythm }
 
 // Puts a ceiling over each of the section's actions that asks for one.
 pub fn add_ceilings(edit section: Section) {
+  proved require follows_rhythm(section.start, section.jumps, section.cues, section.end)
   claim section.has_same_route(old section)
+  claim never panics
 
   for index in 0..section.cues.size {
+    invariant section.has_same_route(old section)
+
     rect = ceiling_over(section, section.cues[index]) else continue
     section.place(Piece { kind: :ceiling, rect }) catch _ {
       panic("a ceiling is shaped to clear the route")
@@ -17,10 +25,16 @@ pub fn add_ceilings(edit section: Section) {
 }
 
 fn ceiling_over(section: Section, cue: Cue) -> Rect? {
+  proved require follows_rhythm(section.start, section.jumps, section.cues, section.end)
+  proved require section.cues.has(cue)
+  claim if result is some(rect) { section.spans(rect) and section.is_clear_of(rect) }
+
   if not cue.action.has_ceiling { return none }
   hero = section.hero
   left = hero.x_at(cue.start.tick)
   var right = hero.x_at(cue.start.tick + cue.action.ticks), highest_feet: Int = cue.start.y
+
+  proof jumps_are_in_order(section)
 
   // This is the cue's own jump, or else the one that its run leads up to.
   upcoming = section.jumps.partition_point(jump => jump.tick < cue.start.tick)
@@ -37,5 +51,7 @@ fn ceiling_over(section: Section, cue: Cue) -> Rect? {
   if right <= left { return none }
   headroom = hero.height / 4
   bottom = highest_feet + hero.height + headroom
-  Rect { left, right, bottom, top: bottom + slab_thickness(hero) }
+  rect = Rect { left, right, bottom, top: bottom + slab_thickness(hero) }
+  proof ceiling_is_clear(section, cue, upcoming, rect)
+  rect
 }

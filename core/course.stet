@@ -67,6 +67,8 @@ pub fn Course.grow(edit self, edit rng: Rng) -> Section fails EndOfWorld uses no
 
 // Makes the next section from a rhythm of your own.
 pub fn Course.build(edit self, rhythm: [Action]) -> Section fails BadRhythm {
+  claim never panics
+  claim terminates
   claim if succeeds { (old self).is_continued(result, self) } else { self == old self }
 
   // The actions follow one another, just as they were written.

@@ -111,6 +111,11 @@ pub spec fn Jump.is_clear_of(self, rect: Rect) -> Bool {
   }
 }
 
+// Whether the hero's head stays below rect, even at the peak.
+pub spec fn Jump.is_under(self, rect: Rect) -> Bool {
+  every height in @arc.heights { @start.y + height + @arc.hero.height <= rect.bottom }
+}
+
 // Whether pose is where a press puts the hero at this tick.
 pub spec fn Jump.has_pose(self, press: Int, tick: Int, pose: Pose) -> Bool {
   pose.x == tick * @arc.hero.run_speed
@@ -139,6 +144,12 @@ pub proof fn ground_is_clear(jump: Jump, rect: Rect) {
     or (rect.left >= jump.landing_edge() and rect.top <= jump.end.y)
     or rect.left >= jump.right()
 
+  claim jump.is_clear_of(rect)
+}
+
+// Nor does one hit what's above its head at the peak.
+pub proof fn sky_is_clear(jump: Jump, rect: Rect) {
+  require jump.is_under(rect)
   claim jump.is_clear_of(rect)
 }
 

@@ -285,7 +285,7 @@ pub spec fn Section.is_clear_of(self, rect: Rect) -> Bool {
     and every index in 0..=@jumps.size { run_is_clear_of(@hero, @start, @end, @jumps, index, rect) }
 }
 
-spec fn run_is_clear_of(
+internal spec fn run_is_clear_of(
   hero: Hero,
   start: Footing,
   end: Footing,

@@ -44,7 +44,7 @@ proof fn run_up_covers_body(hero: Hero, from: Tick, to: Tick) {
   claim from < to and hero.x_at(from) <= hero.x_at(to) - hero.width
 }
 
-proof fn jumps_are_in_order(section: Section) {
+internal proof fn jumps_are_in_order(section: Section) {
   spec jumps = section.jumps
 
   claim every index, jump in jumps {

@@ -1,0 +1,50 @@
+// Why a ceiling is never in the hero's way.
+
+part of ceilings
+
+// Rect is within the cue's ticks, above the hero's head, and clear of the first jump that isn't
+// pressed before the cue. Every other jump is then wholly to one side of it.
+proof fn ceiling_is_clear(section: Section, cue: Cue, upcoming: Size, rect: Rect) {
+  spec hero = section.hero
+  spec jumps = section.jumps
+
+  require follows_rhythm(section.start, jumps, section.cues, section.end) and section.cues.has(cue)
+  require upcoming <= jumps.size
+    and every index, jump in jumps { (index < upcoming) == (jump.tick < cue.start.tick) }
+  require rect.left == cue.start.tick * hero.run_speed and rect.bottom >= cue.start.y + hero.height
+  require if jumps.get(upcoming) is some(jump) {
+    rect.right <= jump.left() or (rect.right <= jump.right() and jump.is_under(rect))
+  }
+
+  claim section.is_clear_of(rect)
+
+  jumps_are_in_order(section)
+  prove every index in 0..upcoming { jumps[index].end.tick <= cue.start.tick }
+  prove every index, jump in jumps { jump.is_clear_of(rect) } by {
+    if index < upcoming {
+      prove jump.right() <= rect.left
+    } else if index > upcoming {
+      prove rect.right <= jump.left()
+    }
+
+    if index == upcoming and jump.is_under(rect) {
+      sky_is_clear(jump, rect)
+    } else {
+      ground_is_clear(jump, rect)
+    }
+  }
+
+  prove run_start(section.start, jumps, upcoming).y == cue.start.y
+  prove every index in 0..=jumps.size {
+    run_is_clear_of(hero, section.start, section.end, jumps, index, rect)
+  } by {
+    if index < upcoming {
+      prove jumps[index].start.tick * hero.run_speed <= rect.left
+    } else if index > upcoming + 1 or (index > upcoming and not jumps[upcoming].is_under(rect)) {
+      prove rect.right <= jumps[index - 1].left()
+      prove rect.right <= jumps[index - 1].end.tick * hero.run_speed - hero.width
+    } else if index > upcoming {
+      prove rect.bottom >= jumps[upcoming].end.y + hero.height
+    }
+  }
+}
