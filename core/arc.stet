@@ -1,5 +1,7 @@
 // The path of one jump through the air, measured from where it takes off.
 
+part proofs/arc
+
 import ./movement { Hero, Strength, max_length }
 
 // An arc stores a height for each tick. Without this limit, a hero with almost no gravity would
@@ -35,6 +37,9 @@ pub type Arc {
 
 // Works out a jump that lands `rise` above its takeoff, or below it if that's negative.
 pub fn Arc.new(hero: Hero, strength: Strength, rise: Int) -> Arc fails NoArc {
+  claim never panics
+  claim terminates
+  claim succeeds == can_land(hero, strength, rise)
   claim if succeeds {
     result.hero == hero and result.strength == strength and result.rise() == rise
   }
@@ -47,12 +52,21 @@ pub fn Arc.new(hero: Hero, strength: Strength, rise: Int) -> Arc fails NoArc {
       and heights[heights.size - 1] == y
     invariant speed == speed_on_tick(hero, strength, heights.size - 1)
     invariant every at, height in heights { -at * max_length <= height <= at * max_length }
+    invariant y == free_height(hero, strength, heights.size - 1)
+    invariant y >= rise
+      or every ticks in 0..heights.size { free_height(hero, strength, ticks) < rise }
     decreases max_air_ticks - heights.size
 
     if heights.size == max_air_ticks { fail :too_long }
     y += speed
     heights.push(y)
     speed = max(speed - hero.gravity, -hero.max_fall_speed)
+  }
+
+  prove every ticks in heights.size..=max_air_ticks {
+    free_height(hero, strength, ticks) < rise
+  } by {
+    keeps_falling(hero, strength, heights.size, ticks)
   }
 
   if y < rise { fail :too_high }
@@ -78,7 +92,8 @@ pub fn Arc.height_after(self, ticks: Int) -> Int { @heights[ticks.clamp(0, @tick
 // ticks above the platform that it leaves, and the latest spends the last ones above the other.
 // A wider window also means a narrower gap, which mustn't be one that needs no jump at all.
 pub fn Arc.widest_window(self) -> Int {
-  claim result >= 1 and @allows_window(result)
+  claim result >= 1 and @allows_window(result) and @needs_jump(result)
+  claim not (@allows_window(result + 1) and @needs_jump(result + 1))
 
   airborne = @heights[..@ticks()]
   above_takeoff = airborne.find_where(height => height < 0) else airborne.size
@@ -90,10 +105,14 @@ pub fn Arc.widest_window(self) -> Int {
 // How long a hero that ran off the edge would take to drop below the landing.
 fn Arc.ticks_to_fall(self) -> Int {
   claim 0 <= result < @ticks()
+  claim fall_height(@hero, result) < @rise()
+  claim result == 0 or fall_height(@hero, result - 1) >= @rise()
 
   var ticks = 0, y = 0
   while y >= @rise() {
     invariant 0 <= ticks < @ticks() and y < @heights[ticks + 1]
+    invariant y == fall_height(@hero, ticks)
+    invariant ticks == 0 or fall_height(@hero, ticks - 1) >= @rise()
     decreases @ticks() - ticks
 
     ticks += 1
@@ -101,6 +120,31 @@ fn Arc.ticks_to_fall(self) -> Int {
   }
 
   ticks
+}
+
+// The terms that claims use.
+
+// Whether the jump gets as high as rise, and falls below it within the limit.
+pub spec fn can_land(hero: Hero, strength: Strength, rise: Int) -> Bool {
+  free_height(hero, strength, max_air_ticks) < rise
+    and any ticks in 0..max_air_ticks { free_height(hero, strength, ticks) >= rise }
+}
+
+// The height of the feet this many ticks after a press, if there's nothing to land on.
+spec fn free_height(hero: Hero, strength: Strength, ticks: Int) -> Int {
+  if ticks <= 0 { return 0 }
+  free_height(hero, strength, ticks - 1) + speed_on_tick(hero, strength, ticks - 1)
+}
+
+// The same, this many ticks after running off an edge.
+spec fn fall_height(hero: Hero, ticks: Int) -> Int {
+  if ticks <= 0 { return 0 }
+  fall_height(hero, ticks - 1) - min(ticks * hero.gravity, hero.max_fall_speed)
+}
+
+// Whether a hero that ran off the edge of this window's gap would fall below the landing.
+spec fn Arc.needs_jump(self, window: Int) -> Bool {
+  fall_height(@hero, @heights.size - 1 - window) < @heights[@heights.size - 1]
 }
 
 pub spec fn Arc.allows_window(self, window: Int) -> Bool {
