@@ -92,6 +92,8 @@ pub fn Arc.height_after(self, ticks: Int) -> Int { @heights[ticks.clamp(0, @tick
 // ticks above the platform that it leaves, and the latest spends the last ones above the other.
 // A wider window also means a narrower gap, which mustn't be one that needs no jump at all.
 pub fn Arc.widest_window(self) -> Int {
+  claim never panics
+  claim terminates
   claim result >= 1 and @allows_window(result) and @needs_jump(result)
   claim not (@allows_window(result + 1) and @needs_jump(result + 1))
 

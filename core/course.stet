@@ -4,6 +4,7 @@ import random { Rng }
 
 import ./arc { Arc, NoArc }
 import ./difficulty { Curve }
+import ./fitting { fits, is_playable, landed_after }
 import ./layout { Layout, Misfit, keeps_to_curve }
 import ./movement { Footing, Hero }
 import ./phrase { EndOfWorld, add_phrase }
@@ -17,6 +18,7 @@ pub type Course {
   // Where the next section will start.
   pub readonly end: Footing = Footing { tick: 0, y: 0 },
 }
+  claim is_playable(@hero, @curve) and @end.is_in_reach()
 
 // Why the hero has no jump that suits the curve. `point` is an index into the curve's points.
 pub type Unplayable = no_arc(NoArc) | window_too_narrow(point: Size, widest: Int)
@@ -44,7 +46,12 @@ BadRhythm is Shown {
 
 // The whole curve is checked now, so that a game doesn't find out in the middle of a run.
 pub fn Course.new(hero: Hero, take curve: Curve) -> Course fails Unplayable {
-  claim if succeeds { result.hero == hero and result.curve == old curve }
+  claim never panics
+  claim terminates
+  claim succeeds == is_playable(hero, old curve)
+  claim if succeeds {
+    result.hero == hero and result.curve == old curve and result.end == Footing { tick: 0, y: 0 }
+  }
 
   level = Arc(hero, :full, 0) catch reason { fail :no_arc(reason) }
   widest = level.widest_window()
@@ -71,6 +78,14 @@ pub fn Course.build(edit self, rhythm: [Action]) -> Section fails BadRhythm {
   claim terminates
   claim if succeeds { (old self).is_continued(result, self) } else { self == old self }
 
+  // It refuses only what doesn't fit, and names the first action that doesn't.
+  claim succeeds == (rhythm.size > 0 and (old self).has_room_for(rhythm, rhythm.size))
+  claim if fails :misfit(index, _) {
+    index < rhythm.size
+      and (old self).has_room_for(rhythm, index)
+      and not (old self).has_room_for(rhythm, index + 1)
+  }
+
   // The actions follow one another, just as they were written.
   claim if succeeds {
     result.cues.size == rhythm.size and every index, cue in result.cues {
@@ -83,6 +98,7 @@ pub fn Course.build(edit self, rhythm: [Action]) -> Section fails BadRhythm {
   var layout = Layout(@hero, copy @curve, @end)
   for index, action in rhythm {
     invariant layout.cues.size == index and layout.end.tick == @end.tick + duration(rhythm[..index])
+    invariant @has_room_for(rhythm, index) and layout.landed() == @landed_after(rhythm, index)
     invariant every at, cue in layout.cues {
       cue.action == rhythm[at] and cue.start.tick == @end.tick + duration(rhythm[..at])
     }
@@ -97,6 +113,20 @@ pub fn Course.build(edit self, rhythm: [Action]) -> Section fails BadRhythm {
 // The terms that claims use.
 
 spec fn duration(rhythm: [Action]) -> Int { rhythm.sum(action => action.ticks) }
+
+// Whether each of the rhythm's first `count` actions fits after those before it.
+spec fn Course.has_room_for(self, rhythm: [Action], count: Int) -> Bool {
+  every index, action in rhythm {
+    tick = @end.tick + duration(rhythm[..index])
+    index >= count or fits(@hero, @curve, action, tick, @landed_after(rhythm, index))
+  }
+}
+
+spec fn Course.landed_after(self, rhythm: [Action], count: Int) -> Int {
+  action = rhythm.get(count - 1) else return @end.tick
+  tick = @end.tick + duration(rhythm[..count - 1])
+  landed_after(@hero, @curve, action, tick, @landed_after(rhythm, count - 1))
+}
 
 // Whether section carries on from this course, within its rules, and leaves it as `after`.
 pub spec fn Course.is_continued(self, section: Section, after: Course) -> Bool {

@@ -57,6 +57,7 @@ pub fn Curve.steady(difficulty: Difficulty) -> Curve {
 }
 
 pub fn Curve.at(self, tick: Tick) -> Difficulty {
+  claim never panics
   claim every window: Int {
     @allows_window(tick, window) == (window >= result.min_window)
   }

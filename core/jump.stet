@@ -1,7 +1,7 @@
 // A jump at its place in a course: when to press, and where the edges of its gap have to be.
 
 import ./arc { Arc, speed_on_tick }
-import ./movement { Footing, Height, Input, Pose, Rect, Tick }
+import ./movement { Footing, Height, Input, Pose, Rect, Tick, max_tick }
 
 pub type Jump {
   pub readonly arc: Arc,
@@ -28,6 +28,9 @@ pub fn ticks_before_press(window: Int) -> Int {
 // Returns none if the jump would end outside the range of a Footing.
 internal fn Jump.new(take arc: Arc, start: Footing, window: Int) -> Jump? {
   require 1 <= window <= arc.widest_window()
+  claim (result is none)
+    == (start.tick + window - 1 + (old arc).ticks() > max_tick
+      or Height.of(start.y + (old arc).rise()) is none)
   claim if result is some(jump) {
     jump.arc == old arc
       and jump.start == start

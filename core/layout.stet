@@ -3,6 +3,7 @@
 import ./arc { Arc, NoArc }
 import ./ceilings { add_ceilings }
 import ./difficulty { Curve, Difficulty }
+import ./fitting { fits, landed_after }
 import ./jump { Jump, ticks_before_press }
 import ./movement { Footing, Hero, Tick }
 import ./rhythm { Action, Cue, Leap }
@@ -44,9 +45,11 @@ pub type Layout {
   claim every jump in @jumps { jump.end.tick <= @end.tick }
   claim @end.y == run_start(@start, @jumps, @jumps.size).y
   claim @end.tick >= run_start(@start, @jumps, @jumps.size).tick
-  claim @end.tick >= @start.tick + @cues.size
+  claim @end.tick >= @start.tick + @cues.size and @end.is_in_reach()
 
 pub fn Layout.new(hero: Hero, take curve: Curve, start: Footing) -> Layout {
+  proved require start.is_in_reach()
+
   Layout { hero, curve, start, end: start }
 }
 
@@ -55,10 +58,12 @@ pub fn Layout.difficulty(self) -> Difficulty { @curve.at(@start.tick) }
 
 pub fn Layout.add(edit self, action: Action) fails Misfit {
   claim @has_same_setting(old self)
+  claim succeeds == fits(@hero, @curve, action, old @end.tick, (old self).landed())
   claim if fails { self == old self }
   claim if succeeds {
     @cues == old @cues + [Cue { start: old @end, action }]
       and @end.tick == old @end.tick + action.ticks
+      and @landed() == landed_after(@hero, @curve, action, old @end.tick, (old self).landed())
   }
 
   cue = Cue { start: @end, action }
@@ -109,6 +114,9 @@ pub fn Layout.finish(self) -> Section {
 }
 
 // The terms that claims use.
+
+// The tick since which the hero is sure to have been on the ground.
+pub spec fn Layout.landed(self) -> Int { run_start(@start, @jumps, @jumps.size).tick }
 
 pub spec fn Layout.has_same_setting(self, other: Layout) -> Bool {
   @hero == other.hero and @curve == other.curve and @start == other.start

@@ -124,6 +124,10 @@ pub fn Rect.overlaps(self, other: Rect) -> Bool {
 
 // The terms that claims use.
 
+// Whether the hero could have climbed or fallen to footing by its tick. So the ticks always run out
+// before the heights do.
+pub spec fn Footing.is_in_reach(self) -> Bool { -@tick * max_length <= @y <= @tick * max_length }
+
 pub spec fn Pose.is_standing(self, y: Int) -> Bool {
   @y == y and @vertical_speed == 0 and @is_grounded
 }

@@ -1,0 +1,43 @@
+// What it means for a curve or a rhythm to fit a hero. Only claims use these terms.
+
+import ./arc { Arc }
+import ./difficulty { Curve }
+import ./movement { Hero, Strength, Tick, max_tick }
+import ./rhythm { Action, Leap }
+
+// Whether a full, level jump has room for every window that the curve asks for.
+pub spec fn is_playable(hero: Hero, curve: Curve) -> Bool {
+  every point in curve.points { point.difficulty.min_window <= widest_window(hero, :full, 0) }
+}
+
+// Whether action can start at this tick, when the hero has been on the ground since `landed`.
+pub spec fn fits(hero: Hero, curve: Curve, action: Action, tick: Int, landed: Int) -> Bool {
+  if tick < 0 or tick + action.ticks > max_tick { return false }
+  :jump(leap) = action.move else return true
+  window = window_for(hero, curve, leap, tick)
+  run_up = tick - (window - 1) / 2 - landed
+  window >= curve.at(tick).min_window
+    and run_up * hero.run_speed >= hero.width
+    and landed_after(hero, curve, action, tick, landed) <= tick + action.ticks
+}
+
+// The tick since which the hero is sure to have been on the ground, once action is over.
+pub spec fn landed_after(hero: Hero, curve: Curve, action: Action, tick: Int, landed: Int) -> Int {
+  if not (0 <= tick <= max_tick) { return landed }
+  :jump(leap) = action.move else return landed
+  tick + window_for(hero, curve, leap, tick) / 2 + air_ticks(hero, leap.strength, leap.rise)
+}
+
+spec fn window_for(hero: Hero, curve: Curve, leap: Leap, tick: Tick) -> Int {
+  min(curve.at(tick).min_window + leap.extra_slack, widest_window(hero, leap.strength, leap.rise))
+}
+
+// These two are 0 for a jump that has no arc.
+
+pub spec fn widest_window(hero: Hero, strength: Strength, rise: Int) -> Int {
+  if Arc(hero, strength, rise) returns arc { arc.widest_window() } else { 0 }
+}
+
+spec fn air_ticks(hero: Hero, strength: Strength, rise: Int) -> Int {
+  if Arc(hero, strength, rise) returns arc { arc.ticks() } else { 0 }
+}
