@@ -6,8 +6,8 @@ import ./arc { Arc, NoArc }
 import ./difficulty { Curve }
 import ./fitting { fits, is_playable, landed_after }
 import ./layout { Layout, Misfit, keeps_to_curve }
-import ./movement { Footing, Hero }
-import ./phrase { EndOfWorld, add_phrase }
+import ./movement { Footing, Hero, max_tick }
+import ./phrase { EndOfWorld, add_phrase, longest_phrase }
 import ./rhythm { Action }
 import ./section { Section }
 import ./timing { follows_rhythm }
@@ -64,6 +64,11 @@ pub fn Course.new(hero: Hero, take curve: Curve) -> Course fails Unplayable {
 
 // Makes the next section from a random phrase, which ends in a rest.
 pub fn Course.grow(edit self, edit rng: Rng) -> Section fails EndOfWorld uses nothing {
+  // It never gets stuck: only the last tick can stop it.
+  claim never panics
+  claim terminates
+  claim succeeds or old @end.tick + longest_phrase(@hero, @curve.at(old @end.tick).beat) > max_tick
+
   claim if succeeds { (old self).is_continued(result, self) } else { self == old self }
 
   var layout = Layout(@hero, copy @curve, @end)

@@ -58,6 +58,7 @@ pub fn Curve.steady(difficulty: Difficulty) -> Curve {
 
 pub fn Curve.at(self, tick: Tick) -> Difficulty {
   claim never panics
+  claim any point in @points { result.min_window <= point.difficulty.min_window }
   claim every window: Int {
     @allows_window(tick, window) == (window >= result.min_window)
   }

@@ -1,11 +1,11 @@
 // Lays a rhythm out on the ground, an action at a time.
 
-import ./arc { Arc, NoArc }
+import ./arc { Arc, NoArc, max_air_ticks }
 import ./ceilings { add_ceilings }
 import ./difficulty { Curve, Difficulty }
-import ./fitting { fits, landed_after }
+import ./fitting { fits, is_playable, landed_after }
 import ./jump { Jump, ticks_before_press }
-import ./movement { Footing, Hero, Tick }
+import ./movement { Footing, Hero, Tick, max_tick }
 import ./rhythm { Action, Cue, Leap }
 import ./section { Section, is_route, run_start, run_up_ticks }
 import ./timing { follows_rhythm }
@@ -40,6 +40,7 @@ pub type Layout {
   pub readonly jumps: List<Jump> = [],
   pub readonly cues: List<Cue> = [],
 }
+  claim is_playable(@hero, @curve)
   claim is_route(@hero, @start, @jumps) and keeps_to_curve(@jumps, @curve)
   claim follows_rhythm(@start, @jumps, @cues, @end)
   claim every jump in @jumps { jump.end.tick <= @end.tick }
@@ -48,7 +49,7 @@ pub type Layout {
   claim @end.tick >= @start.tick + @cues.size and @end.is_in_reach()
 
 pub fn Layout.new(hero: Hero, take curve: Curve, start: Footing) -> Layout {
-  proved require start.is_in_reach()
+  proved require is_playable(hero, curve) and start.is_in_reach()
 
   Layout { hero, curve, start, end: start }
 }
@@ -60,6 +61,7 @@ pub fn Layout.add(edit self, action: Action) fails Misfit {
   claim @has_same_setting(old self)
   claim succeeds == fits(@hero, @curve, action, old @end.tick, (old self).landed())
   claim if fails { self == old self }
+  claim if fails Misfit(misfit) { @is_mendable(action, misfit) }
   claim if succeeds {
     @cues == old @cues + [Cue { start: old @end, action }]
       and @end.tick == old @end.tick + action.ticks
@@ -117,6 +119,23 @@ pub fn Layout.finish(self) -> Section {
 
 // The tick since which the hero is sure to have been on the ground.
 pub spec fn Layout.landed(self) -> Int { run_start(@start, @jumps, @jumps.size).tick }
+
+// The most ticks from a press until the hero is sure to have landed: half a window, and an arc.
+pub const max_jump_ticks = max_air_ticks / 2 + max_air_ticks
+
+// What a refusal means to a caller that mends the action and offers it again. A full, level jump
+// always has room, a refusal that asks for time asks for a limited amount, and the world only ends
+// near the last tick.
+pub spec fn Layout.is_mendable(self, action: Action, misfit: Misfit) -> Bool {
+  match misfit {
+    :no_arc(_) | :window_too_narrow(_) =>
+      action.move is :jump(leap) and (leap.rise != 0 or leap.strength == :hop)
+    :short_run_up(missing) =>
+      1 <= missing <= @landed() + run_up_ticks(@hero) + max_air_ticks / 2 - @end.tick
+    :still_in_air(missing) => 1 <= missing <= max_jump_ticks - action.ticks
+    :end_of_world => @end.tick + max(action.ticks, max_jump_ticks) > max_tick
+  }
+}
 
 pub spec fn Layout.has_same_setting(self, other: Layout) -> Bool {
   @hero == other.hero and @curve == other.curve and @start == other.start

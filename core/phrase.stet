@@ -3,11 +3,12 @@
 
 import random { Rng }
 
-import ./arc { Arc }
+import ./arc { Arc, hop_lands_too, max_air_ticks }
 import ./difficulty { Difficulty, Percent, Ticks }
-import ./layout { Layout }
-import ./movement { Strength }
+import ./layout { Layout, max_jump_ticks }
+import ./movement { Hero, Strength, max_tick }
 import ./rhythm { Action, Leap, Move }
+import ./section { run_up_ticks }
 
 // The course has reached the last tick or height that a Footing can hold.
 pub data EndOfWorld {}
@@ -17,29 +18,49 @@ EndOfWorld is Shown {
 }
 
 // An action before it's fitted to a hero, a beat and the ground so far.
-data Note { shape: Shape, beats: Int, has_ceiling: Bool = false }
+data Note { shape: Shape, beats: Beats, has_ceiling: Bool = false }
+  where not (has_ceiling and shape is :rest)
 
-// A slope is the rise, as a percentage of the jump's peak. Leeway is how much extra slack it gets.
-type Shape = run | jump(strength: Strength, slope: Int, leeway: Percent) | rest
+type Beats = Int where 1 <= it <= 3
+
+// A jump's rise, as a percentage of its peak.
+type Slope = Int where -100 <= it <= 100
+
+// Leeway is how much extra slack a jump gets.
+type Shape = run | jump(strength: Strength, slope: Slope, leeway: Percent) | rest
 
 type Variation = repeat | invert | reverse | contrast
 
-const slopes = [-60, -30, 0, 0, 30, 60]
+const slopes: [Slope; 6] = [-60, -30, 0, 0, 30, 60]
 const leeways: [Percent; 4] = [0, 0, 25, 50]
 
 pub fn add_phrase(edit layout: Layout, edit rng: Rng) fails EndOfWorld {
-  claim layout.has_same_setting(old layout)
-  claim if succeeds { not layout.cues.is_empty() }
+  spec before = old layout
+  spec beat = before.difficulty().beat
+  spec limit = before.end.tick + longest_phrase(before.hero, beat)
 
-  for note in compose(layout.difficulty(), edit rng) { add_note(edit layout, note) }
+  claim layout.has_same_setting(before)
+  claim if succeeds { not layout.cues.is_empty() }
+  claim if succeeds { layout.end.tick <= limit } else { limit > max_tick }
+
+  for index, note in compose(layout.difficulty(), edit rng) {
+    invariant layout.has_same_setting(before)
+    invariant layout.end.tick <= before.end.tick + index * longest_note(layout.hero, beat)
+
+    add_note(edit layout, note)
+  }
 
   add_note(edit layout, Note { shape: :rest, beats: rng.between(2, 3) })
 }
 
 fn compose(difficulty: Difficulty, edit rng: Rng) -> List<Note> {
+  claim result.size <= 12
+
   motif = random_motif(difficulty, edit rng)
   var notes = copy motif
-  for _ in 0..rng.between(1, 2) {
+  for done in 0..rng.between(1, 2) {
+    invariant notes.size <= 4 + 4 * done
+
     notes += match Variation.all[rng.below(Variation.all.size)] {
       :repeat => copy motif
       :invert => motif.map(inverted)
@@ -52,6 +73,8 @@ fn compose(difficulty: Difficulty, edit rng: Rng) -> List<Note> {
 }
 
 fn random_motif(difficulty: Difficulty, edit rng: Rng) -> List<Note> {
+  claim result.size <= 4
+
   size = rng.between(2, 4)
 
   // A motif of nothing but runs is dull, so one note is a jump unless the difficulty wants none.
@@ -89,8 +112,14 @@ fn inverted(note: Note) -> Note {
 
 // Offers the note to the layout, and mends whatever doesn't fit until it's accepted.
 fn add_note(edit layout: Layout, note: Note) fails EndOfWorld {
-  claim layout.has_same_setting(old layout)
+  spec before = old layout
+  spec limit = before.end.tick + longest_note(before.hero, before.difficulty().beat)
+
+  claim never panics
+  claim terminates
+  claim layout.has_same_setting(before)
   claim if succeeds { not layout.cues.is_empty() }
+  claim if succeeds { layout.end.tick <= limit } else { limit > max_tick }
 
   // A phrase keeps the beat that it began with.
   beat = layout.difficulty().beat
@@ -101,6 +130,12 @@ fn add_note(edit layout: Layout, note: Note) fails EndOfWorld {
   }
 
   loop {
+    invariant layout.has_same_setting(before) and layout.landed() == before.landed()
+    invariant action.ticks <= max_jump_ticks + 3 * beat
+    invariant layout.end.tick
+      <= before.end.tick + run_up_ticks(layout.hero) + max_air_ticks / 2 + beat
+    decreases (ways_to_ease(action.move), max_tick - action.ticks, max_tick - layout.end.tick)
+
     layout.add(action) catch misfit {
       match misfit {
         :no_arc(_) | :window_too_narrow(_) => action.move = easier(action.move)
@@ -132,6 +167,7 @@ fn move_for(shape: Shape, layout: Layout) -> Move {
       hero = layout.hero
       difficulty = layout.difficulty()
       strength = if hero.hop_speed < hero.jump_speed { wanted } else { Strength.full }
+      proof hop_lands_too(hero, strength)
       level = Arc(hero, strength, 0) catch _ { panic("a course's hero can make a level jump") }
       rise = steered(level.peak() * slope / 100, layout.end.y, difficulty.relief)
 
@@ -155,9 +191,27 @@ fn steered(rise: Int, y: Int, relief: Int) -> Int {
 // Each call comes closer to a full, level jump, which Course.new has checked against the whole
 // curve.
 fn easier(move: Move) -> Move {
+  proved require ways_to_ease(move) > 0
+  claim ways_to_ease(result) < ways_to_ease(move)
+
   match move {
     :jump(leap) if leap.rise != 0 => :jump(Leap { ..leap, rise: leap.rise / 2 })
     :jump(leap) if leap.strength == :hop => :jump(Leap { ..leap, strength: :full })
     else => panic("a run, a rest and a full, level jump suit any difficulty on the curve")
   }
+}
+
+// The terms that claims use.
+
+// The most ticks that a phrase can take. It has up to three motifs of four notes, and a rest.
+pub spec fn longest_phrase(hero: Hero, beat: Int) -> Int { 13 * longest_note(hero, beat) }
+
+// A note takes a run-up, a window, an arc and its own beats. Rounding up adds one more beat.
+spec fn longest_note(hero: Hero, beat: Int) -> Int {
+  run_up_ticks(hero) + 2 * max_air_ticks + 4 * beat
+}
+
+spec fn ways_to_ease(move: Move) -> Int {
+  :jump(leap) = move else return 0
+  max(leap.rise, -leap.rise) + if leap.strength == :hop { 1 } else { 0 }
 }
