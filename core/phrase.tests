@@ -1,6 +1,7 @@
+import sim
 import ./course { Course }
 import ./difficulty { Curve, CurvePoint }
-import ./movement { Hero, max_length, max_tick }
+import ./movement { Footing, Hero, max_length, max_tick }
 import ./samples { Small, SmallHero, frog }
 import ./section { Section }
 
@@ -58,6 +59,122 @@ test "any hero can cross whatever grows, within the difficulty" (
     expect section.cues.all(cue => cue.action.ticks % curve.at(section.start.tick).beat == 0)
     expect section.cues.last()?.action.move == :rest
   }
+}
+
+type Digit = Int where 1 <= it <= 10
+type Exponent = Int where 0 <= it <= 8
+
+// A number of any size from 1 to max_length.
+data Magnitude { digit: Digit, exponent: Exponent }
+
+fn Magnitude.value(self) -> Int { @digit * 10.pow(@exponent) }
+
+// Any size of hero, with jumps and run-ups that are short enough to replay.
+fn hero_of(numbers: [Magnitude; 7]) -> Hero {
+  n = numbers.map(number => number.value())
+  jump_speed = max(n[0], n[1])
+  Hero {
+    jump_speed,
+    hop_speed: min(n[0], n[1]),
+    gravity: max(n[2], jump_speed / 30),
+    max_fall_speed: max(n[3], jump_speed / 4),
+    run_speed: n[4],
+    width: min(n[5], 50 * n[4]),
+    height: n[6],
+  }
+}
+
+// A difficulty whose window is a share of the hero's widest, and whose relief may be 0.
+data Setting { window: Percent, beat: Small, jumps: Percent, ceilings: Percent, relief: Magnitude? }
+
+test "a long course grows for a hero of any size, as its window and relief swing about" (
+  numbers: [Magnitude; 7],
+  settings: [Setting; 4],
+  seed: Int,
+) {
+  hero = hero_of(numbers)
+  widest = Arc(hero, :full, 0).widest_window()
+  curve = Curve(List.filled_by(8, index => {
+    setting = settings[index % 4]
+    CurvePoint {
+      tick: 100 * index * index,
+      difficulty: Difficulty {
+        min_window: max(widest * setting.window / 100, 1),
+        beat: setting.beat,
+        jump_percent: setting.jumps,
+        ceiling_percent: setting.ceilings,
+        relief: setting.relief?.value() else 0,
+      },
+    }
+  }))
+
+  var pose = hero.pose_at(Footing { tick: 0, y: 0 })
+  for section in grown(hero, curve, seed, 30) {
+    solids = section.solids()
+    for input in section.inputs() { pose = hero.step(solids, pose, input) else panic("crashed") }
+    expect pose == hero.pose_at(section.end)
+
+    // If the relief has shrunk, the ground may start above it, but doesn't go higher.
+    difficulty = curve.at(section.start.tick)
+    highest = max(section.start.y, difficulty.relief)
+    expect section.platforms().all(platform => 0 <= platform.top <= highest)
+    expect section.jumps.all(jump => jump.window() >= curve.at(jump.tick).min_window)
+    expect section.cues.all(cue => cue.action.ticks % difficulty.beat == 0)
+  }
+}
+
+test "a hero whose level jump is the longest allowed still gets a section" {
+  set_time_limit(120s)
+
+  // It rises for one tick and then sinks slowly, so any drop would be too long.
+  speed = max_air_ticks - 2
+  balloon = Hero {
+    ..frog,
+    jump_speed: speed,
+    hop_speed: speed,
+    gravity: max_length,
+    max_fall_speed: 1,
+  }
+
+  expect Arc(balloon, :full, 0).ticks() == max_air_ticks
+  expect Arc(balloon, :full, -1) fails :too_long
+  expect Course(Hero { ..balloon, jump_speed: speed + 1 }, Curve.steady(busy)) fails :no_arc(
+    :too_long
+  )
+
+  // The ground starts above the relief, so the phrase would like to drop.
+  var course = Course(balloon, Curve.steady(busy)), rng = random.new(1)
+  _ = course.build([Action.run(4), Action.jump(max_air_ticks, rise: 1000)])
+  section = course.grow(edit rng)
+  expect not section.jumps.is_empty() and section.end.y == 1000
+}
+
+test "a phrase is refused only if it would itself pass the last tick" (
+  small: SmallHero,
+  wanted: SmallDifficulty,
+  seed: Int,
+) {
+  hero = small.hero()
+  curve = Curve.steady(wanted.suited_to(hero))
+  ticks = grown(hero, curve, seed, 1)[0].end.tick
+  for room in [ticks, ticks - 1, Sim.below(ticks)] {
+    var course = Course(hero, copy curve), rng = random.new(seed)
+    _ = course.build([Action.rest(max_tick - room)])
+    if room == ticks {
+      expect course.grow(edit rng).end.tick == max_tick
+    } else {
+      expect course.grow(edit rng) fails EndOfWorld {}
+    }
+  }
+}
+
+test "a beat that's too long for a phrase to fit is a failure and not a panic" (seed: Int) {
+  expect grown(
+    frog,
+    Curve.steady(Difficulty { ..busy, beat: max_tick }),
+    seed,
+    1,
+  ) fails EndOfWorld {}
 }
 
 test "a seed always gives the same course, and another seed a different one" {
