@@ -118,3 +118,24 @@ test "it misses in a grown section too" (small: SmallCourse, seed: Int) {
   var course = small.course(), rng = random.new(seed)
   expect_only_windows_get_across(course.grow(edit rng))
 }
+
+test "a refusal's message says what to change" {
+  refusals: List<BadRhythm> = [
+    :empty,
+    :misfit(0, :short_run_up(1)),
+    :misfit(1, :still_in_air(2)),
+    :misfit(2, :window_too_narrow(3)),
+    :misfit(3, :no_arc(:too_high)),
+  ]
+
+  expect refusals.map(refusal => "{refusal}") == [
+    "the rhythm has no actions",
+    "action 0 doesn't fit: the run before the jump is 1 tick too short",
+    "action 1 doesn't fit: the jump ends 2 ticks before the hero is sure to have landed",
+    "action 2 doesn't fit: the difficulty asks for a wider window than this jump's 3 ticks",
+    "action 3 doesn't fit: the hero can't jump that high",
+  ]
+
+  expect "{Unplayable.window_too_narrow(1, 7)}"
+    == "the hero's widest window is 7, and point 1 of the curve asks for more"
+}
