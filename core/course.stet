@@ -45,7 +45,7 @@ BadRhythm is Shown {
 }
 
 // The whole curve is checked now, so that a game doesn't find out in the middle of a run.
-pub fn Course.new(hero: Hero, take curve: Curve) -> Course fails Unplayable {
+pub fn Course.new(hero: Hero, take curve: Curve) -> Course fails Unplayable uses nothing {
   claim never panics
   claim terminates
   claim succeeds == is_playable(hero, old curve)
@@ -78,7 +78,7 @@ pub fn Course.grow(edit self, edit rng: Rng) -> Section fails EndOfWorld uses no
 }
 
 // Makes the next section from a rhythm of your own.
-pub fn Course.build(edit self, rhythm: [Action]) -> Section fails BadRhythm {
+pub fn Course.build(edit self, rhythm: [Action]) -> Section fails BadRhythm uses nothing {
   claim never panics
   claim terminates
   claim if succeeds { (old self).is_continued(result, self) } else { self == old self }

@@ -42,6 +42,8 @@ pub type Curve { pub readonly points: List<CurvePoint> }
   }
 
 pub fn Curve.new(points: [CurvePoint]) -> Curve fails BadCurve {
+  claim succeeds
+    == (points.size > 0 and every at in 1..points.size { points[at - 1].tick < points[at].tick })
   claim if succeeds { result.points == points }
 
   if points.is_empty() { fail :no_points }
