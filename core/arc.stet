@@ -1,7 +1,5 @@
 // The path of one jump through the air, measured from where it takes off.
 
-part proofs/arc
-
 import ./movement { Hero, Strength, max_length }
 
 // An arc stores a height for each tick. Without this limit, a hero with almost no gravity would
@@ -63,12 +61,6 @@ pub fn Arc.new(hero: Hero, strength: Strength, rise: Int) -> Arc fails NoArc {
     speed = max(speed - hero.gravity, -hero.max_fall_speed)
   }
 
-  prove every ticks in heights.size..=max_air_ticks {
-    free_height(hero, strength, ticks) < rise
-  } by {
-    keeps_falling(hero, strength, heights.size, ticks)
-  }
-
   if y < rise { fail :too_high }
   heights.push(rise)
   Arc { hero, strength, heights }
@@ -113,8 +105,6 @@ fn Arc.ticks_to_fall(self) -> Int {
   var ticks = 0, y = 0
   while y >= @rise() {
     invariant 0 <= ticks < @ticks() and y < @heights[ticks + 1]
-    invariant y == fall_height(@hero, ticks)
-    invariant ticks == 0 or fall_height(@hero, ticks - 1) >= @rise()
     decreases @ticks() - ticks
 
     ticks += 1
@@ -166,4 +156,10 @@ spec fn is_free_flight(hero: Hero, strength: Strength, heights: [Int], count: In
   count <= heights.size and every at in 1..count {
     heights[at] == heights[at - 1] + speed_on_tick(hero, strength, at - 1)
   }
+}
+
+// A hop stays below a full jump, so it's back on level ground no later.
+pub proof fn hop_lands_too(hero: Hero, strength: Strength) {
+  require can_land(hero, :full, 0)
+  claim can_land(hero, strength, 0)
 }

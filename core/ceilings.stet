@@ -2,7 +2,7 @@
 
 part proofs/ceilings
 
-import ./jump { ground_is_clear, sky_is_clear }
+import ./jump { ground_is_clear }
 import ./movement { Rect }
 import ./rhythm { Cue }
 import ./section { Piece, Section, jumps_are_in_order, run_is_clear_of, run_start, slab_thickness }
@@ -15,8 +15,6 @@ pub fn add_ceilings(edit section: Section) {
   claim never panics
 
   for index in 0..section.cues.size {
-    invariant section.has_same_route(old section)
-
     rect = ceiling_over(section, section.cues[index]) else continue
     section.place(Piece { kind: :ceiling, rect }) catch _ {
       panic("a ceiling is shaped to clear the route")

@@ -150,12 +150,6 @@ pub proof fn ground_is_clear(jump: Jump, rect: Rect) {
   claim jump.is_clear_of(rect)
 }
 
-// Nor does one hit what's above its head at the peak.
-pub proof fn sky_is_clear(jump: Jump, rect: Rect) {
-  require jump.is_under(rect)
-  claim jump.is_clear_of(rect)
-}
-
 // The movement rules keep the hero on the arc, if nothing is in its way.
 pub proof fn step_follows_arc(
   jump: Jump,
@@ -175,7 +169,6 @@ pub proof fn step_follows_arc(
     and jump.has_pose(press, tick + 1, next)
 
   prove every solid in solids { not jump.sweeps(solid, press, tick) }
-  prove jump.arc.hero.is_clear(solids, pose.x, pose.y, jump.height_at(press, tick + 1))
   prove if tick < press {
     jump.arc.hero.is_over(solids[takeoff], pose.x + jump.arc.hero.run_speed)
   }

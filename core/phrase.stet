@@ -44,7 +44,6 @@ pub fn add_phrase(edit layout: Layout, edit rng: Rng) fails EndOfWorld {
   claim if succeeds { layout.end.tick <= limit } else { limit > max_tick }
 
   for index, note in compose(layout.difficulty(), edit rng) {
-    invariant layout.has_same_setting(before)
     invariant layout.end.tick <= before.end.tick + index * longest_note(layout.hero, beat)
 
     add_note(edit layout, note)

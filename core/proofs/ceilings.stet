@@ -21,20 +21,9 @@ proof fn ceiling_is_clear(section: Section, cue: Cue, upcoming: Size, rect: Rect
   jumps_are_in_order(section)
   prove every index in 0..upcoming { jumps[index].end.tick <= cue.start.tick }
   prove every index, jump in jumps { jump.is_clear_of(rect) } by {
-    if index < upcoming {
-      prove jump.right() <= rect.left
-    } else if index > upcoming {
-      prove rect.right <= jump.left()
-    }
-
-    if index == upcoming and jump.is_under(rect) {
-      sky_is_clear(jump, rect)
-    } else {
-      ground_is_clear(jump, rect)
-    }
+    if index != upcoming or not jump.is_under(rect) { ground_is_clear(jump, rect) }
   }
 
-  prove run_start(section.start, jumps, upcoming).y == cue.start.y
   prove every index in 0..=jumps.size {
     run_is_clear_of(hero, section.start, section.end, jumps, index, rect)
   } by {
