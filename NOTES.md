@@ -4,6 +4,7 @@
 - **Does the hero stand still in a rest?** We took it that an endless runner never stops. So a rest is a breather: level ground under open sky, which the section lists so that a game can use it.
 - **What are "the stated movement rules"?** SPEC.md states none, so README.md does. The hero has a hop and a full jump, each of a fixed strength. Holding a button longer doesn't make a jump higher.
 - **Which arc must a later piece leave clear?** We protect the arc of every press in a jump's window, and not only the supplied one, since otherwise a decoration could narrow the window.
+- **May an endless course run out?** Ticks stop at 4 × 10^9, which is two years at 60 a second, and `grow` then fails with `EndOfWorld`. That's the one limit on rule 5. `Course` accepts a beat or a run-up of billions of ticks, and with one of those even the first phrase may not fit.
 
 ## Rules that must always hold
 1. Replaying the supplied inputs takes my hero to the end, across any number of sections.

@@ -58,7 +58,7 @@ r  J           h        J           r     J           h        J           r    
 |-|-|
 | `Curve(points)`, `Curve.steady(difficulty)` | Says how hard the course is at each tick. Straight lines join the points. |
 | `Course(hero, curve)` | Starts a course at tick 0 and height 0. It fails if the curve ever asks for a wider window than the hero's jump can give. |
-| `course.grow(edit rng)` | Returns the next section, from a random phrase. A course keeps no sections, so drop each when it's behind the hero. |
+| `course.grow(edit rng)` | Returns the next section, from a random phrase. It fails only when the course runs out of ticks. A course keeps no sections, so drop each when it's behind the hero. |
 | `course.build(rhythm)` | Returns the next section, from your own actions. If one doesn't fit, it fails and says which and why. |
 | `section.platforms()`, `.pieces`, `.solids()` | The ground, the ceilings and whatever you've placed, and both together. |
 | `section.inputs()` | One input for each tick: `:run`, `:jump(:hop)` or `:jump(:full)`. |
@@ -80,21 +80,39 @@ The guarantees hold if your game moves its hero like this, which is what `hero.s
 Any other overlap with a solid along the way is a crash, and sharing an edge isn't an overlap. Well-timed inputs never crash, so your game can treat walls and ceilings more kindly.
 
 ## What's proved
-These are proved for every hero, curve and rhythm, and for any random numbers, of the calls that return.
+These are proved for every hero, curve and rhythm, and for any random numbers.
+
+**Crossing a section**, for the calls that return:
 - Replaying a section's inputs leaves the hero standing at its end, whatever pieces have been placed.
-- So does pressing each jump anywhere in its window, in any combination.
+- So does pressing each jump anywhere within its early and late slack, in any combination.
 - Each section can be joined to the one before it, and their inputs join too, so both of those hold for a whole course.
-- No window is narrower than the curve's `min_window` at the tick of its jump.
-- The supplied presses are on just the ticks where the rhythm's jumps start.
 - A piece is accepted exactly when it's inside the section and clear of every run, and of the arc from every press in every window. A rejected piece changes nothing.
 
-The compiler also checks that `grow` reads nothing but its arguments, so a seed always gives the same course.
+**What `grow` and `build` return:**
+- No window is narrower than the curve's `min_window` at the tick of its jump.
+- The first cue starts where the section does, and each other where the one before it ends, in both time and height. The section ends where its last cue does. From `build`, the cues are your actions, in order.
+- The supplied presses are on just the ticks where the rhythm's jumps start. Each jump has its action's strength and rise, and has landed by the end of that action.
+
+**Not getting stuck:**
+- `Course`, `build` and `grow` always finish and never panic, given enough memory. In particular, the package's own ceilings are never in the way.
+- `Curve` accepts points exactly when there's at least one and their ticks increase.
+- `Course` accepts a hero exactly when its full, level jump takes at most a million ticks and has room for the window at every point of the curve.
+- `build` accepts a rhythm exactly when it isn't empty and every action fits, and otherwise names the first that doesn't. An action has to end by the last tick. A jump also needs an arc that reaches its rise within a million ticks, room for `min_window`, a run-up of the hero's width, and time to land from the latest press.
+- `grow` returns a section whenever the course has 13 × (2,000,000 + 4 beats + the ticks that the hero takes to run its own width) ticks left. For the hero above, that's the first 99.3% of the 4 × 10^9.
+- If `grow` or `build` fails, the course is unchanged.
+
+A jump has room for a window if the earliest press clears the takeoff, the latest clears the landing, and running off the edge would drop the hero below the landing.
+
+The compiler also checks that `Course`, `build` and `grow` read nothing but their arguments, so a seed always gives the same course.
 
 ## What's only tested
-- `grow` returns a section until the ticks run out, and `build` refuses only what doesn't fit.
-- A press outside a window misses, so the slack isn't understated and every gap needs its jump. A platform that you place may offer another way across.
+- Nearer the last tick than that, `grow` fails only if its phrase really wouldn't fit.
+- The reason that a refusal gives, and the numbers in it. For `build`, those and each window's exact ticks are compared with a plain model, on generated rhythms.
+- A press outside a window misses, so the slack isn't understated and every gap needs its jump. That's tried among a section's platforms and ceilings, from the landing before each jump to its own. A platform that you place may offer another way across.
 - A piece that's rejected as an obstruction really would change some well-timed replay.
-- `step` follows the rules above in all cases. Its proofs cover flying, landing and never passing through a solid.
-- Each jump has the strength and rise that its action asked for, and phrases keep to the beat and the relief.
+- `step` follows the rules above in all cases. Its proofs cover flying, landing and never passing through a solid, but take the speed in rule 1 from the code.
+- Each action that asks for a ceiling gets one of the right shape, if it has room.
+- Phrases keep to the beat and the relief, and have the jumps and ceilings that the difficulty asks for.
 
-The package's own ceilings go through `place` too, so they're checked on every call. It would panic if one were rejected, as `step` would on a pose so far away that it overflows an Int.
+## What's checked as it runs
+`step`, `replay` and a section's other calls aren't proved free of panics. Their arithmetic is checked on every call, so `step` panics on a pose so far away that it overflows an Int.
