@@ -1,7 +1,7 @@
 import sim
 import ./course { Course }
 import ./difficulty { Curve, CurvePoint }
-import ./movement { Footing, Hero, max_length, max_tick }
+import ./movement { Footing, Hero, Rect, max_length, max_tick }
 import ./samples { Small, SmallHero, frog }
 import ./section { Section }
 
@@ -200,6 +200,13 @@ test "phrases use every kind of jump, and ceilings" {
 test "a chance of 0 means never" {
   calm = Difficulty { ..busy, jump_percent: 0, ceiling_percent: 0 }
   expect grown(frog, Curve.steady(calm), 1, 50).all(section => section.solids().size == 1)
+}
+
+test "the run-up to a phrase's first jump can have a ceiling" {
+  tunnel = Difficulty { min_window: 2, beat: 12, jump_percent: 100, ceiling_percent: 100 }
+  section = grown(frog, Curve.steady(tunnel), 1, 1)[0]
+  expect section.cues[0].action == Action.run(12, has_ceiling: true)
+  expect section.pieces[0].rect == Rect { left: 0, right: 32, bottom: 10, top: 14 }
 }
 
 test "any other chance of a jump puts one in every phrase" {
