@@ -19,6 +19,11 @@ fn grown(hero: Hero, curve: Curve, seed: Int, count: Int) -> List<Section> {
   sections
 }
 
+fn grown_actions(hero: Hero, difficulty: Difficulty, seed: Int, count: Int) -> List<Action> {
+  grown(hero, Curve.steady(difficulty), seed, count)
+    .flat_map(section => section.cues.map(cue => cue.action))
+}
+
 data SmallDifficulty {
   min_window: Small,
   beat: Small,
@@ -207,6 +212,39 @@ test "the run-up to a phrase's first jump can have a ceiling" {
   section = grown(frog, Curve.steady(tunnel), 1, 1)[0]
   expect section.cues[0].action == Action.run(12, has_ceiling: true)
   expect section.pieces[0].rect == Rect { left: 0, right: 32, bottom: 10, top: 14 }
+}
+
+test "at a chance of 0 or 100, no run or jump has a ceiling, or all of them do" (
+  small: SmallHero,
+  wanted: SmallDifficulty,
+  is_covered: Bool,
+  seed: Int,
+) {
+  hero = small.hero()
+  difficulty = Difficulty {
+    ..wanted.suited_to(hero),
+    ceiling_percent: if is_covered { 100 } else { 0 },
+  }
+
+  for action in grown_actions(hero, difficulty, seed, 4) {
+    expect action.has_ceiling == (is_covered and action.move != :rest)
+  }
+}
+
+test "in between, runs and jumps each get their share of ceilings" {
+  difficulty = Difficulty {
+    ..busy,
+    jump_percent: each(20, 60, 100),
+    ceiling_percent: each(10, 50, 90),
+  }
+
+  actions = grown_actions(frog, difficulty, 1, 1000)
+  runs = actions.filter(action => action.move == :run)
+  jumps = actions.filter(action => action.move is :jump(_))
+  for kind in [runs, jumps] {
+    percent = 100 * kind.count(action => action.has_ceiling) / kind.size
+    expect (percent - difficulty.ceiling_percent).abs() <= 4
+  }
 }
 
 test "any other chance of a jump puts one in every phrase" {
