@@ -19,7 +19,7 @@
 - A jump is pressed on its action's first tick, in the middle of its window. A tick left over goes on the late side.
 - A jump's action has to last until the hero has landed from the latest press. The hero then runs at least its own width before the next window opens, and does the same at the start of a section.
 - `extra_slack` widens a window only as far as the arc has room. If even `min_window` doesn't fit, `build` fails.
-- Where a grown jump doesn't fit, its rise is halved until it's level, and then a hop becomes a full jump. Missing time is added in whole beats.
+- Where a grown jump doesn't fit, its rise is halved until it's level, and then a hop becomes a full jump. Missing time is added in whole beats. A run that's added to lead up to a jump has a ceiling if the jump does.
 - A phrase is a motif of two to four actions, one or two variations, and a rest. Each motif has a jump, unless `jump_percent` is 0.
 - A phrase takes its settings from the tick where it starts, apart from `min_window`. Settings between two points of a curve are rounded up.
 - A hero whose `hop_speed` equals its `jump_speed` gets no hops in grown phrases.

@@ -47,7 +47,7 @@ demo/main.stet draws a course as text. Build it with `stet build demo/main.stet 
     .. | .               .  | ..           .    ..             ..     .
     .  |  .      ..     .   |  ..         .      ..    ....    .       .
    .   |  ..   .. ...   .   |   .         .       .   .    .  .        ..
-  ..   |   .  ..    .  .    |   ..       .        .. .  |  ####         ###############
+==..   |   .  ..    .  .    |   ..       .        .. .  |  ####         ###############
   .    |    . .     ####    |    #########         ###  |
 ###         ###
 r  J           h        J           r     J           h        J           r     ~

@@ -140,8 +140,9 @@ fn add_note(edit layout: Layout, note: Note) fails EndOfWorld {
         :no_arc(_) | :window_too_narrow(_) => action.move = easier(action.move)
         :still_in_air(missing) => action.ticks = in_whole_beats(action.ticks + missing, beat)
         :short_run_up(missing) => {
+          run = Action.run(in_whole_beats(missing, beat), note.has_ceiling)
+
           // The end of the world is all that can stop a run.
-          run = Action.run(in_whole_beats(missing, beat))
           layout.add(run) catch _ { fail EndOfWorld {} }
         }
         :end_of_world => fail EndOfWorld {}
