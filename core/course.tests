@@ -139,3 +139,28 @@ test "a refusal's message says what to change" {
   expect "{Unplayable.window_too_narrow(1, 7)}"
     == "the hero's widest window is 7, and point 1 of the curve asks for more"
 }
+
+// The hero and the harder difficulty from README.md, at 60 ticks a second.
+const runner = Hero {
+  run_speed: 48,
+  jump_speed: 128,
+  hop_speed: 90,
+  gravity: 7,
+  width: 160,
+  height: 256,
+}
+
+const hard = Difficulty {
+  min_window: 4,
+  beat: 12,
+  jump_percent: 80,
+  ceiling_percent: 50,
+  relief: 1600,
+}
+
+test "an eight-hour course is replayed whole" {
+  var course = Course(runner, Curve.steady(hard)), rng = random.new(1)
+  var section = course.grow(edit rng)
+  while section.end.tick < 8 * 3600 * 60 { section.append(course.grow(edit rng)) }
+  expect section.replay(section.inputs()) == runner.pose_at(section.end)
+}
