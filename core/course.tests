@@ -4,6 +4,7 @@ import sim
 import ./difficulty { CurvePoint, Difficulty, Ticks }
 import ./movement { Input, Rect, max_tick }
 import ./samples { Sketches, SmallCourse, frog, tightest_rhythm }
+import ./section { Piece }
 
 fn steady(min_window: Ticks) -> Course {
   Course(frog, Curve.steady(Difficulty { min_window, beat: 4 }))
@@ -162,5 +163,23 @@ test "an eight-hour course is replayed whole" {
   var course = Course(runner, Curve.steady(hard)), rng = random.new(1)
   var section = course.grow(edit rng)
   while section.end.tick < 8 * 3600 * 60 { section.append(course.grow(edit rng)) }
+  expect section.replay(section.inputs()) == runner.pose_at(section.end)
+}
+
+// This runs out of steps if any of the calls goes over the whole section for each tick or piece.
+test "a long section is built, furnished and played in time, whatever the order of its pieces" {
+  count = 50_000
+  action = each(Action.jump(60, has_ceiling: true), Action.rest(60))
+  var course = Course(runner, Curve.steady(hard))
+  var section = course.build([Action.run(60)] + List.filled(count, action))
+
+  // One piece is beside the hero all the way, and the others aren't placed from left to right.
+  sky = Rect { left: section.left(), right: section.right(), bottom: 9000, top: 9001 }
+  section.place(Piece { kind: :ceiling, rect: sky })
+  for index in 0..count {
+    left = runner.x_at(60 * (index * 7919 % count))
+    section.place(Piece { kind: :decoration, rect: Rect { ..sky, left, right: left + 100 } })
+  }
+
   expect section.replay(section.inputs()) == runner.pose_at(section.end)
 }
