@@ -136,6 +136,9 @@ pub fn Section.inputs(self) -> List<Input> {
 
 // Plays inputs from the section's start. Returns where they leave the hero, or none if it crashes.
 pub fn Section.replay(self, inputs: [Input]) -> Pose? {
+  // Whatever the inputs, it does what a game would that gave every solid to each step.
+  claim result == played(@hero, @solids(), @hero.pose_at(@start), inputs)
+
   // Pressing each jump anywhere in its window reaches the end.
   claim every presses: List<Int> {
     if @is_well_timed(inputs, presses) { result == @hero.pose_at(@end) }
@@ -150,6 +153,7 @@ pub fn Section.replay(self, inputs: [Input]) -> Pose? {
   }
 
   for at, input in inputs {
+    invariant played(@hero, solids, @hero.pose_at(@start), inputs[..at]) == pose
     invariant every presses: List<Int> {
       if @is_well_timed(inputs, presses) { @is_on_course(presses, @start.tick + at, pose) }
     }
@@ -243,6 +247,12 @@ fn Section.run_area(self, index: Size) -> Rect {
 }
 
 // The terms that claims use.
+
+// Where the movement rules take a hero from start, or none if it crashes.
+spec fn played(hero: Hero, solids: [Rect], start: Pose, inputs: [Input]) -> Pose? {
+  last = inputs.last() else return start
+  hero.step(solids, try played(hero, solids, start, inputs[..inputs.size - 1]), last)
+}
 
 // Whether each jump takes off from the ground that the last one landed on, after a run-up.
 internal spec fn is_route(hero: Hero, start: Footing, jumps: [Jump]) -> Bool {
