@@ -68,7 +68,7 @@ r  J           h        J           r     J           h        J           r    
 | `section.append(next)` | Joins two sections. A piece can then lie across the seam. |
 | `hero.step(solids, pose, input)`, `section.replay(inputs)` | Plays one tick, or many. A crash returns none. |
 
-The settings are described in core/difficulty.stet. Sizes and speeds go from 1 to 10^9, a course lasts up to 4 × 10^9 ticks, and a jump up to a million. Growing a section for the hero above takes about 10 microseconds. A step looks at every solid that it's given, so play a long course a section at a time.
+The settings are described in core/difficulty.stet. Sizes and speeds go from 1 to 10^9, a course lasts up to 4 × 10^9 ticks, and a jump up to a million. Growing a section for the hero above takes about 10 microseconds. `replay` takes about 3 milliseconds for each hour of that hero's course. `step` looks at every solid that it's given, so give it just the sections that are near the hero.
 
 ## The movement rules
 The guarantees hold if your game moves its hero like this, which is what `hero.step` does. x is the front of the hero's body and y is its feet, with y growing upward. On each tick:
@@ -83,6 +83,7 @@ Any other overlap with a solid along the way is a crash, and sharing an edge isn
 These are proved for every hero, curve and rhythm, and for any random numbers.
 
 **Crossing a section**, for the calls that return:
+- `replay` gives the same answer as calling `step` on each tick with all of the section's solids, whatever the inputs.
 - Replaying a section's inputs leaves the hero standing at its end, whatever pieces have been placed.
 - So does pressing each jump anywhere within its early and late slack, in any combination.
 - Each section can be joined to the one before it, and their inputs join too, so both of those hold for a whole course.
@@ -115,4 +116,4 @@ The compiler also checks that `Course`, `build` and `grow` read nothing but thei
 - Phrases keep to the beat and the relief, and have the jumps and ceilings that the difficulty asks for.
 
 ## What's checked as it runs
-`step`, `replay` and a section's other calls aren't proved free of panics. Their arithmetic is checked on every call, so `step` panics on a pose so far away that it overflows an Int.
+`step` panics on a pose that's more than 8 × 10^18 from the origin or has a speed of over 10^18, and `replay` on more than 4 × 10^9 inputs. They're proved not to panic otherwise. A section's other calls aren't proved free of panics, and their arithmetic is checked on every call.

@@ -5,6 +5,10 @@ pub const max_length = 1_000_000_000
 pub const max_tick = 4_000_000_000
 const max_height = max_length * max_tick
 
+// A pose has more room, so that a hero can fall off the longest course for as long again.
+const max_position = 2 * max_height
+const max_speed = max_length * max_length
+
 // A size, a speed or an acceleration, in whatever unit the game uses.
 pub type Length = Int where 1 <= it <= max_length
 pub type Tick = Int where 0 <= it <= max_tick
@@ -31,6 +35,13 @@ pub data Rect { left: Int, right: Int, bottom: Int, top: Int } where left < righ
 // The hero between two ticks. x is the front of its body, and y is its feet.
 pub data Pose { x: Int, y: Int, vertical_speed: Int, is_grounded: Bool }
 
+// Whether a step from here stays inside an Int.
+fn Pose.is_in_range(self) -> Bool {
+  -max_position <= @x <= max_position
+    and -max_position <= @y <= max_position
+    and -max_speed <= @vertical_speed <= max_speed
+}
+
 // A tick at which the hero is on the ground, and the height of that ground.
 pub data Footing { tick: Tick, y: Height }
 
@@ -53,6 +64,9 @@ pub fn Hero.launch_speed(self, strength: Strength) -> Length {
 pub fn Hero.step(self, solids: [Rect], pose: Pose, input: Input) -> Pose? {
   spec speed = @next_speed(pose, input)
   spec ahead = pose.x + @run_speed
+
+  require pose.is_in_range()
+  claim never panics
 
   // It never passes through anything, however fast it moves.
   claim if result is some(next) {
@@ -81,6 +95,8 @@ pub fn Hero.step(self, solids: [Rect], pose: Pose, input: Input) -> Pose? {
 }
 
 fn Hero.next_speed(self, pose: Pose, input: Input) -> Int {
+  proved require pose.is_in_range()
+
   if pose.is_grounded and input is :jump(strength) { return @launch_speed(strength) }
   max(pose.vertical_speed - @gravity, -@max_fall_speed)
 }
@@ -128,6 +144,12 @@ pub fn Rect.overlaps(self, other: Rect) -> Bool {
 // before the heights do.
 pub spec fn Footing.is_in_reach(self) -> Bool { -@tick * max_length <= @y <= @tick * max_length }
 
+// Whether the hero could be at this pose within so many ticks of the origin.
+pub spec fn Pose.is_within(self, ticks: Int) -> Bool {
+  reach = ticks * max_length
+  -reach <= @x <= reach and -reach <= @y <= reach and -max_length <= @vertical_speed <= max_length
+}
+
 pub spec fn Pose.is_standing(self, y: Int) -> Bool {
   @y == y and @vertical_speed == 0 and @is_grounded
 }
@@ -151,4 +173,22 @@ pub spec fn Hero.sweeps(self, rect: Rect, x: Int, from_y: Int, to_y: Int) -> Boo
 
 pub spec fn Hero.is_clear(self, solids: [Rect], x: Int, from_y: Int, to_y: Int) -> Bool {
   every solid in solids { not @sweeps(solid, x, from_y, to_y) }
+}
+
+// A step needs only the solids that the body passes over, under or through.
+pub proof fn far_solids_change_nothing(
+  hero: Hero,
+  solids: [Rect],
+  nearby: [Rect],
+  pose: Pose,
+  input: Input,
+) {
+  require pose.is_in_range()
+  require every solid in nearby { solids.has(solid) }
+  require every solid in solids {
+    solid.right <= pose.x - hero.width or solid.left >= pose.x + hero.run_speed or nearby.has(solid)
+  }
+
+  claim hero.step(solids, pose, input) returns _
+  claim hero.step(solids, pose, input) == hero.step(nearby, pose, input)
 }

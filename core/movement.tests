@@ -87,3 +87,16 @@ test "a step matches moving one unit at a time" (
     expect small.hero().step(solids, pose, input) == creep(small.hero(), solids, pose, input)
   }
 }
+
+test "the largest hero can step from each corner of the range of poses" {
+  size = max_length
+  giant = Hero { ..frog, run_speed: size, gravity: size, width: size, height: size }
+  pose = Pose {
+    x: each(-max_position, max_position),
+    y: each(-max_position, max_position),
+    vertical_speed: each(-max_speed, max_speed),
+    is_grounded: false,
+  }
+
+  expect giant.step([ground], pose, :run)?.x == pose.x + size
+}

@@ -6,8 +6,9 @@
 part proofs/section
 
 import ./jump { Jump, ground_is_clear, step_follows_arc }
-import ./movement { Footing, Hero, Input, Pose, Rect, Tick }
+import ./movement { Footing, Hero, Input, Pose, Rect, Tick, far_solids_change_nothing, max_tick }
 import ./rhythm { Cue }
+import ./sweep { Sweep }
 
 // The kind is only for drawing. Every piece counts as solid, so a game is free to make it so.
 pub type PieceKind = platform | ceiling | decoration
@@ -97,6 +98,7 @@ fn Section.platform(self, index: Size) -> Rect {
   require index <= @jumps.size
   claim @is_platform(index, result)
 
+  proof jumps_are_in_order(self)
   top = run_start(@start, @jumps, index).y
   Rect {
     left: if index == 0 { @left() } else { @jumps[index - 1].landing_edge() },
@@ -136,6 +138,10 @@ pub fn Section.inputs(self) -> List<Input> {
 
 // Plays inputs from the section's start. Returns where they leave the hero, or none if it crashes.
 pub fn Section.replay(self, inputs: [Input]) -> Pose? {
+  // No course is longer, and with more inputs a falling hero could leave the range of a pose.
+  require inputs.size <= max_tick
+  claim never panics
+
   // Whatever the inputs, it does what a game would that gave every solid to each step.
   claim result == played(@hero, @solids(), @hero.pose_at(@start), inputs)
 
@@ -145,7 +151,7 @@ pub fn Section.replay(self, inputs: [Input]) -> Pose? {
   }
 
   solids = @solids()
-  var pose = @hero.pose_at(@start)
+  var pose = @hero.pose_at(@start), sweep = Sweep(solids)
 
   // Whatever the presses, the hero starts on the first run.
   prove every presses: List<Int> { @is_on_leg(0, presses, @start.tick, pose) } by {
@@ -154,11 +160,16 @@ pub fn Section.replay(self, inputs: [Input]) -> Pose? {
 
   for at, input in inputs {
     invariant played(@hero, solids, @hero.pose_at(@start), inputs[..at]) == pose
+    invariant pose.is_within(max_tick + at)
+    invariant is_permutation(sweep.rects, solids) and sweep.left <= pose.x - @hero.width
     invariant every presses: List<Int> {
       if @is_well_timed(inputs, presses) { @is_on_course(presses, @start.tick + at, pose) }
     }
 
-    next = @hero.step(solids, pose, input)
+    // Each step gets only the solids beside it, so that a long section is no slower for each tick.
+    sweep.move_to(pose.x - @hero.width, pose.x + @hero.run_speed)
+    next = @hero.step(sweep.nearby, pose, input)
+    proof far_solids_change_nothing(@hero, solids, sweep.nearby, pose, input)
     prove every presses: List<Int> {
       if @is_well_timed(inputs, presses) {
         next is some(moved) and @is_on_course(presses, @start.tick + at + 1, moved)
@@ -250,6 +261,9 @@ fn Section.run_area(self, index: Size) -> Rect {
 
 // Where the movement rules take a hero from start, or none if it crashes.
 spec fn played(hero: Hero, solids: [Rect], start: Pose, inputs: [Input]) -> Pose? {
+  require start.is_within(max_tick) and inputs.size <= max_tick
+  claim if result is some(pose) { pose.is_within(max_tick + inputs.size) }
+
   last = inputs.last() else return start
   hero.step(solids, try played(hero, solids, start, inputs[..inputs.size - 1]), last)
 }
