@@ -83,6 +83,7 @@ Any other overlap with a solid along the way is a crash, and sharing an edge isn
 These are proved for every hero, curve and rhythm, and for any random numbers.
 
 **Crossing a section**, for the calls that return:
+- Given its vertical speed, `step` flies, lands or crashes exactly as rules 2 and 3 say.
 - `replay` gives the same answer as calling `step` on each tick with all of the section's solids, whatever the inputs.
 - Replaying a section's inputs leaves the hero standing at its end, whatever pieces have been placed.
 - So does pressing each jump anywhere within its early and late slack, in any combination.
@@ -111,7 +112,7 @@ The compiler also checks that `Course`, `build` and `grow` read nothing but thei
 - The reason that a refusal gives, and the numbers in it. For `build`, those and each window's exact ticks are compared with a plain model, on generated rhythms.
 - A press outside a window misses, so the slack isn't understated and every gap needs its jump. That's tried among a section's platforms and ceilings, from the landing before each jump to its own. A platform that you place may offer another way across.
 - A piece that's rejected as an obstruction really would change some well-timed replay.
-- `step` follows the rules above in all cases. Its proofs cover flying, landing and never passing through a solid, but take the speed in rule 1 from the code.
+- `step` picks the vertical speed that rule 1 gives.
 - Each action that asks for a ceiling gets one of the right shape, if it has room.
 - Phrases keep to the beat and the relief, and have the jumps and ceilings that the difficulty asks for.
 

@@ -86,6 +86,15 @@ pub fn Hero.step(self, solids: [Rect], pose: Pose, input: Input) -> Pose? {
     }
   }
 
+  // Anything else is a crash.
+  claim if result is some(next) and not next.is_flying(pose.y + speed, speed) {
+    any floor in solids {
+      @is_over(floor, ahead)
+        and pose.y + speed < floor.top <= pose.y
+        and next.is_standing(floor.top)
+    }
+  }
+
   vertical_speed = @next_speed(pose, input)
   x = pose.x + @run_speed
   free_y = pose.y + vertical_speed
