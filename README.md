@@ -73,7 +73,7 @@ The settings are described in core/difficulty.stet. Sizes and speeds go from 1 t
 ## The movement rules
 The guarantees hold if your game moves its hero like this, which is what `hero.step` does. x is the front of the hero's body and y is its feet, with y growing upward. On each tick:
 
-1. If the hero is grounded and the input is a jump, its vertical speed becomes `jump_speed` or `hop_speed`. Otherwise that speed drops by `gravity`, down to `-max_fall_speed` if you set one.
+1. If the hero is grounded and the input is a jump, its vertical speed becomes `jump_speed` or `hop_speed`. Otherwise that speed drops by `gravity`, down to `-max_fall_speed`, which is 10^9 unless you set it.
 2. The body moves right by `run_speed`.
 3. It then moves up or down by its vertical speed. If its feet would sink into the top of a solid, it stops there, grounded, with a vertical speed of 0. Otherwise it isn't grounded.
 

@@ -23,6 +23,11 @@ test "the hero falls once its heels leave the edge, and no faster than its limit
   expect heights(hero, [ledge], List.filled(6, Input.run)) == [0, 0, -2, -6, -11, -16]
 }
 
+test "a hero that sets no limit falls at up to 10^9" {
+  expect heights(Hero { ..frog, gravity: 600_000_000 }, [], List.filled(3, Input.run))
+    == [-600_000_000, -1_600_000_000, -2_600_000_000]
+}
+
 test "a fast hero can't pass through a thin wall" {
   wall = Rect { left: 20, right: 21, bottom: 0, top: 1 }
   expect heights(Hero { ..frog, run_speed: 50 }, [ground, wall], [:run]) is none
