@@ -66,7 +66,7 @@ r  J           h        J           r     J           h        J           r    
 | `section.cues` | Each action and where it starts, for music or for a checkpoint in a rest. |
 | `section.place(piece)` | Adds a platform, a ceiling or a decoration. It fails if that's in the hero's way, or reaches outside the section. |
 | `section.append(next)` | Joins two sections. A piece can then lie across the seam. |
-| `hero.step(solids, pose, input)`, `section.replay(inputs)` | Plays one tick, or many. A crash returns none. |
+| `hero.step(solids, pose, input)`, `section.replay(inputs)` | Plays one tick, or many. A crash returns none. Falling down a gap isn't a crash, so compare the pose with `hero.pose_at(section.end)`. |
 
 The settings are described in core/difficulty.stet. Sizes and speeds go from 1 to 10^9, a course lasts up to 4 × 10^9 ticks, and a jump up to a million. Growing a section for the hero above takes about 10 microseconds. `replay` takes about 3 milliseconds for each hour of that hero's course. `step` looks at every solid that it's given, so give it just the sections that are near the hero.
 
@@ -110,11 +110,12 @@ The compiler also checks that `Course`, `build` and `grow` read nothing but thei
 ## What's only tested
 - Nearer the last tick than that, `grow` fails only if its phrase really wouldn't fit.
 - The reason that a refusal gives, and the numbers in it. For `build`, those and each window's exact ticks are compared with a plain model, on generated rhythms.
-- A press outside a window misses, so the slack isn't understated and every gap needs its jump. That's tried among a section's platforms and ceilings, from the landing before each jump to its own. A platform that you place may offer another way across.
+- The same jump pressed outside its window misses, and so does leaving it out. That's tried among a section's platforms and ceilings, from the landing before each jump to its own. There may be other ways across, such as a full jump in place of a hop, or any piece that you place.
 - A piece that's rejected as an obstruction really would change some well-timed replay.
 - `step` picks the vertical speed that rule 1 gives.
 - Each action that asks for a ceiling gets one of the right shape, if it has room.
-- Phrases keep to the beat and the relief, and have the jumps and ceilings that the difficulty asks for.
+- Phrases keep to the beat and the relief, and their runs and jumps ask for ceilings as often as `ceiling_percent` says. A phrase has a jump unless `jump_percent` is 0.
+- The time that `build`, `append`, `place` and `replay` take keeps in step with a section's length.
 
 ## What's checked as it runs
 `step` panics on a pose that's more than 8 × 10^18 from the origin or has a speed of over 10^18, and `replay` on more than 4 × 10^9 inputs. They're proved not to panic otherwise. A section's other calls aren't proved free of panics, and their arithmetic is checked on every call.

@@ -13,7 +13,8 @@ pub data Difficulty {
   min_window: Ticks,
   // Each action lasts a whole number of beats, of this many ticks.
   beat: Ticks,
-  // The chance that an action is a jump rather than a run.
+  // The chance that an action is a jump rather than a run. Above 0, each motif has at least one
+  // jump, and a run is added before any jump that needs one, even at 100.
   jump_percent: Percent = 60,
   // The chance that a run or a jump has a ceiling.
   ceiling_percent: Percent = 0,
