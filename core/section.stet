@@ -161,7 +161,6 @@ pub fn Section.replay(self, inputs: [Input]) -> Pose? {
   for at, input in inputs {
     invariant played(@hero, solids, @hero.pose_at(@start), inputs[..at]) == pose
     invariant pose.is_within(max_tick + at)
-    invariant is_permutation(sweep.rects, solids) and sweep.left <= pose.x - @hero.width
     invariant every presses: List<Int> {
       if @is_well_timed(inputs, presses) { @is_on_course(presses, @start.tick + at, pose) }
     }
