@@ -4,7 +4,7 @@
 - **Does the hero stand still in a rest?** We took it that an endless runner never stops. So a rest is a breather: level ground under open sky, which the section lists so that a game can use it.
 - **What are "the stated movement rules"?** SPEC.md states none, so README.md does. The hero has a hop and a full jump, each of a fixed strength. Holding a button longer doesn't make a jump higher.
 - **Which arc must a later piece leave clear?** We protect the arc of every press in a jump's window, and not only the supplied one, since otherwise a decoration could narrow the window.
-- **May an endless course run out?** Ticks stop at 4 × 10^9, which is two years at 60 a second, and `grow` then fails with `EndOfWorld`. That's the one limit on rule 5. `Course` accepts a beat or a run-up of 200 million ticks or more, and with one of those even the first phrase may not fit. It could refuse them instead, though `build` can still use them.
+- **May an endless course run out?** Ticks stop at 4 × 10^9, which is two years at 60 a second, and `grow` then fails with `EndOfWorld`. That's the one limit on rule 5. `Course` accepts a beat or a run-up of hundreds of millions of ticks, and with one of those even the first phrase may not fit. It could refuse them instead, though `build` can still use them.
 - **Should `jump_percent` be the share of jumps that a player sees?** We took it as the chance for each action of a motif, before a motif is given its one sure jump and before run-ups are added. For the README's hero at a beat of 12, a setting of 1 gives 32% jumps and 100 gives 72%.
 - **Must a hop's gap rule out a full jump?** We took it that it needn't, so a full jump often crosses it too, even from outside the hop's window. A ceiling over the hop may stop that.
 - **Should `build` refuse a ceiling that has no room?** It leaves it out without saying so, when a run is all run-up.
