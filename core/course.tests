@@ -1,4 +1,6 @@
+import codec
 import random
+import sha256
 import sim
 
 import ./difficulty { CurvePoint, Difficulty, Ticks }
@@ -157,6 +159,26 @@ const hard = Difficulty {
   jump_percent: 80,
   ceiling_percent: 50,
   relief: 1600,
+}
+
+const easy = Difficulty { min_window: 12, beat: 24 }
+
+// Games rely on their seeds. The digest is of the courses from before a difficulty had a pace.
+test "each seed still gives the course that it always has" {
+  curve =
+    Curve([CurvePoint { tick: 0, difficulty: easy }, CurvePoint { tick: 3600, difficulty: hard }])
+  var record = ""
+  for seed in 1..=20 {
+    var course = Course(runner, copy curve), rng = random.new(seed)
+    for _ in 0..30 {
+      section = course.grow(edit rng)
+      record.add("{section.solids()} {section.cues.map(cue => cue.action)}")
+      record.add("{section.jumps.map(jump => (jump.earliest(), jump.tick, jump.latest))}")
+    }
+  }
+
+  expect codec.hex(sha256.sha256(record))
+    == "3f170aad0683070a66027255ece281e167375a9cd93eb17f67a0f91643e651b7"
 }
 
 test "an eight-hour course is replayed whole" {
