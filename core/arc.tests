@@ -32,7 +32,7 @@ test "an arc is what the movement rules do" (small: SmallHero, strength: Strengt
   floor = Rect { left: 0, right: max_length, bottom: -99, top: -drop }
   var pose = hero.pose_at(Footing { tick: 0, y: 0 })
   for tick in 1..=arc.ticks() {
-    pose = hero.step([floor], pose, :jump(strength)) else panic("crashed")
+    pose = hero.step([floor], pose, :jump(strength), hero.run_speed) else panic("crashed")
     expect pose.y == arc.height_after(tick) and pose.is_grounded == (tick == arc.ticks())
   }
 }

@@ -40,7 +40,7 @@ fn expected_ceilings(section: Section) -> List<Rect> {
   ground = section.platforms()
   var pose = hero.pose_at(section.start), poses: List<Pose> = [pose]
   for input in section.inputs() {
-    pose = hero.step(ground, pose, input) else panic("crashed")
+    pose = hero.step(ground, pose, input, hero.run_speed) else panic("crashed")
     poses.push(pose)
   }
 

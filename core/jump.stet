@@ -88,7 +88,7 @@ pub fn Jump.is_obstructed_by(self, rect: Rect) -> Bool {
     if tick >= @end.tick or tick - since_press > @latest { continue }
     from_y = @start.y + @arc.height_after(since_press)
     to_y = @start.y + @arc.height_after(since_press + 1)
-    if hero.hits(rect, hero.x_at(tick), from_y, to_y) {
+    if hero.hits(rect, hero.x_at(tick), hero.run_speed, from_y, to_y) {
       prove @sweeps(rect, tick - since_press, tick)
       return true
     }
@@ -105,7 +105,13 @@ spec fn Jump.height_at(self, press: Int, tick: Int) -> Int {
 
 spec fn Jump.sweeps(self, rect: Rect, press: Int, tick: Int) -> Bool {
   x = tick * @arc.hero.run_speed
-  @arc.hero.sweeps(rect, x, @height_at(press, tick), @height_at(press, tick + 1))
+  @arc.hero.sweeps(
+    rect,
+    x,
+    @arc.hero.run_speed,
+    @height_at(press, tick),
+    @height_at(press, tick + 1),
+  )
 }
 
 pub spec fn Jump.is_clear_of(self, rect: Rect) -> Bool {
@@ -165,7 +171,7 @@ pub proof fn step_follows_arc(
   require jump.start.tick <= press <= jump.latest and jump.start.tick <= tick < jump.end.tick
   require input == if tick == press { jump.input() } else { :run }
   require jump.has_pose(press, tick, pose)
-  claim jump.arc.hero.step(solids, pose, input) is some(next)
+  claim jump.arc.hero.step(solids, pose, input, jump.arc.hero.run_speed) is some(next)
     and jump.has_pose(press, tick + 1, next)
 
   prove every solid in solids { not jump.sweeps(solid, press, tick) }

@@ -30,8 +30,8 @@ fn gets_across(hero: Hero, jump: Jump, press: Int) -> Bool {
 
   var pose = hero.pose_at(Footing { tick: 0, y: 0 })
   for tick in 0..jump.end.tick {
-    pose =
-      hero.step(ground, pose, if tick == press { jump.input() } else { :run }) else return false
+    pose = hero.step(ground, pose, if tick == press { jump.input() } else { :run }, hero.run_speed)
+      else return false
   }
 
   pose == hero.pose_at(jump.end)

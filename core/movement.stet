@@ -59,29 +59,30 @@ pub fn Hero.launch_speed(self, strength: Strength) -> Length {
   }
 }
 
-// Plays one tick: the hero moves forward, and then up or down. It lands on the first top that its
-// feet would sink into. Any other overlap with a solid is a crash, which returns none.
-pub fn Hero.step(self, solids: [Rect], pose: Pose, input: Input) -> Pose? {
+// Plays one tick: the hero moves forward by that tick's run_speed, and then up or down. It lands on
+// the first top that its feet would sink into. Any other overlap with a solid is a crash, which
+// returns none.
+pub fn Hero.step(self, solids: [Rect], pose: Pose, input: Input, run_speed: Length) -> Pose? {
   spec speed = @next_speed(pose, input)
-  spec ahead = pose.x + @run_speed
+  spec ahead = pose.x + run_speed
 
   require pose.is_in_range()
   claim never panics
 
   // It never passes through anything, however fast it moves.
   claim if result is some(next) {
-    next.x == ahead and @is_clear(solids, pose.x, pose.y, next.y)
+    next.x == ahead and @is_clear(solids, pose.x, run_speed, pose.y, next.y)
   }
 
   // With nothing in the way it flies, and with only a floor in the way it lands.
-  claim if @is_clear(solids, pose.x, pose.y, pose.y + speed) {
+  claim if @is_clear(solids, pose.x, run_speed, pose.y, pose.y + speed) {
     result is some(next) and next.is_flying(pose.y + speed, speed)
   }
 
   claim every floor in solids {
     if @is_over(floor, ahead)
         and pose.y + speed < floor.top <= pose.y
-        and @is_clear(solids, pose.x, pose.y, floor.top) {
+        and @is_clear(solids, pose.x, run_speed, pose.y, floor.top) {
       result is some(next) and next.is_standing(floor.top)
     }
   }
@@ -96,10 +97,10 @@ pub fn Hero.step(self, solids: [Rect], pose: Pose, input: Input) -> Pose? {
   }
 
   vertical_speed = @next_speed(pose, input)
-  x = pose.x + @run_speed
+  x = pose.x + run_speed
   free_y = pose.y + vertical_speed
   y = @stop_fall(solids, x, pose.y, free_y)
-  if solids.any(solid => @hits(solid, pose.x, pose.y, y)) { return none }
+  if solids.any(solid => @hits(solid, pose.x, run_speed, pose.y, y)) { return none }
   if y == free_y { Pose { x, y, vertical_speed, is_grounded: false } } else { standing(x, y) }
 }
 
@@ -128,10 +129,10 @@ fn Hero.stop_fall(self, solids: [Rect], x: Int, from_y: Int, to_y: Int) -> Int {
 
 // Whether the body overlaps rect at any point of a tick that starts at (x, from_y) and ends at
 // to_y.
-internal fn Hero.hits(self, rect: Rect, x: Int, from_y: Int, to_y: Int) -> Bool {
-  claim result == @sweeps(rect, x, from_y, to_y)
+internal fn Hero.hits(self, rect: Rect, x: Int, run_speed: Length, from_y: Int, to_y: Int) -> Bool {
+  claim result == @sweeps(rect, x, run_speed, from_y, to_y)
 
-  ahead = x + @run_speed
+  ahead = x + run_speed
   forward = Rect { left: x - @width, right: ahead, bottom: from_y, top: from_y + @height }
   vertical = Rect {
     left: ahead - @width,
@@ -169,19 +170,26 @@ pub spec fn Pose.is_flying(self, y: Int, speed: Int) -> Bool {
 
 pub spec fn Hero.is_over(self, rect: Rect, x: Int) -> Bool { rect.left < x < rect.right + @width }
 
-pub spec fn Hero.sweeps(self, rect: Rect, x: Int, from_y: Int, to_y: Int) -> Bool {
+pub spec fn Hero.sweeps(self, rect: Rect, x: Int, run_speed: Int, from_y: Int, to_y: Int) -> Bool {
   runs_into =
-    rect.left - @run_speed < x < rect.right + @width and rect.bottom - @height < from_y < rect.top
+    rect.left - run_speed < x < rect.right + @width and rect.bottom - @height < from_y < rect.top
 
-  rises_or_falls_into = @is_over(rect, x + @run_speed)
+  rises_or_falls_into = @is_over(rect, x + run_speed)
     and rect.bottom - @height < max(from_y, to_y)
     and min(from_y, to_y) < rect.top
 
   runs_into or rises_or_falls_into
 }
 
-pub spec fn Hero.is_clear(self, solids: [Rect], x: Int, from_y: Int, to_y: Int) -> Bool {
-  every solid in solids { not @sweeps(solid, x, from_y, to_y) }
+pub spec fn Hero.is_clear(
+  self,
+  solids: [Rect],
+  x: Int,
+  run_speed: Int,
+  from_y: Int,
+  to_y: Int,
+) -> Bool {
+  every solid in solids { not @sweeps(solid, x, run_speed, from_y, to_y) }
 }
 
 // A step needs only the solids that the body passes over, under or through.
@@ -191,13 +199,14 @@ pub proof fn far_solids_change_nothing(
   nearby: [Rect],
   pose: Pose,
   input: Input,
+  run_speed: Length,
 ) {
   require pose.is_in_range()
   require every solid in nearby { solids.has(solid) }
   require every solid in solids {
-    solid.right <= pose.x - hero.width or solid.left >= pose.x + hero.run_speed or nearby.has(solid)
+    solid.right <= pose.x - hero.width or solid.left >= pose.x + run_speed or nearby.has(solid)
   }
 
-  claim hero.step(solids, pose, input) returns _
-  claim hero.step(solids, pose, input) == hero.step(nearby, pose, input)
+  claim hero.step(solids, pose, input, run_speed) returns _
+  claim hero.step(solids, pose, input, run_speed) == hero.step(nearby, pose, input, run_speed)
 }

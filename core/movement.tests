@@ -5,7 +5,7 @@ const ground = Rect { left: -100, right: 100, bottom: -1, top: 0 }
 fn heights(hero: Hero, solids: [Rect], inputs: [Input]) -> List<Int>? {
   var pose = standing(0, 0), passed = List<Int>()
   for input in inputs {
-    pose = try hero.step(solids, pose, input)
+    pose = try hero.step(solids, pose, input, hero.run_speed)
     passed.push(pose.y)
   }
 
@@ -40,18 +40,18 @@ test "brushing a ceiling is safe, and jumping into it is a crash" {
 }
 
 // The rules as README.md words them, moving one unit at a time.
-fn creep(hero: Hero, solids: [Rect], pose: Pose, input: Input) -> Pose? {
+fn creep(hero: Hero, solids: [Rect], pose: Pose, input: Input, run_speed: Int) -> Pose? {
   speed = match input {
     :jump(:hop) if pose.is_grounded => hero.hop_speed
     :jump(:full) if pose.is_grounded => hero.jump_speed
     else => max(pose.vertical_speed - hero.gravity, -hero.max_fall_speed)
   }
 
-  for x in pose.x..=pose.x + hero.run_speed {
+  for x in pose.x..=pose.x + run_speed {
     if is_stuck(hero, solids, x, pose.y) { return none }
   }
 
-  x = pose.x + hero.run_speed
+  x = pose.x + run_speed
   var y = pose.y
   for _ in 0..speed.abs() {
     if is_stuck(hero, solids, x, y + speed.sign()) {
@@ -79,6 +79,7 @@ test "a step matches moving one unit at a time" (
   vertical_speed: Near,
   is_grounded: Bool,
   input: Input,
+  run_speed: Small,
 ) {
   solids = boxes.map(((left, top, width, height)) => Rect {
     left,
@@ -89,7 +90,8 @@ test "a step matches moving one unit at a time" (
 
   for y in -12..=12 {
     pose = Pose { x: 0, y, vertical_speed, is_grounded }
-    expect small.hero().step(solids, pose, input) == creep(small.hero(), solids, pose, input)
+    expect small.hero().step(solids, pose, input, run_speed)
+      == creep(small.hero(), solids, pose, input, run_speed)
   }
 }
 
@@ -103,5 +105,5 @@ test "the largest hero can step from each corner of the range of poses" {
     is_grounded: false,
   }
 
-  expect giant.step([ground], pose, :run)?.x == pose.x + size
+  expect giant.step([ground], pose, :run, size)?.x == pose.x + size
 }

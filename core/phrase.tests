@@ -57,7 +57,10 @@ test "any hero can cross whatever grows, within the difficulty" (
   solids = sections.flat_map(section => section.solids())
   var pose = hero.pose_at(sections[0].start)
   for section in sections {
-    for input in section.inputs() { pose = hero.step(solids, pose, input) else panic("crashed") }
+    for input in section.inputs() {
+      pose = hero.step(solids, pose, input, hero.run_speed) else panic("crashed")
+    }
+
     expect pose == hero.pose_at(section.end)
     expect section.jumps.all(jump => jump.window() >= curve.at(jump.tick).min_window)
     expect section.platforms().all(platform => 0 <= platform.top <= 20)
@@ -116,7 +119,10 @@ test "a long course grows for a hero of any size, as its window and relief swing
   var pose = hero.pose_at(Footing { tick: 0, y: 0 })
   for section in grown(hero, curve, seed, 30) {
     solids = section.solids()
-    for input in section.inputs() { pose = hero.step(solids, pose, input) else panic("crashed") }
+    for input in section.inputs() {
+      pose = hero.step(solids, pose, input, hero.run_speed) else panic("crashed")
+    }
+
     expect pose == hero.pose_at(section.end)
 
     // If the relief has shrunk, the ground may start above it, but doesn't go higher.

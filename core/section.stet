@@ -167,8 +167,8 @@ pub fn Section.replay(self, inputs: [Input]) -> Pose? {
 
     // Each step gets only the solids beside it, so that a long section is no slower for each tick.
     sweep.move_to(pose.x - @hero.width, pose.x + @hero.run_speed)
-    next = @hero.step(sweep.nearby, pose, input)
-    proof far_solids_change_nothing(@hero, solids, sweep.nearby, pose, input)
+    next = @hero.step(sweep.nearby, pose, input, @hero.run_speed)
+    proof far_solids_change_nothing(@hero, solids, sweep.nearby, pose, input, @hero.run_speed)
     prove every presses: List<Int> {
       if @is_well_timed(inputs, presses) {
         next is some(moved) and @is_on_course(presses, @start.tick + at + 1, moved)
@@ -264,7 +264,12 @@ spec fn played(hero: Hero, solids: [Rect], start: Pose, inputs: [Input]) -> Pose
   claim if result is some(pose) { pose.is_within(max_tick + inputs.size) }
 
   last = inputs.last() else return start
-  hero.step(solids, try played(hero, solids, start, inputs[..inputs.size - 1]), last)
+  hero.step(
+    solids,
+    try played(hero, solids, start, inputs[..inputs.size - 1]),
+    last,
+    hero.run_speed,
+  )
 }
 
 // Whether each jump takes off from the ground that the last one landed on, after a run-up.

@@ -100,8 +100,8 @@ fn Section.is_disturbed_by(self, rect: Rect) -> Bool {
   for delay in 0..(@jumps.map(jump => jump.window()).max() else 1) {
     var pose = @hero.pose_at(@start)
     for input in @delayed_inputs(jump => min(delay, jump.window() - 1)) {
-      next = @hero.step(before, pose, input) else panic("crashed")
-      if @hero.step(after, pose, input) != next { return true }
+      next = @hero.step(before, pose, input, @hero.run_speed) else panic("crashed")
+      if @hero.step(after, pose, input, @hero.run_speed) != next { return true }
       pose = next
     }
   }
@@ -153,7 +153,10 @@ test "pieces in one section don't obstruct its neighbor" (small: SmallHero, wish
   solids = first.solids() + second.solids()
   inputs = first.delayed_inputs(jump => jump.window() - 1) + second.delayed_inputs(_ => 0)
   var pose = hero.pose_at(origin)
-  for input in inputs { pose = hero.step(solids, pose, input) else panic("crashed") }
+  for input in inputs {
+    pose = hero.step(solids, pose, input, hero.run_speed) else panic("crashed")
+  }
+
   expect pose == hero.pose_at(second.end)
 
   first.append(second)

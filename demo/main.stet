@@ -47,7 +47,8 @@ fn main() -> u8 {
 
     solids = section.solids()
     for input in section.inputs() {
-      pose = hero.step(solids, pose, input) else panic("the supplied inputs never crash")
+      pose =
+        hero.step(solids, pose, input, hero.run_speed) else panic("the supplied inputs never crash")
     }
 
     Console.print("  Those inputs take the hero to ({pose.x}, {pose.y}).\n")

@@ -91,7 +91,7 @@ proof fn step_stays_on_course(
     and at < inputs.size
   require section.is_on_course(presses, tick, pose)
 
-  claim section.hero.step(solids, pose, inputs[at]) is some(next)
+  claim section.hero.step(solids, pose, inputs[at], section.hero.run_speed) is some(next)
     and section.is_on_course(presses, tick + 1, next)
 
   legs = range_list(0, section.jumps.size + 1)
@@ -116,7 +116,7 @@ proof fn step_stays_on_leg(
     and at < inputs.size
   require index <= section.jumps.size and section.is_on_leg(index, presses, tick, pose)
 
-  claim section.hero.step(solids, pose, inputs[at]) is some(next)
+  claim section.hero.step(solids, pose, inputs[at], section.hero.run_speed) is some(next)
     and (section.is_on_leg(index, presses, tick + 1, next)
       or index < section.jumps.size and section.is_on_leg(index + 1, presses, tick + 1, next))
 
@@ -128,7 +128,7 @@ proof fn step_stays_on_leg(
       run_is_clear_of(section.hero, section.start, section.end, section.jumps, index, solid)
     }
 
-    prove section.hero.is_clear(solids, pose.x, pose.y, pose.y)
+    prove section.hero.is_clear(solids, pose.x, section.hero.run_speed, pose.y, pose.y)
     prove section.hero.is_over(solids[index], pose.x + section.hero.run_speed)
   } else {
     prove section.is_platform(index + 1, solids[index + 1])
