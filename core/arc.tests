@@ -1,5 +1,5 @@
-import ./movement { Footing, Rect, max_length }
-import ./samples { SmallHero, frog }
+import ./movement { Rect, max_length }
+import ./samples { SmallHero, frog, steady_footing }
 
 expect Arc(frog, :hop, 0).heights == [0, 4, 6, 6, 4, 0, 0]
 expect Arc(frog, :full, 7).heights == [0, 6, 10, 12, 12, 10, 7]
@@ -30,7 +30,7 @@ test "an arc is what the movement rules do" (small: SmallHero, strength: Strengt
   hero = small.hero()
   arc = Arc(hero, strength, -drop)
   floor = Rect { left: 0, right: max_length, bottom: -99, top: -drop }
-  var pose = hero.pose_at(Footing { tick: 0, y: 0 })
+  var pose = hero.pose_at(steady_footing(hero, 0))
   for tick in 1..=arc.ticks() {
     pose = hero.step([floor], pose, :jump(strength), hero.run_speed) else panic("crashed")
     expect pose.y == arc.height_after(tick) and pose.is_grounded == (tick == arc.ticks())

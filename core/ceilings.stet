@@ -29,8 +29,8 @@ fn ceiling_over(section: Section, cue: Cue) -> Rect? {
 
   if not cue.action.has_ceiling { return none }
   hero = section.hero
-  left = hero.x_at(cue.start.tick)
-  var right = hero.x_at(cue.start.tick + cue.action.ticks), highest_feet: Int = cue.start.y
+  left = cue.start.x
+  var right = section.x_at(cue.start.tick + cue.action.ticks), highest_feet: Int = cue.start.y
 
   proof jumps_are_in_order(section)
 

@@ -44,14 +44,17 @@ fn expected_ceilings(section: Section) -> List<Rect> {
     poses.push(pose)
   }
 
+  start = section.start.tick
   var ceilings = List<Rect>()
   for cue in section.cues.filter(cue => cue.action.has_ceiling) {
-    passed = poses[cue.start.tick - section.start.tick..][..cue.action.ticks + 1]
+    passed = poses[cue.start.tick - start..][..cue.action.ticks + 1]
     bottom = (passed.map(each => each.y).max() else panic("no poses")) + hero.height * 5 / 4
     var right = passed[cue.action.ticks].x
     for jump in section.jumps {
-      if jump.tick == cue.start.tick { right = hero.x_at(jump.latest + jump.arc.ticks()) }
-      if jump.tick > cue.start.tick { right = min(right, hero.x_at(jump.earliest()) - hero.width) }
+      if jump.tick == cue.start.tick { right = poses[jump.latest + jump.arc.ticks() - start].x }
+      if jump.tick > cue.start.tick {
+        right = min(right, poses[jump.earliest() - start].x - hero.width)
+      }
     }
 
     left = passed[0].x

@@ -16,7 +16,7 @@ pub type Course {
   pub readonly hero: Hero,
   pub readonly curve: Curve,
   // Where the next section will start.
-  pub readonly end: Footing = Footing { tick: 0, y: 0 },
+  pub readonly end: Footing,
 }
   claim is_playable(@hero, @curve) and @end.is_in_reach()
 
@@ -50,7 +50,9 @@ pub fn Course.new(hero: Hero, take curve: Curve) -> Course fails Unplayable uses
   claim terminates
   claim succeeds == is_playable(hero, old curve)
   claim if succeeds {
-    result.hero == hero and result.curve == old curve and result.end == Footing { tick: 0, y: 0 }
+    result.hero == hero
+      and result.curve == old curve
+      and result.end == Footing { tick: 0, x: 0, y: 0, arrival_speed: hero.run_speed }
   }
 
   level = Arc(hero, :full, 0) catch reason { fail :no_arc(reason) }
@@ -59,7 +61,7 @@ pub fn Course.new(hero: Hero, take curve: Curve) -> Course fails Unplayable uses
     fail :window_too_narrow(index, widest)
   }
 
-  Course { hero, curve }
+  Course { hero, curve, end: Footing { tick: 0, x: 0, y: 0, arrival_speed: hero.run_speed } }
 }
 
 // Makes the next section from a random phrase, which ends in a rest.
@@ -67,7 +69,9 @@ pub fn Course.grow(edit self, edit rng: Rng) -> Section fails EndOfWorld uses no
   // It never gets stuck: only the last tick can stop it.
   claim never panics
   claim terminates
-  claim succeeds or old @end.tick + longest_phrase(@hero, @curve.at(old @end.tick).beat) > max_tick
+  claim succeeds
+    or old @end.tick + longest_phrase(@hero, old @end.arrival_speed, @curve.at(old @end.tick).beat)
+      > max_tick
 
   claim if succeeds { (old self).is_continued(result, self) } else { self == old self }
 

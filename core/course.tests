@@ -30,7 +30,7 @@ test "a rhythm becomes platforms, and presses on its own ticks" {
 
   inputs = section.inputs()
   expect inputs[4] == :jump(:full) and inputs[16] == :jump(:hop)
-  expect section.replay(inputs) == frog.pose_at(Footing { tick: 30, y: 7 })
+  expect section.replay(inputs) == frog.pose_at(Footing { tick: 30, x: 90, y: 7, arrival_speed: 3 })
   expect course.build([Action.rest(1)]).start == section.end
 }
 
@@ -199,7 +199,7 @@ test "a long section is built, furnished and played in time, whatever the order 
   sky = Rect { left: section.left(), right: section.right(), bottom: 9000, top: 9001 }
   section.place(Piece { kind: :ceiling, rect: sky })
   for index in 0..count {
-    left = runner.x_at(60 * (index * 7919 % count))
+    left = section.x_at(60 * (index * 7919 % count))
     section.place(Piece { kind: :decoration, rect: Rect { ..sky, left, right: left + 100 } })
   }
 

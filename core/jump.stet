@@ -1,7 +1,7 @@
 // A jump at its place in a course: when to press, and where the edges of its gap have to be.
 
 import ./arc { Arc, speed_on_tick }
-import ./movement { Footing, Height, Input, Pose, Rect, Tick, max_tick }
+import ./movement { Footing, Height, Input, Length, Pose, Rect, Tick, max_tick }
 
 pub type Jump {
   pub readonly arc: Arc,
@@ -16,6 +16,8 @@ pub type Jump {
 }
   claim @start.tick <= @tick <= @latest and @arc.allows_window(@latest - @start.tick + 1)
   claim @end.tick == @latest + @arc.ticks() and @end.y == @start.y + @arc.rise()
+  claim @end.x == @start.x + (@end.tick - @start.tick) * @start.arrival_speed
+  claim @end.arrival_speed == @start.arrival_speed
 
 // The ticks of a window that come before its middle. If there's an odd one over it goes after,
 // since players press late more often than early.
@@ -39,7 +41,8 @@ internal fn Jump.new(take arc: Arc, start: Footing, window: Int) -> Jump? {
   }
 
   latest = try Tick.of(start.tick + window - 1)
-  end = Footing { tick: try Tick.of(latest + arc.ticks()), y: try Height.of(start.y + arc.rise()) }
+  level = start.run_until(try Tick.of(latest + arc.ticks()))
+  end = Footing { ..level, y: try Height.of(start.y + arc.rise()) }
   Jump { arc, start, tick: start.tick + ticks_before_press(window), latest, end }
 }
 
@@ -55,19 +58,24 @@ pub fn Jump.early_slack(self) -> Int { @tick - @earliest() }
 
 pub fn Jump.late_slack(self) -> Int { @latest - @tick }
 
-// The hero's body stays between left and right, from the window's opening until the jump's end.
-pub fn Jump.left(self) -> Int { @arc.hero.x_at(@start.tick) - @arc.hero.width }
+// The hero has this speed from the window's opening until the jump's end.
+fn Jump.speed(self) -> Length { @start.arrival_speed }
 
-pub fn Jump.right(self) -> Int { @arc.hero.x_at(@end.tick) }
+fn Jump.x_at(self, tick: Tick) -> Int { @start.run_until(tick).x }
+
+// The hero's body stays between left and right, from the window's opening until the jump's end.
+pub fn Jump.left(self) -> Int { @start.x - @arc.hero.width }
+
+pub fn Jump.right(self) -> Int { @end.x }
 
 // The left edge of the gap, which is just under the hero's heels at the latest press.
-pub fn Jump.takeoff_edge(self) -> Int { @arc.hero.x_at(@latest) - @arc.hero.width + @foothold() }
+pub fn Jump.takeoff_edge(self) -> Int { @x_at(@latest) - @arc.hero.width + @foothold() }
 
 // The right edge of the gap, which is just under its toes when it lands from the earliest press.
-pub fn Jump.landing_edge(self) -> Int { @arc.hero.x_at(@start.tick + @arc.ticks()) - @foothold() }
+pub fn Jump.landing_edge(self) -> Int { @x_at(@start.tick + @arc.ticks()) - @foothold() }
 
 // How much of the body is on an edge. More than one tick's travel would widen the window.
-fn Jump.foothold(self) -> Int { min(@arc.hero.width, @arc.hero.run_speed) }
+fn Jump.foothold(self) -> Int { min(@arc.hero.width, @speed()) }
 
 // Whether some press in the window would bring the hero's body into rect.
 pub fn Jump.is_obstructed_by(self, rect: Rect) -> Bool {
@@ -76,7 +84,7 @@ pub fn Jump.is_obstructed_by(self, rect: Rect) -> Bool {
   // Each press follows the same arc, only later. So at each point of the arc, it's enough to try
   // the earliest press that has brought the hero as far as rect.
   hero = @arc.hero
-  arrival = max(rect.left.floor_div(hero.run_speed), @start.tick)
+  arrival = @start.tick + (rect.left.clamp(@start.x, @end.x) - @start.x) / @speed()
   for since_press in @start.tick - @latest..@end.tick - @start.tick {
     invariant every press in @start.tick..=@latest {
       every tick in @start.tick..min(@end.tick, press + since_press) {
@@ -88,7 +96,7 @@ pub fn Jump.is_obstructed_by(self, rect: Rect) -> Bool {
     if tick >= @end.tick or tick - since_press > @latest { continue }
     from_y = @start.y + @arc.height_after(since_press)
     to_y = @start.y + @arc.height_after(since_press + 1)
-    if hero.hits(rect, hero.x_at(tick), hero.run_speed, from_y, to_y) {
+    if hero.hits(rect, @x_at(tick), @speed(), from_y, to_y) {
       prove @sweeps(rect, tick - since_press, tick)
       return true
     }
@@ -99,19 +107,17 @@ pub fn Jump.is_obstructed_by(self, rect: Rect) -> Bool {
 
 // The terms that claims use.
 
+spec fn Jump.position(self, tick: Int) -> Int {
+  @start.x + (tick - @start.tick) * @start.arrival_speed
+}
+
 spec fn Jump.height_at(self, press: Int, tick: Int) -> Int {
   @start.y + @arc.heights[max(0, min(tick - press, @arc.heights.size - 1))]
 }
 
 spec fn Jump.sweeps(self, rect: Rect, press: Int, tick: Int) -> Bool {
-  x = tick * @arc.hero.run_speed
-  @arc.hero.sweeps(
-    rect,
-    x,
-    @arc.hero.run_speed,
-    @height_at(press, tick),
-    @height_at(press, tick + 1),
-  )
+  x = @position(tick)
+  @arc.hero.sweeps(rect, x, @speed(), @height_at(press, tick), @height_at(press, tick + 1))
 }
 
 pub spec fn Jump.is_clear_of(self, rect: Rect) -> Bool {
@@ -127,7 +133,7 @@ pub spec fn Jump.is_under(self, rect: Rect) -> Bool {
 
 // Whether pose is where a press puts the hero at this tick.
 pub spec fn Jump.has_pose(self, press: Int, tick: Int, pose: Pose) -> Bool {
-  pose.x == tick * @arc.hero.run_speed
+  pose.x == @position(tick)
     and if press < tick < press + @arc.ticks() {
       pose.is_flying(
         @height_at(press, tick),
@@ -142,8 +148,8 @@ pub spec fn Jump.has_pose(self, press: Int, tick: Int, pose: Pose) -> Bool {
 pub spec fn Jump.is_between(self, takeoff: Rect, landing: Rect) -> Bool {
   (takeoff.top, takeoff.right) == (@start.y, @takeoff_edge())
     and (landing.top, landing.left) == (@end.y, @landing_edge())
-    and takeoff.left <= @start.tick * @arc.hero.run_speed
-    and landing.right >= @end.tick * @arc.hero.run_speed
+    and takeoff.left <= @start.x
+    and landing.right >= @end.x
 }
 
 // No press hits the ground on either side of the gap, or anything before or after the jump.
@@ -171,11 +177,11 @@ pub proof fn step_follows_arc(
   require jump.start.tick <= press <= jump.latest and jump.start.tick <= tick < jump.end.tick
   require input == if tick == press { jump.input() } else { :run }
   require jump.has_pose(press, tick, pose)
-  claim jump.arc.hero.step(solids, pose, input, jump.arc.hero.run_speed) is some(next)
+  claim jump.arc.hero.step(solids, pose, input, jump.speed()) is some(next)
     and jump.has_pose(press, tick + 1, next)
 
   prove every solid in solids { not jump.sweeps(solid, press, tick) }
   prove if tick < press {
-    jump.arc.hero.is_over(solids[takeoff], pose.x + jump.arc.hero.run_speed)
+    jump.arc.hero.is_over(solids[takeoff], pose.x + jump.speed())
   }
 }

@@ -7,7 +7,7 @@ import ./fitting { fits, is_playable, landed_after }
 import ./jump { Jump, ticks_before_press }
 import ./movement { Footing, Hero, Tick, max_tick }
 import ./rhythm { Action, Cue, Leap }
-import ./section { Section, is_route, run_start, run_up_ticks }
+import ./section { Section, is_route, is_run, run_start, run_up_ticks }
 import ./timing { follows_rhythm }
 
 // Why an action can't come next.
@@ -44,8 +44,7 @@ pub type Layout {
   claim is_route(@hero, @start, @jumps) and keeps_to_curve(@jumps, @curve)
   claim follows_rhythm(@start, @jumps, @cues, @end)
   claim every jump in @jumps { jump.end.tick <= @end.tick }
-  claim @end.y == run_start(@start, @jumps, @jumps.size).y
-  claim @end.tick >= run_start(@start, @jumps, @jumps.size).tick
+  claim is_run(run_start(@start, @jumps, @jumps.size), @end)
   claim @end.tick >= @start.tick + @cues.size and @end.is_in_reach()
 
 pub fn Layout.new(hero: Hero, take curve: Curve, start: Footing) -> Layout {
@@ -77,7 +76,7 @@ pub fn Layout.add(edit self, action: Action) fails Misfit {
     @jumps.push(jump)
   }
 
-  @end.tick = end_tick
+  @end = @end.run_until(end_tick)
   @cues.push(cue)
 }
 
@@ -89,7 +88,7 @@ fn Layout.fit(self, leap: Leap) -> Jump fails Misfit {
       and result.arc.rise() == leap.rise
       and result.tick == @end.tick
       and result.start.y == @end.y
-      and result.start.tick >= run_start(@start, @jumps, @jumps.size).tick + run_up_ticks(@hero)
+      and result.start.tick >= @landed() + run_up_ticks(@hero, @end.arrival_speed)
       and @curve.allows_window(result.tick, result.window())
   }
 
@@ -100,9 +99,10 @@ fn Layout.fit(self, leap: Leap) -> Jump fails Misfit {
   window = min(narrowest + leap.extra_slack, widest)
 
   opening = @end.tick - ticks_before_press(window)
-  ready = run_start(@start, @jumps, @jumps.size).tick + run_up_ticks(@hero)
+  landing = run_start(@start, @jumps, @jumps.size)
+  ready = landing.tick + run_up_ticks(@hero, @end.arrival_speed)
   if opening < ready { fail :short_run_up(ready - opening) }
-  Jump(arc, Footing { tick: opening, y: @end.y }, window) else fail :end_of_world
+  Jump(arc, landing.run_until(opening), window) else fail :end_of_world
 }
 
 pub fn Layout.finish(self) -> Section {
@@ -110,7 +110,7 @@ pub fn Layout.finish(self) -> Section {
   claim result.hero == @hero and result.start == @start and result.end == @end
   claim result.jumps == @jumps and result.cues == @cues
 
-  var section = Section(@hero, @start, copy @jumps, @end.tick, copy @cues)
+  var section = Section(@hero, @start, copy @jumps, @end, copy @cues)
   add_ceilings(edit section)
   section
 }
@@ -130,8 +130,9 @@ pub spec fn Layout.is_mendable(self, action: Action, misfit: Misfit) -> Bool {
   match misfit {
     :no_arc(_) | :window_too_narrow(_) =>
       action.move is :jump(leap) and (leap.rise != 0 or leap.strength == :hop)
-    :short_run_up(missing) =>
-      1 <= missing <= @landed() + run_up_ticks(@hero) + max_air_ticks / 2 - @end.tick
+    :short_run_up(missing) => 1
+      <= missing
+      <= @landed() + run_up_ticks(@hero, @end.arrival_speed) + max_air_ticks / 2 - @end.tick
     :still_in_air(missing) => 1 <= missing <= max_jump_ticks - action.ticks
     :end_of_world => @end.tick + max(action.ticks, max_jump_ticks) > max_tick
   }

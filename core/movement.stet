@@ -42,13 +42,23 @@ fn Pose.is_in_range(self) -> Bool {
     and -max_speed <= @vertical_speed <= max_speed
 }
 
-// A tick at which the hero is on the ground, and the height of that ground.
-pub data Footing { tick: Tick, y: Height }
+// A tick at which the hero is on the ground, how far it has come and the height of that ground.
+pub data Footing {
+  tick: Tick,
+  x: Int,
+  y: Height,
+  // The speed that brought the hero here. A rest that starts on this tick may change it.
+  arrival_speed: Length,
+} where 0 <= x <= tick * max_length
 
-// The hero never stops or slows, so the tick alone says how far it has come.
-pub fn Hero.x_at(self, tick: Tick) -> Int { tick * @run_speed }
+// Where the hero is at a later tick, if it runs on without changing its speed.
+internal fn Footing.run_until(self, tick: Tick) -> Footing {
+  proved require tick >= @tick
 
-pub fn Hero.pose_at(self, footing: Footing) -> Pose { standing(@x_at(footing.tick), footing.y) }
+  Footing { ..self, tick, x: @x + (tick - @tick) * @arrival_speed }
+}
+
+pub fn Hero.pose_at(self, footing: Footing) -> Pose { standing(footing.x, footing.y) }
 
 fn standing(x: Int, y: Int) -> Pose { Pose { x, y, vertical_speed: 0, is_grounded: true } }
 

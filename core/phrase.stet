@@ -6,7 +6,7 @@ import random { Rng }
 import ./arc { Arc, hop_lands_too, max_air_ticks }
 import ./difficulty { Difficulty, Percent, Ticks }
 import ./layout { Layout, max_jump_ticks }
-import ./movement { Hero, Strength, max_tick }
+import ./movement { Hero, Length, Strength, max_tick }
 import ./rhythm { Action, Leap, Move }
 import ./section { run_up_ticks }
 
@@ -37,14 +37,15 @@ const leeways: [Percent; 4] = [0, 0, 25, 50]
 pub fn add_phrase(edit layout: Layout, edit rng: Rng) fails EndOfWorld {
   spec before = old layout
   spec beat = before.difficulty().beat
-  spec limit = before.end.tick + longest_phrase(before.hero, beat)
+  spec limit = before.end.tick + longest_phrase(before.hero, before.end.arrival_speed, beat)
 
   claim layout.has_same_setting(before)
   claim if succeeds { not layout.cues.is_empty() }
   claim if succeeds { layout.end.tick <= limit } else { limit > max_tick }
 
   for index, note in compose(layout.difficulty(), edit rng) {
-    invariant layout.end.tick <= before.end.tick + index * longest_note(layout.hero, beat)
+    invariant layout.end.tick
+      <= before.end.tick + index * longest_note(layout.hero, before.end.arrival_speed, beat)
 
     add_note(edit layout, note)
   }
@@ -112,7 +113,8 @@ fn inverted(note: Note) -> Note {
 // Offers the note to the layout, and mends whatever doesn't fit until it's accepted.
 fn add_note(edit layout: Layout, note: Note) fails EndOfWorld {
   spec before = old layout
-  spec limit = before.end.tick + longest_note(before.hero, before.difficulty().beat)
+  spec limit =
+    before.end.tick + longest_note(before.hero, before.end.arrival_speed, before.difficulty().beat)
 
   claim never panics
   claim terminates
@@ -132,7 +134,10 @@ fn add_note(edit layout: Layout, note: Note) fails EndOfWorld {
     invariant layout.has_same_setting(before) and layout.landed() == before.landed()
     invariant action.ticks <= max_jump_ticks + 3 * beat
     invariant layout.end.tick
-      <= before.end.tick + run_up_ticks(layout.hero) + max_air_ticks / 2 + beat
+      <= before.end.tick
+        + run_up_ticks(layout.hero, before.end.arrival_speed)
+        + max_air_ticks / 2
+        + beat
     decreases (ways_to_ease(action.move), max_tick - action.ticks, max_tick - layout.end.tick)
 
     layout.add(action) catch misfit {
@@ -204,11 +209,13 @@ fn easier(move: Move) -> Move {
 // The terms that claims use.
 
 // The most ticks that a phrase can take. It has up to three motifs of four notes, and a rest.
-pub spec fn longest_phrase(hero: Hero, beat: Int) -> Int { 13 * longest_note(hero, beat) }
+pub spec fn longest_phrase(hero: Hero, speed: Length, beat: Int) -> Int {
+  13 * longest_note(hero, speed, beat)
+}
 
 // A note takes a run-up, a window, an arc and its own beats. Rounding up adds one more beat.
-spec fn longest_note(hero: Hero, beat: Int) -> Int {
-  run_up_ticks(hero) + 2 * max_air_ticks + 4 * beat
+spec fn longest_note(hero: Hero, speed: Length, beat: Int) -> Int {
+  run_up_ticks(hero, speed) + 2 * max_air_ticks + 4 * beat
 }
 
 spec fn ways_to_ease(move: Move) -> Int {

@@ -1,8 +1,8 @@
 import sim
 import ./course { Course }
 import ./difficulty { Curve, CurvePoint }
-import ./movement { Footing, Hero, Rect, max_length, max_tick }
-import ./samples { Small, SmallHero, frog }
+import ./movement { Hero, Rect, max_length, max_tick }
+import ./samples { Small, SmallHero, frog, steady_footing }
 import ./section { Section }
 
 const busy = Difficulty {
@@ -116,7 +116,7 @@ test "a long course grows for a hero of any size, as its window and relief swing
     }
   }))
 
-  var pose = hero.pose_at(Footing { tick: 0, y: 0 })
+  var pose = hero.pose_at(steady_footing(hero, 0))
   for section in grown(hero, curve, seed, 30) {
     solids = section.solids()
     for input in section.inputs() {

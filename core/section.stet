@@ -6,7 +6,9 @@
 part proofs/section
 
 import ./jump { Jump, ground_is_clear, step_follows_arc }
-import ./movement { Footing, Hero, Input, Pose, Rect, Tick, far_solids_change_nothing, max_tick }
+import ./movement {
+  Footing, Hero, Input, Length, Pose, Rect, Tick, far_solids_change_nothing, max_tick,
+}
 import ./rhythm { Cue }
 import ./sweep { Sweep }
 
@@ -46,27 +48,25 @@ pub type Section {
   pub readonly pieces: List<Piece> = [],
 }
   claim @start.tick < @end.tick and is_route(@hero, @start, @jumps)
-  claim @end.y == run_start(@start, @jumps, @jumps.size).y
-  claim @end.tick >= run_start(@start, @jumps, @jumps.size).tick
+  claim is_run(run_start(@start, @jumps, @jumps.size), @end)
   claim every piece in @pieces { @spans(piece.rect) and @is_clear_of(piece.rect) }
 
 internal fn Section.new(
   hero: Hero,
   start: Footing,
   take jumps: List<Jump>,
-  end_tick: Tick,
+  end: Footing,
   take cues: List<Cue> = [],
 ) -> Section {
   proved require is_route(hero, start, jumps)
-  proved require start.tick < end_tick and run_start(start, jumps, jumps.size).tick <= end_tick
+  proved require start.tick < end.tick and is_run(run_start(start, jumps, jumps.size), end)
 
-  end = Footing { tick: end_tick, y: run_start(start, jumps, jumps.size).y }
   Section { hero, start, end, cues, jumps }
 }
 
 // The shortest run before a jump's window. It brings the whole body onto the platform, so that no
 // arc reaches back into another jump or another section.
-pub fn run_up_ticks(hero: Hero) -> Int { hero.width.ceil_div(hero.run_speed) }
+pub fn run_up_ticks(hero: Hero, speed: Length) -> Int { hero.width.ceil_div(speed) }
 
 // How thick the platforms and ceilings are.
 pub fn slab_thickness(hero: Hero) -> Int { hero.height.ceil_div(2) }
@@ -82,9 +82,16 @@ fn Section.run_end(self, index: Size) -> Footing {
 }
 
 // All of a section lies between its left and its right, where the next one begins.
-pub fn Section.left(self) -> Int { @hero.x_at(@start.tick) }
+pub fn Section.left(self) -> Int { @start.x }
 
-pub fn Section.right(self) -> Int { @hero.x_at(@end.tick) }
+pub fn Section.right(self) -> Int { @end.x }
+
+// Where the front of the hero's body is at this tick.
+pub fn Section.x_at(self, tick: Tick) -> Int {
+  require tick >= @start.tick
+
+  @start.run_until(tick).x
+}
 
 // The ground that the hero runs on, from left to right. There's a gap after each but the last.
 pub fn Section.platforms(self) -> List<Rect> {
@@ -249,8 +256,8 @@ fn Section.find_obstruction(self, rect: Rect) -> Rejection? {
 fn Section.run_area(self, index: Size) -> Rect {
   from = run_start(@start, @jumps, index)
   Rect {
-    left: @hero.x_at(from.tick) - @hero.width,
-    right: @hero.x_at(@run_end(index).tick),
+    left: from.x - @hero.width,
+    right: @run_end(index).x,
     bottom: from.y,
     top: from.y + @hero.height,
   }
@@ -277,9 +284,14 @@ internal spec fn is_route(hero: Hero, start: Footing, jumps: [Jump]) -> Bool {
   every index, jump in jumps {
     landing = if index == 0 { start } else { jumps[index - 1].end }
     jump.arc.hero == hero
-      and jump.start.y == landing.y
-      and jump.start.tick >= landing.tick + run_up_ticks(hero)
+      and is_run(landing, jump.start)
+      and jump.start.tick > landing.tick
+      and jump.start.x >= landing.x + hero.width
   }
+}
+
+internal spec fn is_run(from: Footing, to: Footing) -> Bool {
+  from.tick <= to.tick and from.x <= to.x and from.y == to.y
 }
 
 // Whether inputs press each jump once, at a tick of its window that presses gives, and otherwise
@@ -304,7 +316,7 @@ pub spec fn Section.has_same_route(self, other: Section) -> Bool {
 }
 
 pub spec fn Section.spans(self, rect: Rect) -> Bool {
-  @start.tick * @hero.run_speed <= rect.left and rect.right <= @end.tick * @hero.run_speed
+  @start.x <= rect.left and rect.right <= @end.x
 }
 
 // Whether the hero's body stays out of rect, however its jumps are timed within their windows.
@@ -323,8 +335,8 @@ internal spec fn run_is_clear_of(
 ) -> Bool {
   from = jumps.get(index - 1)?.end else start
   to = jumps.get(index)?.start else end
-  rect.right <= from.tick * hero.run_speed - hero.width
-    or rect.left >= to.tick * hero.run_speed
+  rect.right <= from.x - hero.width
+    or rect.left >= to.x
     or rect.top <= from.y
     or rect.bottom >= from.y + hero.height
 }

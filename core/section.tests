@@ -1,7 +1,7 @@
 import sim
 import ./arc { Arc }
 import ./movement { Strength }
-import ./samples { Small, SmallHero, frog }
+import ./samples { Small, SmallHero, frog, steady_footing }
 
 type Rise = Int where -20 <= it <= 20
 
@@ -12,19 +12,20 @@ fn section_of(hero: Hero, start: Footing, wishes: [Wish], last_run: Int) -> Sect
   var jumps = List<Jump>(), landing = start
   for wish in wishes {
     arc = Arc(hero, wish.strength, min(wish.rise, Arc(hero, wish.strength, 0).peak()))
-    opening = Footing { ..landing, tick: landing.tick + run_up_ticks(hero) + wish.run - 1 }
+    opening =
+      landing.run_until(landing.tick + run_up_ticks(hero, start.arrival_speed) + wish.run - 1)
     jump = Jump(arc, opening, min(wish.window, arc.widest_window())) else panic("it's in range")
     landing = jump.end
     jumps.push(jump)
   }
 
-  Section(hero, start, jumps, landing.tick + last_run)
+  Section(hero, start, jumps, landing.run_until(landing.tick + last_run))
 }
 
-const origin = Footing { tick: 0, y: 0 }
+fn origin(hero: Hero) -> Footing { steady_footing(hero, 0) }
 
 fn step_up() -> Section {
-  section_of(frog, origin, [Wish { strength: :full, rise: 7, window: 3, run: 2 }], 2)
+  section_of(frog, origin(frog), [Wish { strength: :full, rise: 7, window: 3, run: 2 }], 2)
 }
 
 test "a section has a platform on each side of a jump, and an input for each tick" {
@@ -43,7 +44,7 @@ test "a hero that never jumps doesn't reach the end" {
 }
 
 test "the supplied inputs reach the end" (small: SmallHero, wishes: List<Wish>, last_run: Small) {
-  section = section_of(small.hero(), Footing { tick: 5, y: -3 }, wishes, last_run)
+  section = section_of(small.hero(), steady_footing(small.hero(), 5, -3), wishes, last_run)
   expect section.replay(section.inputs()) == section.hero.pose_at(section.end)
 }
 
@@ -58,7 +59,7 @@ fn Section.delayed_inputs(self, delay: fn(Jump) -> Int) -> List<Input> {
 }
 
 test "so do presses anywhere in the windows" (small: SmallHero, wishes: List<Wish>) {
-  section = section_of(small.hero(), origin, wishes, 1)
+  section = section_of(small.hero(), origin(small.hero()), wishes, 1)
   inputs = section.delayed_inputs(jump => Sim.below(jump.window()))
   expect section.replay(inputs) == section.hero.pose_at(section.end)
 }
@@ -116,7 +117,7 @@ test "a piece is rejected exactly when it would change a replay" (
   width: Small,
   height: Small,
 ) {
-  var section = section_of(small.hero(), origin, wishes, 12)
+  var section = section_of(small.hero(), origin(small.hero()), wishes, 12)
   left = Sim.below(section.right() - width + 1)
   rect = Rect { left, right: left + width, bottom: y, top: y + height }
   is_in_the_way = section.is_disturbed_by(rect)
@@ -146,13 +147,13 @@ fn Section.clutter_ends(edit self) {
 
 test "pieces in one section don't obstruct its neighbor" (small: SmallHero, wishes: [Wish; 2]) {
   hero = small.hero()
-  var first = section_of(hero, origin, wishes[..1], 0)
+  var first = section_of(hero, origin(hero), wishes[..1], 0)
   var second = section_of(hero, first.end, wishes[1..], 0)
   first.clutter_ends()
   second.clutter_ends()
   solids = first.solids() + second.solids()
   inputs = first.delayed_inputs(jump => jump.window() - 1) + second.delayed_inputs(_ => 0)
-  var pose = hero.pose_at(origin)
+  var pose = hero.pose_at(first.start)
   for input in inputs {
     pose = hero.step(solids, pose, input, hero.run_speed) else panic("crashed")
   }

@@ -20,6 +20,7 @@ spec fn is_unbroken(start: Footing, cues: [Cue], end: Footing) -> Bool {
     next = cues.get(index + 1)?.start else end
     rise = if cue.action.move is :jump(leap) { leap.rise } else { 0 }
     next.tick == cue.start.tick + cue.action.ticks
+      and next.x == cue.start.x + cue.action.ticks * next.arrival_speed
       and next.y == cue.start.y + rise
       and start.tick <= cue.start.tick
       and next.tick <= end.tick

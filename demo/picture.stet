@@ -12,7 +12,7 @@ pub fn draw(section: Section) -> Text {
   var canvas = Canvas { left: section.left() }
   for jump in section.jumps {
     for ticks, height in jump.arc.heights {
-      middle = hero.x_at(jump.tick + ticks) - hero.width / 2
+      middle = section.x_at(jump.tick + ticks) - hero.width / 2
       canvas.marks[(row_at(jump.start.y + height), canvas.column_at(middle))] = '.'
     }
   }
@@ -28,8 +28,7 @@ pub fn draw(section: Section) -> Text {
 
   rhythm_row = (canvas.rows().min() else panic("a section has a platform")) - 1
   for cue in section.cues {
-    canvas.marks[(rhythm_row, canvas.column_at(hero.x_at(cue.start.tick)))] =
-      move_mark(cue.action.move)
+    canvas.marks[(rhythm_row, canvas.column_at(cue.start.x))] = move_mark(cue.action.move)
   }
 
   canvas.lines(canvas.column_at(section.right()) + 1).join("\n")

@@ -11,7 +11,7 @@ proof fn ceiling_is_clear(section: Section, cue: Cue, upcoming: Size, rect: Rect
   require follows_rhythm(section.start, jumps, section.cues, section.end) and section.cues.has(cue)
   require upcoming <= jumps.size
     and every index, jump in jumps { (index < upcoming) == (jump.tick < cue.start.tick) }
-  require rect.left == cue.start.tick * hero.run_speed and rect.bottom >= cue.start.y + hero.height
+  require rect.left == cue.start.x and rect.bottom >= cue.start.y + hero.height
   require if jumps.get(upcoming) is some(jump) {
     rect.right <= jump.left() or (rect.right <= jump.right() and jump.is_under(rect))
   }
@@ -28,10 +28,10 @@ proof fn ceiling_is_clear(section: Section, cue: Cue, upcoming: Size, rect: Rect
     run_is_clear_of(hero, section.start, section.end, jumps, index, rect)
   } by {
     if index < upcoming {
-      prove jumps[index].start.tick * hero.run_speed <= rect.left
+      prove jumps[index].start.x <= rect.left
     } else if index > upcoming + 1 or (index > upcoming and not jumps[upcoming].is_under(rect)) {
       prove rect.right <= jumps[index - 1].left()
-      prove rect.right <= jumps[index - 1].end.tick * hero.run_speed - hero.width
+      prove rect.right <= jumps[index - 1].end.x - hero.width
     } else if index > upcoming {
       prove rect.bottom >= jumps[upcoming].end.y + hero.height
     }

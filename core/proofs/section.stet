@@ -32,16 +32,15 @@ spec fn Section.is_on_course(self, presses: [Int], tick: Int, pose: Pose) -> Boo
 
 proof fn runs_are_in_order(section: Section, earlier: Size, later: Size) {
   require earlier <= later <= section.jumps.size
-  claim run_start(section.start, section.jumps, earlier).tick
-    <= run_start(section.start, section.jumps, later).tick
+  claim {
+    from = run_start(section.start, section.jumps, earlier)
+    to = run_start(section.start, section.jumps, later)
+    from.tick <= to.tick and from.x <= to.x
+  }
+
   decreases later
 
   if earlier < later { runs_are_in_order(section, earlier, later - 1) }
-}
-
-proof fn run_up_covers_body(hero: Hero, from: Tick, to: Tick) {
-  require from + run_up_ticks(hero) <= to
-  claim from < to and hero.x_at(from) <= hero.x_at(to) - hero.width
 }
 
 internal proof fn jumps_are_in_order(section: Section) {
@@ -53,7 +52,7 @@ internal proof fn jumps_are_in_order(section: Section) {
       and jump.takeoff_edge() <= jump.landing_edge() < jump.right() <= section.right()
   } by {
     runs_are_in_order(section, index + 1, jumps.size)
-    run_up_covers_body(section.hero, section.start.tick, jump.start.tick)
+    runs_are_in_order(section, 0, index)
   }
 
   claim every later, jump in jumps {
@@ -62,7 +61,6 @@ internal proof fn jumps_are_in_order(section: Section) {
     }
   } by {
     runs_are_in_order(section, earlier + 1, later)
-    run_up_covers_body(section.hero, jumps[earlier].end.tick, jump.start.tick)
   }
 }
 
@@ -163,12 +161,12 @@ proof fn piece_stays_clear(first: Section, second: Section, piece: Piece) {
   } by {
     if first.pieces.has(piece) {
       if index > seam {
-        prove rect.right <= second.jumps[index - seam - 1].end.tick * hero.run_speed - hero.width
+        prove rect.right <= second.jumps[index - seam - 1].end.x - hero.width
       }
     } else if index >= seam {
       prove run_is_clear_of(hero, second.start, second.end, second.jumps, index - seam, rect)
     } else {
-      prove rect.left >= first.jumps[index].start.tick * hero.run_speed
+      prove rect.left >= first.jumps[index].start.x
     }
   }
 }
