@@ -37,6 +37,7 @@ pub type Misfit = layout.Misfit
 pub type Move = rhythm.Move
 pub type NoArc = arc.NoArc
 pub type NotConsecutive = section.NotConsecutive
+pub type Pace = difficulty.Pace
 pub type Percent = difficulty.Percent
 pub type Piece = section.Piece
 pub type PieceKind = section.PieceKind

@@ -6,7 +6,7 @@ import ./arc { Arc, NoArc }
 import ./difficulty { Curve }
 import ./fitting { fits, is_playable, landed_after }
 import ./layout { Layout, Misfit, keeps_to_curve }
-import ./movement { Footing, Hero, max_tick }
+import ./movement { Footing, Hero, max_length, max_tick }
 import ./phrase { EndOfWorld, add_phrase, longest_phrase }
 import ./rhythm { Action }
 import ./section { Section }
@@ -20,8 +20,11 @@ pub type Course {
 }
   claim is_playable(@hero, @curve) and @end.is_in_reach()
 
-// Why the hero has no jump that suits the curve. `point` is an index into the curve's points.
-pub type Unplayable = no_arc(NoArc) | window_too_narrow(point: Size, widest: Int)
+// Why the hero doesn't suit the curve. `point` is an index into the curve's points.
+pub type Unplayable =
+  | no_arc(NoArc)
+  | window_too_narrow(point: Size, widest: Int)
+  | too_fast(point: Size)
 
 Unplayable is Shown {
   fn text(self) -> Text {
@@ -29,6 +32,7 @@ Unplayable is Shown {
       :no_arc(reason) => "{reason}"
       :window_too_narrow(point, widest) =>
         "the hero's widest window is {widest}, and point {point} of the curve asks for more"
+      :too_fast(point) => "point {point} of the curve asks for a speed of over {max_length}"
     }
   }
 }
@@ -52,7 +56,8 @@ pub fn Course.new(hero: Hero, take curve: Curve) -> Course fails Unplayable uses
   claim if succeeds {
     result.hero == hero
       and result.curve == old curve
-      and result.end == Footing { tick: 0, x: 0, y: 0, arrival_speed: hero.run_speed }
+      and result.end
+        == Footing { tick: 0, x: 0, y: 0, arrival_speed: result.curve.at(0).speed_for(hero) }
   }
 
   level = Arc(hero, :full, 0) catch reason { fail :no_arc(reason) }
@@ -61,7 +66,13 @@ pub fn Course.new(hero: Hero, take curve: Curve) -> Course fails Unplayable uses
     fail :window_too_narrow(index, widest)
   }
 
-  Course { hero, curve, end: Footing { tick: 0, x: 0, y: 0, arrival_speed: hero.run_speed } }
+  if curve.points.find_where(point => point.difficulty.speed_for(hero) > max_length)
+      is some(index) {
+    fail :too_fast(index)
+  }
+
+  arrival_speed = curve.at(0).speed_for(hero)
+  Course { hero, curve, end: Footing { tick: 0, x: 0, y: 0, arrival_speed } }
 }
 
 // Makes the next section from a random phrase, which ends in a rest.

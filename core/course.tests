@@ -5,7 +5,7 @@ import sim
 
 import ./difficulty { CurvePoint, Difficulty, Ticks }
 import ./movement { Input, Rect, max_tick }
-import ./samples { Sketches, SmallCourse, frog, tightest_rhythm }
+import ./samples { Sketches, SmallCourse, frog, paced, rising, tightest_rhythm }
 import ./section { Piece }
 
 fn steady(min_window: Ticks) -> Course {
@@ -84,6 +84,37 @@ test "a hero that can't keep to the whole curve is refused at the start" {
   expect Course(Hero { ..frog, jump_speed: 1_000_000 }, curve) fails :no_arc(:too_long)
 }
 
+test "a course starts at the curve's speed for tick 0, rounded up" {
+  speeds = [1, 33, 34, 100, 101, 1000].map(pace => {
+    Course(frog, paced([(5, pace), (9, 100)])).end.arrival_speed
+  })
+
+  expect speeds == [1, 1, 2, 3, 4, 30]
+
+  var course = Course(frog, paced([(0, 200)]))
+  section = course.build([Action.run(4), Action.jump(10)])
+  expect section.platforms().map(platform => (platform.left, platform.right)) == [(0, 30), (62, 84)]
+  expect section.replay(section.inputs()) == frog.pose_at(section.end)
+}
+
+test "the first point that's too fast is named, once the jump and every window have passed" {
+  swift = Hero { ..frog, run_speed: 500_000_000 }
+  expect Course(swift, rising()) succeeds
+  expect Course(swift, paced([(0, 100), (20, 201)])) fails :too_fast(1)
+  expect Course(swift, paced([(0, 100), (20, 201), (30, 1000)])) fails :too_fast(1)
+
+  // The speed would be 10^9 and a fraction, which rounds up.
+  expect Course(Hero { ..frog, run_speed: 980_392_157 }, paced([(0, 102)])) fails :too_fast(0)
+
+  curve = Curve([
+    CurvePoint { tick: 0, difficulty: Difficulty { min_window: 3, beat: 4, pace: 201 } },
+    CurvePoint { tick: 20, difficulty: Difficulty { min_window: 8, beat: 4 } },
+  ])
+
+  expect Course(swift, curve) fails :window_too_narrow(1, 7)
+  expect Course(Hero { ..swift, jump_speed: 1_000_000 }, curve) fails :no_arc(:too_long)
+}
+
 // Moves each press to every tick from the landing before it to its own, and leaves it out too.
 // The other jumps are pressed anywhere in their windows.
 fn expect_only_windows_get_across(section: Section) {
@@ -141,6 +172,7 @@ test "a refusal's message says what to change" {
 
   expect "{Unplayable.window_too_narrow(1, 7)}"
     == "the hero's widest window is 7, and point 1 of the curve asks for more"
+  expect "{Unplayable.too_fast(1)}" == "point 1 of the curve asks for a speed of over 1000000000"
 }
 
 // The hero and the harder difficulty from README.md, at 60 ticks a second.

@@ -1,13 +1,14 @@
 // How hard the course is, and how that changes as the hero goes on.
 
-import ./movement { Tick, max_length, max_tick }
+import ./movement { Hero, Tick, max_length, max_tick }
 
 // A length of time.
 pub type Ticks = Int where 1 <= it <= max_tick
 pub type Percent = Int where 0 <= it <= 100
 pub type Relief = Int where 0 <= it <= max_length
+pub type Pace = Int where 1 <= it <= 1000
 
-// min_window holds for every jump. The rest only shape the phrases that the package grows.
+// min_window and pace hold for every section. The rest only shape the phrases that are grown.
 pub data Difficulty {
   // The fewest ticks that a jump's timing window may have.
   min_window: Ticks,
@@ -20,6 +21,16 @@ pub data Difficulty {
   ceiling_percent: Percent = 0,
   // The ground wanders between height 0 and this.
   relief: Relief = 0,
+  // The speed, as a percentage of the hero's run_speed. A course takes it up at its start, and on
+  // the first tick of each rest.
+  pace: Pace = 100,
+}
+
+// This may be more than a Length holds, and then a course refuses the curve.
+pub fn Difficulty.speed_for(self, hero: Hero) -> Int {
+  claim (result - 1) * 100 < hero.run_speed * @pace <= result * 100
+
+  (hero.run_speed * @pace).ceil_div(100)
 }
 
 pub data CurvePoint { tick: Tick, difficulty: Difficulty }
@@ -62,6 +73,7 @@ pub fn Curve.steady(difficulty: Difficulty) -> Curve {
 pub fn Curve.at(self, tick: Tick) -> Difficulty {
   claim never panics
   claim any point in @points { result.min_window <= point.difficulty.min_window }
+  claim any point in @points { result.pace <= point.difficulty.pace }
   claim every window: Int {
     @allows_window(tick, window) == (window >= result.min_window)
   }
@@ -78,6 +90,7 @@ pub fn Curve.at(self, tick: Tick) -> Difficulty {
     jump_percent: blend(from.jump_percent, to.jump_percent, done, whole),
     ceiling_percent: blend(from.ceiling_percent, to.ceiling_percent, done, whole),
     relief: blend(from.relief, to.relief, done, whole),
+    pace: blend(from.pace, to.pace, done, whole),
   }
 }
 

@@ -10,11 +10,25 @@ test "a curve rounds up between its points, and is level beyond them" {
 
 test "every setting is blended" {
   easy = Difficulty { min_window: 10, beat: 30, jump_percent: 40 }
-  hard = Difficulty { min_window: 2, beat: 10, jump_percent: 100, ceiling_percent: 50, relief: 64 }
+  hard = Difficulty {
+    min_window: 2,
+    beat: 10,
+    jump_percent: 100,
+    ceiling_percent: 50,
+    relief: 64,
+    pace: 51,
+  }
+
   curve =
     Curve([CurvePoint { tick: 0, difficulty: easy }, CurvePoint { tick: 8, difficulty: hard }])
-  expect curve.at(4)
-    == Difficulty { min_window: 6, beat: 20, jump_percent: 70, ceiling_percent: 25, relief: 32 }
+  expect curve.at(4) == Difficulty {
+    min_window: 6,
+    beat: 20,
+    jump_percent: 70,
+    ceiling_percent: 25,
+    relief: 32,
+    pace: 76,
+  }
 }
 
 test "the points have to be in order, with no ties" {

@@ -2,12 +2,16 @@
 
 import ./arc { Arc }
 import ./difficulty { Curve }
-import ./movement { Hero, Strength, Tick, max_tick }
+import ./movement { Hero, Strength, Tick, max_length, max_tick }
 import ./rhythm { Action, Leap }
 
-// Whether a full, level jump has room for every window that the curve asks for.
+// Whether a full, level jump has room for every window that the curve asks for, and no speed is
+// over the limit.
 pub spec fn is_playable(hero: Hero, curve: Curve) -> Bool {
-  every point in curve.points { point.difficulty.min_window <= widest_window(hero, :full, 0) }
+  every point in curve.points {
+    point.difficulty.min_window <= widest_window(hero, :full, 0)
+      and point.difficulty.speed_for(hero) <= max_length
+  }
 }
 
 // Whether action can start at this tick, when the hero has been on the ground since `landed`.

@@ -1,12 +1,22 @@
 // Heroes, courses and rhythms that the tests share.
 import ./arc { Arc }
 import ./course { Course }
-import ./difficulty { Curve, CurvePoint, Difficulty }
+import ./difficulty { Curve, CurvePoint, Difficulty, Pace }
 import ./movement { Footing, Height, Hero, Strength, Tick }
 import ./rhythm { Action }
 
 // Its full jump passes the heights 6, 10, 12, 12, 10, 6 and 0, and its hop 4, 6, 6, 4 and 0.
 pub const frog = Hero { run_speed: 3, jump_speed: 6, hop_speed: 4, gravity: 2, width: 4, height: 8 }
+
+// A curve of ticks and paces, with a window of 3 and a beat of 4 throughout.
+pub fn paced(points: [(Tick, Pace)]) -> Curve {
+  Curve(points.map(((tick, pace)) => CurvePoint {
+    tick,
+    difficulty: Difficulty { min_window: 3, beat: 4, pace },
+  }))
+}
+
+pub fn rising() -> Curve { paced([(0, 100), (20, 200)]) }
 
 // Where a hero is at this tick, if it has kept to its run speed from the start.
 pub fn steady_footing(hero: Hero, tick: Tick, y: Height = 0) -> Footing {

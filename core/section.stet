@@ -86,6 +86,13 @@ pub fn Section.left(self) -> Int { @start.x }
 
 pub fn Section.right(self) -> Int { @end.x }
 
+// How far the hero moves on this tick.
+pub fn Section.speed_at(self, tick: Int) -> Length {
+  require tick >= @start.tick
+
+  @start.arrival_speed
+}
+
 // Where the front of the hero's body is at this tick.
 pub fn Section.x_at(self, tick: Tick) -> Int {
   require tick >= @start.tick
@@ -150,7 +157,7 @@ pub fn Section.replay(self, inputs: [Input]) -> Pose? {
   claim never panics
 
   // Whatever the inputs, it does what a game would that gave every solid to each step.
-  claim result == played(@hero, @solids(), @hero.pose_at(@start), inputs)
+  claim result == @played(@solids(), inputs)
 
   // Pressing each jump anywhere in its window reaches the end.
   claim every presses: List<Int> {
@@ -166,16 +173,18 @@ pub fn Section.replay(self, inputs: [Input]) -> Pose? {
   }
 
   for at, input in inputs {
-    invariant played(@hero, solids, @hero.pose_at(@start), inputs[..at]) == pose
+    invariant @played(solids, inputs[..at]) == pose
     invariant pose.is_within(max_tick + at)
     invariant every presses: List<Int> {
       if @is_well_timed(inputs, presses) { @is_on_course(presses, @start.tick + at, pose) }
     }
 
+    speed = @speed_at(@start.tick + at)
+
     // Each step gets only the solids beside it, so that a long section is no slower for each tick.
-    sweep.move_to(pose.x - @hero.width, pose.x + @hero.run_speed)
-    next = @hero.step(sweep.nearby, pose, input, @hero.run_speed)
-    proof far_solids_change_nothing(@hero, solids, sweep.nearby, pose, input, @hero.run_speed)
+    sweep.move_to(pose.x - @hero.width, pose.x + speed)
+    next = @hero.step(sweep.nearby, pose, input, speed)
+    proof far_solids_change_nothing(@hero, solids, sweep.nearby, pose, input, speed)
     prove every presses: List<Int> {
       if @is_well_timed(inputs, presses) {
         next is some(moved) and @is_on_course(presses, @start.tick + at + 1, moved)
@@ -265,18 +274,14 @@ fn Section.run_area(self, index: Size) -> Rect {
 
 // The terms that claims use.
 
-// Where the movement rules take a hero from start, or none if it crashes.
-spec fn played(hero: Hero, solids: [Rect], start: Pose, inputs: [Input]) -> Pose? {
-  require start.is_within(max_tick) and inputs.size <= max_tick
+// Where the movement rules take the hero from the section's start, or none if it crashes.
+spec fn Section.played(self, solids: [Rect], inputs: [Input]) -> Pose? {
+  require inputs.size <= max_tick
   claim if result is some(pose) { pose.is_within(max_tick + inputs.size) }
 
-  last = inputs.last() else return start
-  hero.step(
-    solids,
-    try played(hero, solids, start, inputs[..inputs.size - 1]),
-    last,
-    hero.run_speed,
-  )
+  last = inputs.last() else return @hero.pose_at(@start)
+  before = try @played(solids, inputs[..inputs.size - 1])
+  @hero.step(solids, before, last, @speed_at(@start.tick + inputs.size - 1))
 }
 
 // Whether each jump takes off from the ground that the last one landed on, after a run-up.
