@@ -15,6 +15,7 @@ import ./core/movement
 import ./core/phrase
 import ./core/rhythm
 import ./core/section
+import ./core/speeds
 
 pub type Action = rhythm.Action
 pub type Arc = arc.Arc
@@ -46,6 +47,7 @@ pub type Rect = movement.Rect
 pub type Rejection = section.Rejection
 pub type Relief = difficulty.Relief
 pub type Section = section.Section
+pub type SpeedChange = speeds.SpeedChange
 pub type Strength = movement.Strength
 pub type Tick = movement.Tick
 pub type Ticks = difficulty.Ticks

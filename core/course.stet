@@ -4,18 +4,18 @@ import random { Rng }
 
 import ./arc { Arc, NoArc }
 import ./difficulty { Curve }
-import ./fitting { fits, is_playable, landed_after }
+import ./fitting { fits, is_playable, settled_after, speed_after }
 import ./layout { Layout, Misfit, keeps_to_curve }
 import ./movement { Footing, Hero, max_length, max_tick }
 import ./phrase { EndOfWorld, add_phrase, longest_phrase }
 import ./rhythm { Action }
 import ./section { Section }
-import ./timing { follows_rhythm }
+import ./timing { cues_are_on_track, follows_rhythm, keeps_pace }
 
 pub type Course {
   pub readonly hero: Hero,
   pub readonly curve: Curve,
-  // Where the next section will start.
+  // Where the next section will start, and the speed that it follows.
   pub readonly end: Footing,
 }
   claim is_playable(@hero, @curve) and @end.is_in_reach()
@@ -118,7 +118,8 @@ pub fn Course.build(edit self, rhythm: [Action]) -> Section fails BadRhythm uses
   var layout = Layout(@hero, copy @curve, @end)
   for index, action in rhythm {
     invariant layout.cues.size == index and layout.end.tick == @end.tick + duration(rhythm[..index])
-    invariant @has_room_for(rhythm, index) and layout.landed() == @landed_after(rhythm, index)
+    invariant @has_room_for(rhythm, index) and layout.settled() == @settled_after(rhythm, index)
+    invariant layout.end.arrival_speed == @speed_after(rhythm, index)
     invariant every at, cue in layout.cues {
       cue.action == rhythm[at] and cue.start.tick == @end.tick + duration(rhythm[..at])
     }
@@ -138,14 +139,22 @@ spec fn duration(rhythm: [Action]) -> Int { rhythm.sum(action => action.ticks) }
 spec fn Course.has_room_for(self, rhythm: [Action], count: Int) -> Bool {
   every index, action in rhythm {
     tick = @end.tick + duration(rhythm[..index])
-    index >= count or fits(@hero, @curve, action, tick, @landed_after(rhythm, index))
+    speed = @speed_after(rhythm, index)
+    index >= count or fits(@hero, @curve, action, tick, speed, @settled_after(rhythm, index))
   }
 }
 
-spec fn Course.landed_after(self, rhythm: [Action], count: Int) -> Int {
+spec fn Course.speed_after(self, rhythm: [Action], count: Int) -> Int {
+  action = rhythm.get(count - 1) else return @end.arrival_speed
+  tick = @end.tick + duration(rhythm[..count - 1])
+  speed_after(@hero, @curve, action, tick, @speed_after(rhythm, count - 1))
+}
+
+spec fn Course.settled_after(self, rhythm: [Action], count: Int) -> Int {
   action = rhythm.get(count - 1) else return @end.tick
   tick = @end.tick + duration(rhythm[..count - 1])
-  landed_after(@hero, @curve, action, tick, @landed_after(rhythm, count - 1))
+  speed = @speed_after(rhythm, count - 1)
+  settled_after(@hero, @curve, action, tick, speed, @settled_after(rhythm, count - 1))
 }
 
 // Whether section carries on from this course, within its rules, and leaves it as `after`.
@@ -154,5 +163,7 @@ pub spec fn Course.is_continued(self, section: Section, after: Course) -> Bool {
     and section.start == @end
     and keeps_to_curve(section.jumps, @curve)
     and follows_rhythm(section.start, section.jumps, section.cues, section.end)
+    and keeps_pace(@hero, @curve, section.start, section.speed_changes, section.cues)
+    and cues_are_on_track(section.start, section.speed_changes, section.cues)
     and after == Course { ..self, end: section.end }
 }

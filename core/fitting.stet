@@ -14,21 +14,46 @@ pub spec fn is_playable(hero: Hero, curve: Curve) -> Bool {
   }
 }
 
-// Whether action can start at this tick, when the hero has been on the ground since `landed`.
-pub spec fn fits(hero: Hero, curve: Curve, action: Action, tick: Int, landed: Int) -> Bool {
+// Whether action can start at this tick, when the hero has been running at this speed since the
+// tick `settled`.
+pub spec fn fits(
+  hero: Hero,
+  curve: Curve,
+  action: Action,
+  tick: Int,
+  speed: Int,
+  settled: Int,
+) -> Bool {
   if tick < 0 or tick + action.ticks > max_tick { return false }
   :jump(leap) = action.move else return true
   window = window_for(hero, curve, leap, tick)
-  run_up = tick - (window - 1) / 2 - landed
+  run_up = tick - (window - 1) / 2 - settled
   window >= curve.at(tick).min_window
-    and run_up * hero.run_speed >= hero.width
-    and landed_after(hero, curve, action, tick, landed) <= tick + action.ticks
+    and run_up * speed >= hero.width
+    and settled_after(hero, curve, action, tick, speed, settled) <= tick + action.ticks
 }
 
-// The tick since which the hero is sure to have been on the ground, once action is over.
-pub spec fn landed_after(hero: Hero, curve: Curve, action: Action, tick: Int, landed: Int) -> Int {
-  if not (0 <= tick <= max_tick) { return landed }
-  :jump(leap) = action.move else return landed
+pub spec fn speed_after(hero: Hero, curve: Curve, action: Action, tick: Int, speed: Int) -> Int {
+  if action.move is :rest and 0 <= tick <= max_tick {
+    curve.at(tick).speed_for(hero)
+  } else {
+    speed
+  }
+}
+
+// The tick since which the hero is sure to have been on the ground at one speed, once action is
+// over.
+pub spec fn settled_after(
+  hero: Hero,
+  curve: Curve,
+  action: Action,
+  tick: Int,
+  speed: Int,
+  settled: Int,
+) -> Int {
+  if not (0 <= tick <= max_tick) { return settled }
+  if speed_after(hero, curve, action, tick, speed) != speed { return tick }
+  :jump(leap) = action.move else return settled
   tick + window_for(hero, curve, leap, tick) / 2 + air_ticks(hero, leap.strength, leap.rise)
 }
 

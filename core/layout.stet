@@ -3,12 +3,13 @@
 import ./arc { Arc, NoArc, max_air_ticks }
 import ./ceilings { add_ceilings }
 import ./difficulty { Curve, Difficulty }
-import ./fitting { fits, is_playable, landed_after }
+import ./fitting { fits, is_playable, settled_after, speed_after }
 import ./jump { Jump, ticks_before_press }
 import ./movement { Footing, Hero, Tick, max_tick }
 import ./rhythm { Action, Cue, Leap }
 import ./section { Section, is_route, is_run, run_start, run_up_ticks }
-import ./timing { follows_rhythm }
+import ./speeds { SpeedChange, follows_speeds }
+import ./timing { cues_are_on_track, follows_rhythm, keeps_pace }
 
 // Why an action can't come next.
 pub type Misfit =
@@ -39,10 +40,14 @@ pub type Layout {
   pub readonly end: Footing,
   pub readonly jumps: List<Jump> = [],
   pub readonly cues: List<Cue> = [],
+  pub readonly speed_changes: List<SpeedChange> = [],
 }
   claim is_playable(@hero, @curve)
   claim is_route(@hero, @start, @jumps) and keeps_to_curve(@jumps, @curve)
   claim follows_rhythm(@start, @jumps, @cues, @end)
+  claim follows_speeds(@start, @speed_changes, @jumps, @end)
+  claim keeps_pace(@hero, @curve, @start, @speed_changes, @cues)
+  claim cues_are_on_track(@start, @speed_changes, @cues)
   claim every jump in @jumps { jump.end.tick <= @end.tick }
   claim is_run(run_start(@start, @jumps, @jumps.size), @end)
   claim @end.tick >= @start.tick + @cues.size and @end.is_in_reach()
@@ -56,15 +61,25 @@ pub fn Layout.new(hero: Hero, take curve: Curve, start: Footing) -> Layout {
 // The difficulty where the layout starts.
 pub fn Layout.difficulty(self) -> Difficulty { @curve.at(@start.tick) }
 
+// The tick that the next jump's run-up counts from: the start, a landing or a change of speed.
+pub fn Layout.settled(self) -> Tick {
+  landed = run_start(@start, @jumps, @jumps.size).tick
+  if @speed_changes.last() is some(change) { max(landed, change.tick) } else { landed }
+}
+
 pub fn Layout.add(edit self, action: Action) fails Misfit {
+  spec speed_before = old @end.arrival_speed
+
   claim @has_same_setting(old self)
-  claim succeeds == fits(@hero, @curve, action, old @end.tick, (old self).landed())
+  claim succeeds == fits(@hero, @curve, action, old @end.tick, speed_before, (old self).settled())
   claim if fails { self == old self }
   claim if fails Misfit(misfit) { @is_mendable(action, misfit) }
   claim if succeeds {
     @cues == old @cues + [Cue { start: old @end, action }]
       and @end.tick == old @end.tick + action.ticks
-      and @landed() == landed_after(@hero, @curve, action, old @end.tick, (old self).landed())
+      and @end.arrival_speed == speed_after(@hero, @curve, action, old @end.tick, speed_before)
+      and @settled()
+        == settled_after(@hero, @curve, action, old @end.tick, speed_before, (old self).settled())
   }
 
   cue = Cue { start: @end, action }
@@ -74,6 +89,12 @@ pub fn Layout.add(edit self, action: Action) fails Misfit {
     if jump.end.tick > end_tick { fail :still_in_air(jump.end.tick - end_tick) }
     @end.y = jump.end.y
     @jumps.push(jump)
+  } else if action.move is :rest {
+    speed = @curve.at(@end.tick).speed_for(@hero)
+    if speed != @end.arrival_speed {
+      @speed_changes.push(SpeedChange { tick: @end.tick, x: @end.x, speed })
+      @end.arrival_speed = speed
+    }
   }
 
   @end = @end.run_until(end_tick)
@@ -88,7 +109,7 @@ fn Layout.fit(self, leap: Leap) -> Jump fails Misfit {
       and result.arc.rise() == leap.rise
       and result.tick == @end.tick
       and result.start.y == @end.y
-      and result.start.tick >= @landed() + run_up_ticks(@hero, @end.arrival_speed)
+      and result.start.tick >= @settled() + run_up_ticks(@hero, @end.arrival_speed)
       and @curve.allows_window(result.tick, result.window())
   }
 
@@ -99,26 +120,23 @@ fn Layout.fit(self, leap: Leap) -> Jump fails Misfit {
   window = min(narrowest + leap.extra_slack, widest)
 
   opening = @end.tick - ticks_before_press(window)
-  landing = run_start(@start, @jumps, @jumps.size)
-  ready = landing.tick + run_up_ticks(@hero, @end.arrival_speed)
+  ready = @settled() + run_up_ticks(@hero, @end.arrival_speed)
   if opening < ready { fail :short_run_up(ready - opening) }
-  Jump(arc, landing.run_until(opening), window) else fail :end_of_world
+  x = @end.x - (@end.tick - opening) * @end.arrival_speed
+  Jump(arc, Footing { ..@end, tick: opening, x }, window) else fail :end_of_world
 }
 
 pub fn Layout.finish(self) -> Section {
   require not @cues.is_empty()
   claim result.hero == @hero and result.start == @start and result.end == @end
-  claim result.jumps == @jumps and result.cues == @cues
+  claim result.jumps == @jumps and result.cues == @cues and result.speed_changes == @speed_changes
 
-  var section = Section(@hero, @start, copy @jumps, @end, copy @cues)
+  var section = Section(@hero, @start, copy @jumps, @end, copy @cues, copy @speed_changes)
   add_ceilings(edit section)
   section
 }
 
 // The terms that claims use.
-
-// The tick since which the hero is sure to have been on the ground.
-pub spec fn Layout.landed(self) -> Int { run_start(@start, @jumps, @jumps.size).tick }
 
 // The most ticks from a press until the hero is sure to have landed: half a window, and an arc.
 pub const max_jump_ticks = max_air_ticks / 2 + max_air_ticks
@@ -132,7 +150,7 @@ pub spec fn Layout.is_mendable(self, action: Action, misfit: Misfit) -> Bool {
       action.move is :jump(leap) and (leap.rise != 0 or leap.strength == :hop)
     :short_run_up(missing) => 1
       <= missing
-      <= @landed() + run_up_ticks(@hero, @end.arrival_speed) + max_air_ticks / 2 - @end.tick
+      <= @settled() + run_up_ticks(@hero, @end.arrival_speed) + max_air_ticks / 2 - @end.tick
     :still_in_air(missing) => 1 <= missing <= max_jump_ticks - action.ticks
     :end_of_world => @end.tick + max(action.ticks, max_jump_ticks) > max_tick
   }

@@ -131,7 +131,8 @@ fn add_note(edit layout: Layout, note: Note) fails EndOfWorld {
   }
 
   loop {
-    invariant layout.has_same_setting(before) and layout.landed() == before.landed()
+    invariant layout.has_same_setting(before) and layout.settled() == before.settled()
+    invariant layout.end.arrival_speed == before.end.arrival_speed
     invariant action.ticks <= max_jump_ticks + 3 * beat
     invariant layout.end.tick
       <= before.end.tick

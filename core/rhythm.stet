@@ -3,7 +3,8 @@
 import ./difficulty { Ticks }
 import ./movement { Footing, Strength, Tick }
 
-// The hero keeps running through a rest, which is a breather on level ground under open sky.
+// The hero keeps running through a rest, which is a breather on level ground under open sky. On
+// its first tick, the hero takes up the curve's speed.
 pub type Move = run | jump(Leap) | rest
 
 pub data Leap {

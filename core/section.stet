@@ -10,6 +10,7 @@ import ./movement {
   Footing, Hero, Input, Length, Pose, Rect, Tick, far_solids_change_nothing, max_tick,
 }
 import ./rhythm { Cue }
+import ./speeds { SpeedChange, change_in_force, follows_speeds, position_on, speed_on }
 import ./sweep { Sweep }
 
 // The kind is only for drawing. Every piece counts as solid, so a game is free to make it so.
@@ -31,7 +32,8 @@ Rejection is Shown {
   }
 }
 
-// The sections are for different heroes, or the second doesn't start where the first ends.
+// The sections are for different heroes, or the second doesn't start where the first ends, or it
+// was made to follow another speed than the first ends with.
 pub data NotConsecutive {}
 
 NotConsecutive is Shown {
@@ -45,10 +47,13 @@ pub type Section {
   // The rhythm that it was built from.
   pub readonly cues: List<Cue>,
   pub readonly jumps: List<Jump>,
+  // One for each rest that really changes the speed. The first may be on the section's first tick.
+  pub readonly speed_changes: List<SpeedChange>,
   pub readonly pieces: List<Piece> = [],
 }
   claim @start.tick < @end.tick and is_route(@hero, @start, @jumps)
   claim is_run(run_start(@start, @jumps, @jumps.size), @end)
+  claim follows_speeds(@start, @speed_changes, @jumps, @end)
   claim every piece in @pieces { @spans(piece.rect) and @is_clear_of(piece.rect) }
 
 internal fn Section.new(
@@ -57,11 +62,13 @@ internal fn Section.new(
   take jumps: List<Jump>,
   end: Footing,
   take cues: List<Cue> = [],
+  take speed_changes: List<SpeedChange> = [],
 ) -> Section {
   proved require is_route(hero, start, jumps)
   proved require start.tick < end.tick and is_run(run_start(start, jumps, jumps.size), end)
+  proved require follows_speeds(start, speed_changes, jumps, end)
 
-  Section { hero, start, end, cues, jumps }
+  Section { hero, start, end, cues, jumps, speed_changes }
 }
 
 // The shortest run before a jump's window. It brings the whole body onto the platform, so that no
@@ -86,18 +93,21 @@ pub fn Section.left(self) -> Int { @start.x }
 
 pub fn Section.right(self) -> Int { @end.x }
 
-// How far the hero moves on this tick.
+// How far the hero moves on this tick. At and past the section's end, its last speed holds.
 pub fn Section.speed_at(self, tick: Int) -> Length {
   require tick >= @start.tick
+  claim result == speed_on(@start, @speed_changes, tick)
 
-  @start.arrival_speed
+  change_in_force(@start, @speed_changes, tick).speed
 }
 
-// Where the front of the hero's body is at this tick.
+// Where the front of the hero's body is at this tick, before it moves.
 pub fn Section.x_at(self, tick: Tick) -> Int {
   require tick >= @start.tick
+  claim result == position_on(@start, @speed_changes, tick)
 
-  @start.run_until(tick).x
+  change = change_in_force(@start, @speed_changes, tick)
+  change.x + (tick - change.tick) * change.speed
 }
 
 // The ground that the hero runs on, from left to right. There's a gap after each but the last.
@@ -209,6 +219,7 @@ pub fn Section.append(edit self, next: Section) fails NotConsecutive {
       and @end == next.end
       and @cues == old @cues + next.cues
       and @jumps == old @jumps + next.jumps
+      and @speed_changes == old @speed_changes + next.speed_changes
       and @pieces == old @pieces + next.pieces
   }
 
@@ -220,6 +231,7 @@ pub fn Section.append(edit self, next: Section) fails NotConsecutive {
   @end = next.end
   @cues.extend(next.cues)
   @jumps.extend(next.jumps)
+  @speed_changes.extend(next.speed_changes)
   @pieces.extend(next.pieces)
 }
 
@@ -318,6 +330,7 @@ pub spec fn Section.has_same_route(self, other: Section) -> Bool {
     and @end == other.end
     and @cues == other.cues
     and @jumps == other.jumps
+    and @speed_changes == other.speed_changes
 }
 
 pub spec fn Section.spans(self, rect: Rect) -> Bool {

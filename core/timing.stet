@@ -1,9 +1,12 @@
-// What it means for a section's jumps and ground to follow its rhythm. Only claims use these terms.
+// What it means for a section's jumps, ground and speeds to follow its rhythm. Only claims use
+// these terms.
 
+import ./difficulty { Curve }
 import ./jump { Jump }
-import ./movement { Footing }
+import ./movement { Footing, Hero }
 import ./rhythm { Cue }
 import ./section { run_start }
+import ./speeds { SpeedChange, is_on_track, speed_on }
 
 pub spec fn follows_rhythm(start: Footing, jumps: [Jump], cues: [Cue], end: Footing) -> Bool {
   is_unbroken(start, cues, end)
@@ -56,4 +59,27 @@ spec fn is_on_ground(footing: Footing, start: Footing, jumps: [Jump]) -> Bool {
       or (index < jumps.size and footing.tick > jumps[index].tick)
       or footing.y == landing.y
   }
+}
+
+// Whether the speed changes only on the first tick of a rest, and every rest has the curve's speed
+// for that tick.
+pub spec fn keeps_pace(
+  hero: Hero,
+  curve: Curve,
+  start: Footing,
+  changes: [SpeedChange],
+  cues: [Cue],
+) -> Bool {
+  (every change in changes {
+    any cue in cues { cue.start.tick == change.tick and cue.action.move is :rest }
+  })
+    and every cue in cues {
+      tick = cue.start.tick
+      cue.action.move is not :rest
+        or speed_on(start, changes, tick) == curve.at(tick).speed_for(hero)
+    }
+}
+
+pub spec fn cues_are_on_track(start: Footing, changes: [SpeedChange], cues: [Cue]) -> Bool {
+  every cue in cues { is_on_track(cue.start, start, changes) }
 }

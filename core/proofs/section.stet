@@ -20,7 +20,9 @@ spec fn Section.is_passable(self, solids: [Rect]) -> Bool {
 spec fn Section.is_on_leg(self, index: Size, presses: [Int], tick: Int, pose: Pose) -> Bool {
   from = run_start(@start, @jumps, index)
   if index == @jumps.size or tick < @jumps[index].start.tick {
-    tick >= from.tick and pose.x == tick * @hero.run_speed and pose.is_standing(from.y)
+    tick >= from.tick
+      and pose.x == position_on(@start, @speed_changes, tick)
+      and pose.is_standing(from.y)
   } else {
     tick < @jumps[index].end.tick and @jumps[index].has_pose(presses[index], tick, pose)
   }
@@ -89,7 +91,7 @@ proof fn step_stays_on_course(
     and at < inputs.size
   require section.is_on_course(presses, tick, pose)
 
-  claim section.hero.step(solids, pose, inputs[at], section.hero.run_speed) is some(next)
+  claim section.hero.step(solids, pose, inputs[at], section.speed_at(tick)) is some(next)
     and section.is_on_course(presses, tick + 1, next)
 
   legs = range_list(0, section.jumps.size + 1)
@@ -114,7 +116,7 @@ proof fn step_stays_on_leg(
     and at < inputs.size
   require index <= section.jumps.size and section.is_on_leg(index, presses, tick, pose)
 
-  claim section.hero.step(solids, pose, inputs[at], section.hero.run_speed) is some(next)
+  claim section.hero.step(solids, pose, inputs[at], section.speed_at(tick)) is some(next)
     and (section.is_on_leg(index, presses, tick + 1, next)
       or index < section.jumps.size and section.is_on_leg(index + 1, presses, tick + 1, next))
 
@@ -126,8 +128,8 @@ proof fn step_stays_on_leg(
       run_is_clear_of(section.hero, section.start, section.end, section.jumps, index, solid)
     }
 
-    prove section.hero.is_clear(solids, pose.x, section.hero.run_speed, pose.y, pose.y)
-    prove section.hero.is_over(solids[index], pose.x + section.hero.run_speed)
+    prove section.hero.is_clear(solids, pose.x, section.speed_at(tick), pose.y, pose.y)
+    prove section.hero.is_over(solids[index], pose.x + section.speed_at(tick))
   } else {
     prove section.is_platform(index + 1, solids[index + 1])
     step_follows_arc(section.jumps[index], solids, index, presses[index], tick, pose, inputs[at])
