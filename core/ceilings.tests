@@ -39,8 +39,9 @@ fn expected_ceilings(section: Section) -> List<Rect> {
   hero = section.hero
   ground = section.platforms()
   var pose = hero.pose_at(section.start), poses: List<Pose> = [pose]
-  for input in section.inputs() {
-    pose = hero.step(ground, pose, input, hero.run_speed) else panic("crashed")
+  for at, input in section.inputs() {
+    pose = hero.step(ground, pose, input, section.speed_at(section.start.tick + at))
+      else panic("crashed")
     poses.push(pose)
   }
 

@@ -26,14 +26,42 @@ fn has_room(hero: Hero, heights: [Int], rise: Int, window: Int) -> Bool {
 }
 
 data ModelJump { earliest: Int, press: Int, latest: Int, strength: Strength, landing: (Int, Int) }
-type Outcome = built(jumps: List<ModelJump>, end: (Int, Int)) | refused(BadRhythm)
+
+data Built {
+  jumps: List<ModelJump>,
+  // The left and right of each gap.
+  gaps: List<(Int, Int)>,
+  // The tick, the position and the new speed.
+  changes: List<(Int, Int, Int)>,
+  // The position and the speed on each tick, and at the end.
+  ticks: List<(Int, Int)>,
+  end: (Int, Int),
+}
+
+type Outcome = built(Built) | refused(BadRhythm)
 
 fn modeled(course: Course, rhythm: [Action]) -> Outcome {
   hero = course.hero
   var tick: Int = course.end.tick, y: Int = course.end.y
-  var landed = tick, jumps = List<ModelJump>()
+  var x: Int = course.end.x, run_speed: Int = course.end.arrival_speed
+  var run_up_start = tick, jumps = List<ModelJump>(), gaps = List<(Int, Int)>()
+  var changes = List<(Int, Int, Int)>(), ticks = List<(Int, Int)>()
   for index, action in rhythm {
     if tick + action.ticks > max_tick { return :refused(:misfit(index, :end_of_world)) }
+    if action.move == :rest {
+      wanted = (hero.run_speed * course.curve.at(tick).pace + 99) / 100
+      if wanted != run_speed {
+        changes.push((tick, x, wanted))
+        run_speed = wanted
+        run_up_start = tick
+      }
+    }
+
+    for _ in 0..action.ticks {
+      ticks.push((x, run_speed))
+      x += run_speed
+    }
+
     if action.move is :jump(leap) {
       speed = if leap.strength == :hop { hero.hop_speed } else { hero.jump_speed }
       heights = flight(hero, speed, leap.rise)
@@ -49,8 +77,8 @@ fn modeled(course: Course, rhythm: [Action]) -> Outcome {
       window = min(narrowest + leap.extra_slack, widest)
       latest = tick + window / 2
       earliest = latest - window + 1
-      var ready = landed
-      while (ready - landed) * hero.run_speed < hero.width { ready += 1 }
+      var ready = run_up_start
+      while (ready - run_up_start) * run_speed < hero.width { ready += 1 }
       if earliest < ready {
         return :refused(:misfit(index, :short_run_up(ready - earliest)))
       }
@@ -60,6 +88,11 @@ fn modeled(course: Course, rhythm: [Action]) -> Outcome {
       overrun = landed - tick - action.ticks
       if overrun > 0 { return :refused(:misfit(index, :still_in_air(overrun))) }
 
+      foothold = min(hero.width, run_speed)
+      heels = ticks[latest - course.end.tick].0 - hero.width
+      toes = ticks[earliest + heights.size - 1 - course.end.tick].0 + run_speed
+      gaps.push((heels + foothold, toes - foothold))
+      run_up_start = landed
       y += leap.rise
       jumps.push(ModelJump {
         earliest,
@@ -73,7 +106,7 @@ fn modeled(course: Course, rhythm: [Action]) -> Outcome {
     tick += action.ticks
   }
 
-  :built(jumps, (tick, y))
+  :built(Built { jumps, gaps, changes, ticks: ticks + [(x, run_speed)], end: (tick, y) })
 }
 
 fn observed(course: Course, rhythm: [Action]) -> Outcome {
@@ -91,7 +124,17 @@ fn observed(course: Course, rhythm: [Action]) -> Outcome {
     landing: (jump.end.tick, jump.end.y),
   })
 
-  :built(jumps, (section.end.tick, section.end.y))
+  (start, end, platforms) = (section.start, section.end, section.platforms())
+  expect (end.x, end.arrival_speed) == (section.x_at(end.tick), section.speed_at(end.tick))
+  :built(Built {
+    jumps,
+    gaps: List.filled_by(jumps.size, index => (platforms[index].right, platforms[index + 1].left)),
+    changes: section.speed_changes.map(change => (Int(change.tick), change.x, Int(change.speed))),
+    ticks: List.filled_by(end.tick - start.tick + 1, at => {
+      (section.x_at(start.tick + at), Int(section.speed_at(start.tick + at)))
+    }),
+    end: (end.tick, end.y),
+  })
 }
 
 fn compare_with_model(course: Course, sketches: Sketches) -> List<Action> {

@@ -47,8 +47,9 @@ pub fn SmallHero.hero(self) -> Hero {
   }
 }
 
-// A course to generate. Its window changes as it goes, up to the widest that its hero can manage.
-pub data SmallCourse { small: SmallHero, windows: [Small; 3] }
+// A course to generate. Its window changes as it goes, up to the widest that its hero can manage,
+// and so may its pace.
+pub data SmallCourse { small: SmallHero, windows: [Small; 3], paces: [Pace; 3]? }
 
 pub fn SmallCourse.course(self) -> Course {
   hero = @small.hero()
@@ -60,6 +61,7 @@ pub fn SmallCourse.course(self) -> Course {
       beat: 1,
       ceiling_percent: 50,
       relief: 20,
+      pace: if @paces is some(paces) { paces[index] } else { 100 },
     },
   })))
 }

@@ -1,7 +1,9 @@
 import sim
 import ./arc { Arc }
+import ./course { Course }
 import ./movement { Strength }
-import ./samples { Small, SmallHero, frog, steady_footing }
+import ./rhythm { Action }
+import ./samples { Sketches, Small, SmallCourse, SmallHero, frog, steady_footing, tightest_rhythm }
 
 type Rise = Int where -20 <= it <= 20
 
@@ -100,9 +102,10 @@ fn Section.is_disturbed_by(self, rect: Rect) -> Bool {
   after = before + [rect]
   for delay in 0..(@jumps.map(jump => jump.window()).max() else 1) {
     var pose = @hero.pose_at(@start)
-    for input in @delayed_inputs(jump => min(delay, jump.window() - 1)) {
-      next = @hero.step(before, pose, input, @hero.run_speed) else panic("crashed")
-      if @hero.step(after, pose, input, @hero.run_speed) != next { return true }
+    for at, input in @delayed_inputs(jump => min(delay, jump.window() - 1)) {
+      speed = @speed_at(@start.tick + at)
+      next = @hero.step(before, pose, input, speed) else panic("crashed")
+      if @hero.step(after, pose, input, speed) != next { return true }
       pose = next
     }
   }
@@ -123,6 +126,36 @@ test "a piece is rejected exactly when it would change a replay" (
   is_in_the_way = section.is_disturbed_by(rect)
   section.place(Piece { kind: :platform, rect }) catch _ {}
   expect section.pieces.is_empty() == is_in_the_way
+}
+
+// The next section of a course, which starts with a rest so that it may change the speed at once.
+fn next_section(edit course: Course, sketches: Sketches) -> Section {
+  var section = course.build([Action.rest(1)])
+  section.append(course.build(tightest_rhythm(course, sketches, _ => {})))
+  section
+}
+
+test "so is a piece among changes of speed" (
+  small: SmallCourse,
+  rhythms: [Sketches; 2],
+  y: Rise,
+  height: Small,
+) {
+  var course = small.course()
+  var section = next_section(edit course, rhythms[0])
+  section.append(next_section(edit course, rhythms[1]))
+  left = Sim.below(section.right())
+  right = min(left + 1 + Sim.below(12), section.right())
+  rect = Rect { left, right, bottom: y, top: y + height }
+  is_in_the_way = section.is_disturbed_by(rect)
+  is_rejected = {
+    section.place(Piece { kind: :platform, rect })
+    false
+  } catch _ {
+    true
+  }
+
+  expect is_rejected == is_in_the_way
 }
 
 test "only the section that comes next can be joined on" {
@@ -159,6 +192,27 @@ test "pieces in one section don't obstruct its neighbor" (small: SmallHero, wish
   }
 
   expect pose == hero.pose_at(second.end)
+
+  first.append(second)
+  expect first.replay(inputs) == pose
+}
+
+test "nor do they when the speed changes at the seam" (small: SmallCourse, rhythms: [Sketches; 2]) {
+  var course = small.course()
+  var first = next_section(edit course, rhythms[0]), second = next_section(edit course, rhythms[1])
+  first.clutter_ends()
+  second.clutter_ends()
+  solids = first.solids() + second.solids()
+  var pose = course.hero.pose_at(first.start), inputs = List<Input>()
+  for section in [first, second] {
+    for at, input in section.delayed_inputs(jump => Sim.below(jump.window())) {
+      speed = section.speed_at(section.start.tick + at)
+      pose = course.hero.step(solids, pose, input, speed) else panic("crashed")
+      inputs.push(input)
+    }
+  }
+
+  expect pose == course.hero.pose_at(second.end)
 
   first.append(second)
   expect first.replay(inputs) == pose
