@@ -213,6 +213,34 @@ test "each seed still gives the course that it always has" {
     == "3f170aad0683070a66027255ece281e167375a9cd93eb17f67a0f91643e651b7"
 }
 
+test "README.md's course speeds up in its rests, and its earliest and latest presses cross it" {
+  var course = Course(runner, Curve([
+    CurvePoint { tick: 0, difficulty: easy },
+    CurvePoint { tick: 3600, difficulty: Difficulty { ..hard, pace: 200 } },
+  ]))
+
+  var rng = random.new(each(1..=20)), section = course.grow(edit rng)
+  for _ in 1..100 { section.append(course.grow(edit rng)) }
+
+  rests = section.cues.filter(cue => cue.action.move == :rest).map(cue => Int(cue.start.tick))
+  fastest_from = rests.first_where(tick => tick >= 3600) else panic("the course is long enough")
+  expect section.speed_at(0) == 48
+  for tick in 1..=section.end.tick {
+    (before, speed) = (section.speed_at(tick - 1), section.speed_at(tick))
+    expect speed == before or (speed > before and rests.has(tick))
+    expect tick < fastest_from or speed == 96
+  }
+
+  for is_late in [false, true] {
+    var inputs = List.filled(section.end.tick, Input.run)
+    for jump in section.jumps {
+      inputs[if is_late { jump.latest } else { jump.earliest() }] = jump.input()
+    }
+
+    expect section.replay(inputs) == runner.pose_at(section.end)
+  }
+}
+
 test "an eight-hour course is replayed whole" {
   var course = Course(runner, Curve.steady(hard)), rng = random.new(1)
   var section = course.grow(edit rng)
@@ -233,6 +261,31 @@ test "a long section is built, furnished and played in time, whatever the order 
   for index in 0..count {
     left = section.x_at(60 * (index * 7919 % count))
     section.place(Piece { kind: :decoration, rect: Rect { ..sky, left, right: left + 100 } })
+  }
+
+  expect section.replay(section.inputs()) == runner.pose_at(section.end)
+}
+
+// This runs out of steps if a call goes over all of the changes for each tick, action or piece.
+test "so is one whose speed changes at every rest, with a question on each tick" {
+  count = 50_000
+
+  // The pace goes up or down by one for each bar of 70 ticks.
+  curve = paced(List.filled_by(60, index => (70 * 900 * index, 100 + index % 2 * 900)))
+  var course = Course(Hero { ..runner, run_speed: 100 }, curve)
+  bar = [Action.rest(10), Action.jump(60, has_ceiling: true)]
+  var section = course.build(List.filled_by(count, index => bar[index % 2]))
+  for _ in 0..count / 2 { section.append(course.build(bar)) }
+  expect section.speed_changes.size == count - 1
+
+  for index in 0..count {
+    left = section.x_at(70 * (index * 7919 % count))
+    rect = Rect { left, right: left + 100, bottom: 9000, top: 9001 }
+    section.place(Piece { kind: :decoration, rect })
+  }
+
+  for tick in 0..section.end.tick {
+    expect section.x_at(tick + 1) == section.x_at(tick) + section.speed_at(tick)
   }
 
   expect section.replay(section.inputs()) == runner.pose_at(section.end)

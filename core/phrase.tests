@@ -1,8 +1,8 @@
 import sim
 import ./course { Course }
-import ./difficulty { Curve, CurvePoint }
-import ./movement { Hero, Rect, max_length, max_tick }
-import ./samples { Small, SmallHero, frog, steady_footing }
+import ./difficulty { Curve, CurvePoint, Pace }
+import ./movement { Hero, Pose, Rect, max_length, max_tick }
+import ./samples { Small, SmallHero, frog, paced }
 import ./section { Section }
 
 const busy = Difficulty {
@@ -29,6 +29,7 @@ data SmallDifficulty {
   beat: Small,
   jump_percent: Percent,
   ceiling_percent: Percent,
+  pace: Pace?,
 }
 
 fn SmallDifficulty.suited_to(self, hero: Hero) -> Difficulty {
@@ -39,6 +40,7 @@ fn SmallDifficulty.suited_to(self, hero: Hero) -> Difficulty {
     jump_percent: @jump_percent,
     ceiling_percent: @ceiling_percent,
     relief: 20,
+    pace: @pace else 100,
   }
 }
 
@@ -57,15 +59,19 @@ test "any hero can cross whatever grows, within the difficulty" (
   solids = sections.flat_map(section => section.solids())
   var pose = hero.pose_at(sections[0].start)
   for section in sections {
-    for input in section.inputs() {
-      pose = hero.step(solids, pose, input, hero.run_speed) else panic("crashed")
+    for at, input in section.inputs() {
+      speed = section.speed_at(section.start.tick + at)
+      pose = hero.step(solids, pose, input, speed) else panic("crashed")
     }
 
     expect pose == hero.pose_at(section.end)
     expect section.jumps.all(jump => jump.window() >= curve.at(jump.tick).min_window)
     expect section.platforms().all(platform => 0 <= platform.top <= 20)
     expect section.cues.all(cue => cue.action.ticks % curve.at(section.start.tick).beat == 0)
-    expect section.cues.last()?.action.move == :rest
+    rest = section.cues.last() else panic("a section has cues")
+    expect rest.action.move == :rest
+    expect section.speed_changes.all(change => change.tick == rest.start.tick)
+    expect section.end.arrival_speed == (hero.run_speed * curve.at(rest.start.tick).pace + 99) / 100
   }
 }
 
@@ -93,9 +99,16 @@ fn hero_of(numbers: [Magnitude; 7]) -> Hero {
 }
 
 // A difficulty whose window is a share of the hero's widest, and whose relief may be 0.
-data Setting { window: Percent, beat: Small, jumps: Percent, ceilings: Percent, relief: Magnitude? }
+data Setting {
+  window: Percent,
+  beat: Small,
+  jumps: Percent,
+  ceilings: Percent,
+  relief: Magnitude?,
+  pace: Pace?,
+}
 
-test "a long course grows for a hero of any size, as its window and relief swing about" (
+test "a long course grows for a hero of any size, as its window, relief and pace swing about" (
   numbers: [Magnitude; 7],
   settings: [Setting; 4],
   seed: Int,
@@ -112,15 +125,17 @@ test "a long course grows for a hero of any size, as its window and relief swing
         jump_percent: setting.jumps,
         ceiling_percent: setting.ceilings,
         relief: setting.relief?.value() else 0,
+        pace: min(setting.pace else 100, 100 * max_length / hero.run_speed),
       },
     }
   }))
 
-  var pose = hero.pose_at(steady_footing(hero, 0))
+  var pose = Pose { x: 0, y: 0, vertical_speed: 0, is_grounded: true }
   for section in grown(hero, curve, seed, 30) {
     solids = section.solids()
-    for input in section.inputs() {
-      pose = hero.step(solids, pose, input, hero.run_speed) else panic("crashed")
+    for at, input in section.inputs() {
+      speed = section.speed_at(section.start.tick + at)
+      pose = hero.step(solids, pose, input, speed) else panic("crashed")
     }
 
     expect pose == hero.pose_at(section.end)
@@ -297,4 +312,24 @@ test "the largest hero runs to the end of the world, which is a failure and not 
   end = course.end
   expect course.grow(edit rng) fails EndOfWorld {}
   expect course.end == end
+}
+
+test "a course that swings between the slowest and the fastest pace keeps growing" (seed: Int) {
+  hero = Hero { ..frog, run_speed: each(1, 100, max_length / 10), width: each(1, 2000) }
+  var course = Course(hero, paced(List.filled_by(200, index => {
+    (100 * index, if index % 4 < 2 { 1000 } else { 1 })
+  })))
+
+  var rng = random.new(seed), section = course.grow(edit rng)
+  for _ in 0..8 { section.append(course.grow(edit rng)) }
+  expect section.replay(section.inputs()) == hero.pose_at(section.end)
+}
+
+test "a hero at the top speed can be played past the last tick" {
+  hero = Hero { ..frog, run_speed: max_length / 10 }
+  var course = Course(hero, paced([(0, 1000), (max_tick - 2, 1000), (max_tick - 1, 999)]))
+  _ = course.build([Action.rest(max_tick - 1)])
+  section = course.build([Action.rest(1)])
+  expect section.x_at(max_tick) == max_tick * max_length - 1_000_000
+  expect section.replay([:run, :run, :run])?.x == section.end.x + 2 * 999_000_000
 }
