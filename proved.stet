@@ -1,5 +1,9 @@
 // The package's laws that are about several calls. This file is only here for its proofs.
-import ./hopscotch { Jump, Section }
+import ./hopscotch { Jump, Section, Tick }
+import ./core/movement { max_tick }
+import ./core/speeds {
+  moves_by_its_speed, runs_steadily, runs_through, start_is_on_track, takes_up_its_changes,
+}
 
 pub fn supplied_inputs_reach_the_end(section: Section) -> Bool {
   claim result
@@ -24,4 +28,52 @@ pub fn joining_sections_joins_their_inputs(edit section: Section, next: Section)
   inputs = section.inputs() + next.inputs()
   section.append(next)
   section.inputs() == inputs
+}
+
+pub fn hero_moves_by_each_ticks_speed(section: Section, tick: Tick) -> Bool {
+  require section.start.tick <= tick < max_tick
+  claim result
+
+  proof moves_by_its_speed(section.start, section.speed_changes, tick)
+  proof start_is_on_track(section.start, section.speed_changes)
+  section.x_at(section.start.tick) == section.start.x
+    and section.x_at(tick + 1) == section.x_at(tick) + section.speed_at(tick)
+    and section.x_at(section.end.tick) == section.end.x
+}
+
+// Before a section's first tick, the speed is the one that it was made to follow.
+pub fn just_the_real_changes_are_listed(section: Section, tick: Tick) -> Bool {
+  require tick >= section.start.tick
+  claim result
+
+  proof takes_up_its_changes(section.start, section.speed_changes, tick)
+  proof start_is_on_track(section.start, section.speed_changes)
+  speed = section.speed_at(tick)
+  before = if tick == section.start.tick {
+    section.start.arrival_speed
+  } else {
+    section.speed_at(tick - 1)
+  }
+
+  match section.speed_changes.first_where(change => change.tick == tick) {
+    some(change) => speed != before and change.speed == speed and change.x == section.x_at(tick)
+    none => speed == before
+  }
+}
+
+// However a jump is timed, the player has one speed to judge it by and to land with.
+pub fn speed_holds_through_a_jump(section: Section, jump: Jump, tick: Tick) -> Bool {
+  require section.jumps.has(jump) and jump.earliest() <= tick < jump.end.tick
+  claim result
+
+  proof runs_steadily(section.start, section.speed_changes, jump.start.tick, tick + 1)
+  section.speed_at(tick) == section.speed_at(jump.earliest() - 1)
+}
+
+pub fn last_speed_holds_past_the_end(section: Section, tick: Int) -> Bool {
+  require tick >= section.end.tick
+  claim result
+
+  proof runs_through(section.start, section.speed_changes, section.end, tick)
+  section.speed_at(tick) == section.speed_at(section.end.tick - 1)
 }

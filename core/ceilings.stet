@@ -6,11 +6,13 @@ import ./jump { ground_is_clear }
 import ./movement { Rect }
 import ./rhythm { Cue }
 import ./section { Piece, Section, jumps_are_in_order, run_is_clear_of, run_start, slab_thickness }
-import ./timing { follows_rhythm }
+import ./speeds { is_on_track, landing_is_on_track, moves_right, position_on, start_is_on_track }
+import ./timing { cues_are_on_track, follows_rhythm }
 
 // Puts a ceiling over each of the section's actions that asks for one.
 pub fn add_ceilings(edit section: Section) {
   proved require follows_rhythm(section.start, section.jumps, section.cues, section.end)
+  proved require cues_are_on_track(section.start, section.speed_changes, section.cues)
   claim section.has_same_route(old section)
   claim never panics
 
@@ -25,6 +27,7 @@ pub fn add_ceilings(edit section: Section) {
 fn ceiling_over(section: Section, cue: Cue) -> Rect? {
   proved require follows_rhythm(section.start, section.jumps, section.cues, section.end)
   proved require section.cues.has(cue)
+    and is_on_track(cue.start, section.start, section.speed_changes)
   claim if result is some(rect) { section.spans(rect) and section.is_clear_of(rect) }
 
   if not cue.action.has_ceiling { return none }
@@ -33,6 +36,7 @@ fn ceiling_over(section: Section, cue: Cue) -> Rect? {
   var right = section.x_at(cue.start.tick + cue.action.ticks), highest_feet: Int = cue.start.y
 
   proof jumps_are_in_order(section)
+  proof cue_is_inside(section, cue)
 
   // This is the cue's own jump, or else the one that its run leads up to.
   upcoming = section.jumps.partition_point(jump => jump.tick < cue.start.tick)

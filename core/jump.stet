@@ -61,7 +61,7 @@ pub fn Jump.late_slack(self) -> Int { @latest - @tick }
 // The hero has this speed from the window's opening until the jump's end.
 fn Jump.speed(self) -> Length { @start.arrival_speed }
 
-fn Jump.x_at(self, tick: Tick) -> Int { @start.run_until(tick).x }
+fn Jump.x_at(self, tick: Tick) -> Int { @start.x + (tick - @start.tick) * @speed() }
 
 // The hero's body stays between left and right, from the window's opening until the jump's end.
 pub fn Jump.left(self) -> Int { @start.x - @arc.hero.width }

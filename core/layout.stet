@@ -1,15 +1,20 @@
 // Lays a rhythm out on the ground, an action at a time.
 
+part proofs/layout
+
 import ./arc { Arc, NoArc, max_air_ticks }
 import ./ceilings { add_ceilings }
 import ./difficulty { Curve, Difficulty }
 import ./fitting { fits, is_playable, settled_after, speed_after }
 import ./jump { Jump, ticks_before_press }
-import ./movement { Footing, Hero, Tick, max_tick }
+import ./movement { Footing, Hero, Tick, max_length, max_tick }
 import ./rhythm { Action, Cue, Leap }
 import ./section { Section, is_route, is_run, run_start, run_up_ticks }
-import ./speeds { SpeedChange, follows_speeds }
-import ./timing { cues_are_on_track, follows_rhythm, keeps_pace }
+import ./speeds {
+  SpeedChange, follows_speeds, is_on_track, is_steady, is_track, landing_is_on_track, moves_right,
+  position_on, runs_through, speed_on, stays_on_track, tracks_join,
+}
+import ./timing { cues_are_on_track, follows_rhythm, is_on_ground, keeps_pace }
 
 // Why an action can't come next.
 pub type Misfit =
@@ -84,15 +89,20 @@ pub fn Layout.add(edit self, action: Action) fails Misfit {
 
   cue = Cue { start: @end, action }
   end_tick = Tick.of(@end.tick + action.ticks) else fail :end_of_world
+  proof runs_on(self, end_tick)
+  proof end_is_on_ground(self)
   if action.move is :jump(leap) {
     jump = @fit(leap)
     if jump.end.tick > end_tick { fail :still_in_air(jump.end.tick - end_tick) }
+    proof cues_stay_on_ground(self, jump)
     @end.y = jump.end.y
     @jumps.push(jump)
   } else if action.move is :rest {
     speed = @curve.at(@end.tick).speed_for(@hero)
     if speed != @end.arrival_speed {
-      @speed_changes.push(SpeedChange { tick: @end.tick, x: @end.x, speed })
+      change = SpeedChange { tick: @end.tick, x: @end.x, speed }
+      proof change_keeps_pace(self, change, cue)
+      @speed_changes.push(change)
       @end.arrival_speed = speed
     }
   }
@@ -109,6 +119,10 @@ fn Layout.fit(self, leap: Leap) -> Jump fails Misfit {
       and result.arc.rise() == leap.rise
       and result.tick == @end.tick
       and result.start.y == @end.y
+      and result.start.x >= run_start(@start, @jumps, @jumps.size).x + @hero.width
+      and result.end.x == @end.x + (result.end.tick - @end.tick) * @end.arrival_speed
+      and is_on_track(result.start, @start, @speed_changes)
+      and is_steady(@speed_changes, result.start.tick, result.end.tick)
       and result.start.tick >= @settled() + run_up_ticks(@hero, @end.arrival_speed)
       and @curve.allows_window(result.tick, result.window())
   }
@@ -122,6 +136,7 @@ fn Layout.fit(self, leap: Leap) -> Jump fails Misfit {
   opening = @end.tick - ticks_before_press(window)
   ready = @settled() + run_up_ticks(@hero, @end.arrival_speed)
   if opening < ready { fail :short_run_up(ready - opening) }
+  proof opening_is_on_track(self, opening)
   x = @end.x - (@end.tick - opening) * @end.arrival_speed
   Jump(arc, Footing { ..@end, tick: opening, x }, window) else fail :end_of_world
 }

@@ -44,6 +44,7 @@ pub fn add_phrase(edit layout: Layout, edit rng: Rng) fails EndOfWorld {
   claim if succeeds { layout.end.tick <= limit } else { limit > max_tick }
 
   for index, note in compose(layout.difficulty(), edit rng) {
+    invariant layout.end.arrival_speed == before.end.arrival_speed
     invariant layout.end.tick
       <= before.end.tick + index * longest_note(layout.hero, before.end.arrival_speed, beat)
 
@@ -54,12 +55,12 @@ pub fn add_phrase(edit layout: Layout, edit rng: Rng) fails EndOfWorld {
 }
 
 fn compose(difficulty: Difficulty, edit rng: Rng) -> List<Note> {
-  claim result.size <= 12
+  claim result.size <= 12 and every note in result { note.shape != :rest }
 
   motif = random_motif(difficulty, edit rng)
   var notes = copy motif
   for done in 0..rng.between(1, 2) {
-    invariant notes.size <= 4 + 4 * done
+    invariant notes.size <= 4 + 4 * done and every note in notes { note.shape != :rest }
 
     notes += match Variation.all[rng.below(Variation.all.size)] {
       :repeat => copy motif
@@ -73,7 +74,7 @@ fn compose(difficulty: Difficulty, edit rng: Rng) -> List<Note> {
 }
 
 fn random_motif(difficulty: Difficulty, edit rng: Rng) -> List<Note> {
-  claim result.size <= 4
+  claim result.size <= 4 and every note in result { note.shape != :rest }
 
   size = rng.between(2, 4)
 
@@ -118,6 +119,7 @@ fn add_note(edit layout: Layout, note: Note) fails EndOfWorld {
 
   claim never panics
   claim terminates
+  claim note.shape == :rest or layout.end.arrival_speed == before.end.arrival_speed
   claim layout.has_same_setting(before)
   claim if succeeds { not layout.cues.is_empty() }
   claim if succeeds { layout.end.tick <= limit } else { limit > max_tick }
@@ -133,6 +135,7 @@ fn add_note(edit layout: Layout, note: Note) fails EndOfWorld {
   loop {
     invariant layout.has_same_setting(before) and layout.settled() == before.settled()
     invariant layout.end.arrival_speed == before.end.arrival_speed
+    invariant (action.move == :rest) == (note.shape == :rest)
     invariant action.ticks <= max_jump_ticks + 3 * beat
     invariant layout.end.tick
       <= before.end.tick

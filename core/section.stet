@@ -10,7 +10,11 @@ import ./movement {
   Footing, Hero, Input, Length, Pose, Rect, Tick, far_solids_change_nothing, max_tick,
 }
 import ./rhythm { Cue }
-import ./speeds { SpeedChange, change_in_force, follows_speeds, position_on, speed_on }
+import ./speeds {
+  SpeedChange, change_in_force, follows_speeds, is_on_track, landing_is_on_track,
+  moves_by_its_speed, moves_right, position_on, runs_steadily, speed_on, start_is_on_track,
+  stays_on_track, tracks_join,
+}
 import ./sweep { Sweep }
 
 // The kind is only for drawing. Every piece counts as solid, so a game is free to make it so.
@@ -180,6 +184,7 @@ pub fn Section.replay(self, inputs: [Input]) -> Pose? {
   // Whatever the presses, the hero starts on the first run.
   prove every presses: List<Int> { @is_on_leg(0, presses, @start.tick, pose) } by {
     jumps_are_in_order(self)
+    start_is_on_track(@start, @speed_changes)
   }
 
   for at, input in inputs {
@@ -224,10 +229,15 @@ pub fn Section.append(edit self, next: Section) fails NotConsecutive {
   }
 
   if next.hero != @hero or next.start != @end { fail NotConsecutive {} }
-  prove every piece in @pieces + next.pieces { is_clear_when_joined(self, next, piece.rect) } by {
+  prove every piece in @pieces + next.pieces {
+    @start.x <= piece.rect.left
+      and piece.rect.right <= next.end.x
+      and is_clear_when_joined(self, next, piece.rect)
+  } by {
     piece_stays_clear(self, next, piece)
   }
 
+  proof speeds_join(self, next)
   @end = next.end
   @cues.extend(next.cues)
   @jumps.extend(next.jumps)

@@ -1,5 +1,7 @@
 // The hero's speed and position at each tick, which follow from a start and the changes after it.
 
+part proofs/speeds
+
 import ./jump { Jump }
 import ./movement { Footing, Length, Tick, max_length }
 
@@ -12,6 +14,7 @@ pub fn change_in_force(start: Footing, changes: [SpeedChange], tick: Int) -> Spe
   claim result == in_force(start, changes, tick)
 
   passed = changes.partition_point(change => change.tick <= tick)
+  proof last_passed_is_in_force(start, changes, passed, tick)
   if passed == 0 { setting_off(start) } else { changes[passed - 1] }
 }
 
@@ -51,6 +54,12 @@ pub spec fn is_on_track(footing: Footing, start: Footing, changes: [SpeedChange]
     and footing.arrival_speed == speed_on(start, changes, footing.tick - 1)
 }
 
+pub spec fn leads_to(start: Footing, changes: [SpeedChange], end: Footing) -> Bool {
+  is_track(start, changes)
+    and is_on_track(end, start, changes)
+    and every change in changes { change.tick < end.tick }
+}
+
 // Whether the speed holds from the tick `from` until the hero gets to the tick `to`.
 pub spec fn is_steady(changes: [SpeedChange], from: Int, to: Int) -> Bool {
   every change in changes { change.tick < from or change.tick >= to }
@@ -64,10 +73,7 @@ pub spec fn follows_speeds(
   jumps: [Jump],
   end: Footing,
 ) -> Bool {
-  is_track(start, changes)
-    and is_on_track(end, start, changes)
-    and (every change in changes { change.tick < end.tick })
-    and every jump in jumps {
-      is_on_track(jump.start, start, changes) and is_steady(changes, jump.start.tick, jump.end.tick)
-    }
+  leads_to(start, changes, end) and every jump in jumps {
+    is_on_track(jump.start, start, changes) and is_steady(changes, jump.start.tick, jump.end.tick)
+  }
 }

@@ -52,7 +52,7 @@ spec fn agrees_with(jump: Jump, cue: Cue) -> Bool {
 }
 
 // Whether footing has the height of the platform that the hero is on at its tick.
-spec fn is_on_ground(footing: Footing, start: Footing, jumps: [Jump]) -> Bool {
+pub spec fn is_on_ground(footing: Footing, start: Footing, jumps: [Jump]) -> Bool {
   every index in 0..=jumps.size {
     landing = run_start(start, jumps, index)
     footing.tick < landing.tick

@@ -9,6 +9,7 @@ proof fn ceiling_is_clear(section: Section, cue: Cue, upcoming: Size, rect: Rect
   spec jumps = section.jumps
 
   require follows_rhythm(section.start, jumps, section.cues, section.end) and section.cues.has(cue)
+  require is_on_track(cue.start, section.start, section.speed_changes)
   require upcoming <= jumps.size
     and every index, jump in jumps { (index < upcoming) == (jump.tick < cue.start.tick) }
   require rect.left == cue.start.x and rect.bottom >= cue.start.y + hero.height
@@ -20,6 +21,11 @@ proof fn ceiling_is_clear(section: Section, cue: Cue, upcoming: Size, rect: Rect
 
   jumps_are_in_order(section)
   prove every index in 0..upcoming { jumps[index].end.tick <= cue.start.tick }
+  prove every index in 0..upcoming { jumps[index].end.x <= cue.start.x } by {
+    landing_is_on_track(section.start, section.speed_changes, jumps, section.end, index + 1)
+    moves_right(section.start, section.speed_changes, jumps[index].end.tick, cue.start.tick)
+  }
+
   prove every index, jump in jumps { jump.is_clear_of(rect) } by {
     if index != upcoming or not jump.is_under(rect) { ground_is_clear(jump, rect) }
   }
@@ -36,4 +42,19 @@ proof fn ceiling_is_clear(section: Section, cue: Cue, upcoming: Size, rect: Rect
       prove rect.bottom >= jumps[upcoming].end.y + hero.height
     }
   }
+}
+
+proof fn cue_is_inside(section: Section, cue: Cue) {
+  spec (start, changes) = (section.start, section.speed_changes)
+  spec cue_end = cue.start.tick + cue.action.ticks
+
+  require follows_rhythm(start, section.jumps, section.cues, section.end) and section.cues.has(cue)
+  require is_on_track(cue.start, start, changes)
+
+  claim start.tick <= cue.start.tick and cue_end <= section.end.tick
+  claim start.x <= cue.start.x and position_on(start, changes, cue_end) <= section.end.x
+
+  start_is_on_track(start, changes)
+  moves_right(start, changes, start.tick, cue.start.tick)
+  moves_right(start, changes, cue_end, section.end.tick)
 }

@@ -48,6 +48,11 @@ proof fn runs_are_in_order(section: Section, earlier: Size, later: Size) {
 internal proof fn jumps_are_in_order(section: Section) {
   spec jumps = section.jumps
 
+  claim section.start.x < section.end.x by {
+    start_is_on_track(section.start, section.speed_changes)
+    moves_right(section.start, section.speed_changes, section.start.tick, section.end.tick)
+  }
+
   claim every index, jump in jumps {
     section.start.tick < jump.start.tick <= jump.latest < jump.end.tick <= section.end.tick
       and section.left() <= jump.left() < jump.takeoff_edge()
@@ -89,6 +94,7 @@ proof fn step_stays_on_course(
   require section.is_passable(solids)
     and section.is_well_timed(inputs, presses)
     and at < inputs.size
+    and pose.is_within(2 * max_tick)
   require section.is_on_course(presses, tick, pose)
 
   claim section.hero.step(solids, pose, inputs[at], section.speed_at(tick)) is some(next)
@@ -114,6 +120,7 @@ proof fn step_stays_on_leg(
   require section.is_passable(solids)
     and section.is_well_timed(inputs, presses)
     and at < inputs.size
+    and pose.is_within(2 * max_tick)
   require index <= section.jumps.size and section.is_on_leg(index, presses, tick, pose)
 
   claim section.hero.step(solids, pose, inputs[at], section.speed_at(tick)) is some(next)
@@ -122,15 +129,27 @@ proof fn step_stays_on_leg(
 
   jumps_are_in_order(section)
   prove section.is_platform(index, solids[index])
+  (start, changes) = (section.start, section.speed_changes)
+  speed = section.speed_at(tick)
+  moves_by_its_speed(start, changes, tick)
   if index == section.jumps.size or tick < section.jumps[index].start.tick {
+    (from, to) = (run_start(start, section.jumps, index), section.run_end(index))
+    landing_is_on_track(start, changes, section.jumps, section.end, index)
+    prove is_on_track(to, start, changes)
+    moves_right(start, changes, from.tick, tick)
+    moves_right(start, changes, tick + 1, to.tick)
+    prove from.x <= pose.x and pose.x + speed <= to.x
     prove inputs[at] == :run
     prove every solid in solids {
       run_is_clear_of(section.hero, section.start, section.end, section.jumps, index, solid)
     }
 
-    prove section.hero.is_clear(solids, pose.x, section.speed_at(tick), pose.y, pose.y)
-    prove section.hero.is_over(solids[index], pose.x + section.speed_at(tick))
+    prove section.hero.is_clear(solids, pose.x, speed, pose.y, pose.y)
+    prove section.hero.is_over(solids[index], pose.x + speed)
   } else {
+    runs_steadily(start, changes, section.jumps[index].start.tick, tick + 1)
+    prove speed == section.jumps[index].start.arrival_speed
+    landing_is_on_track(start, changes, section.jumps, section.end, index + 1)
     prove section.is_platform(index + 1, solids[index + 1])
     step_follows_arc(section.jumps[index], solids, index, presses[index], tick, pose, inputs[at])
   }
@@ -146,6 +165,7 @@ spec fn is_clear_when_joined(first: Section, second: Section, rect: Rect) -> Boo
 proof fn piece_stays_clear(first: Section, second: Section, piece: Piece) {
   require first.hero == second.hero and first.end == second.start
   require first.pieces.has(piece) or second.pieces.has(piece)
+  claim first.start.x <= piece.rect.left and piece.rect.right <= second.end.x
   claim is_clear_when_joined(first, second, piece.rect)
 
   jumps_are_in_order(first)
@@ -170,5 +190,24 @@ proof fn piece_stays_clear(first: Section, second: Section, piece: Piece) {
     } else {
       prove rect.left >= first.jumps[index].start.x
     }
+  }
+}
+
+proof fn speeds_join(first: Section, second: Section) {
+  spec (start, seam) = (first.start, first.end)
+  spec (before, after) = (first.speed_changes, second.speed_changes)
+
+  require seam == second.start
+
+  claim follows_speeds(start, before + after, first.jumps + second.jumps, second.end)
+
+  jumps_are_in_order(first)
+  jumps_are_in_order(second)
+  tracks_join(start, before, seam, after)
+  stays_on_track(start, before, seam, after, second.end)
+  prove every jump in first.jumps + second.jumps {
+    is_on_track(jump.start, start, before + after)
+  } by {
+    stays_on_track(start, before, seam, after, jump.start)
   }
 }
