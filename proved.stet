@@ -1,9 +1,7 @@
 // The package's laws that are about several calls. This file is only here for its proofs.
 import ./hopscotch { Jump, Section, Tick }
 import ./core/movement { max_tick }
-import ./core/speeds {
-  moves_by_its_speed, runs_steadily, runs_through, start_is_on_track, takes_up_its_changes,
-}
+import ./core/speeds { moves_by_its_speed, runs_steadily, takes_up_its_changes }
 
 pub fn supplied_inputs_reach_the_end(section: Section) -> Bool {
   claim result
@@ -35,7 +33,6 @@ pub fn hero_moves_by_each_ticks_speed(section: Section, tick: Tick) -> Bool {
   claim result
 
   proof moves_by_its_speed(section.start, section.speed_changes, tick)
-  proof start_is_on_track(section.start, section.speed_changes)
   section.x_at(section.start.tick) == section.start.x
     and section.x_at(tick + 1) == section.x_at(tick) + section.speed_at(tick)
     and section.x_at(section.end.tick) == section.end.x
@@ -47,7 +44,6 @@ pub fn just_the_real_changes_are_listed(section: Section, tick: Tick) -> Bool {
   claim result
 
   proof takes_up_its_changes(section.start, section.speed_changes, tick)
-  proof start_is_on_track(section.start, section.speed_changes)
   speed = section.speed_at(tick)
   before = if tick == section.start.tick {
     section.start.arrival_speed
@@ -74,6 +70,5 @@ pub fn last_speed_holds_past_the_end(section: Section, tick: Int) -> Bool {
   require tick >= section.end.tick
   claim result
 
-  proof runs_through(section.start, section.speed_changes, section.end, tick)
   section.speed_at(tick) == section.speed_at(section.end.tick - 1)
 }

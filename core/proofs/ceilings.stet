@@ -36,7 +36,6 @@ proof fn ceiling_is_clear(section: Section, cue: Cue, upcoming: Size, rect: Rect
     if index < upcoming {
       prove jumps[index].start.x <= rect.left
     } else if index > upcoming + 1 or (index > upcoming and not jumps[upcoming].is_under(rect)) {
-      prove rect.right <= jumps[index - 1].left()
       prove rect.right <= jumps[index - 1].end.x - hero.width
     } else if index > upcoming {
       prove rect.bottom >= jumps[upcoming].end.y + hero.height

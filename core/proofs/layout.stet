@@ -16,9 +16,6 @@ proof fn opening_is_on_track(layout: Layout, opening: Int) {
   claim every change in changes { change.tick < opening }
 
   settled = layout.settled()
-  prove every change in changes { change.tick <= settled }
-  prove (opening - settled) * end.arrival_speed >= layout.hero.width
-  prove start.tick <= landing.tick
   landing_is_on_track(start, changes, layout.jumps, end, layout.jumps.size)
   moves_right(start, changes, landing.tick, settled)
   runs_through(start, changes, end, settled)
@@ -33,10 +30,6 @@ proof fn runs_on(layout: Layout, tick: Tick) {
 
   claim speed_on(start, changes, end.tick) == end.arrival_speed
   claim is_on_track(end.run_until(tick), start, changes)
-
-  runs_through(start, changes, end, end.tick)
-  runs_through(start, changes, end, tick - 1)
-  runs_through(start, changes, end, tick)
 }
 
 proof fn change_keeps_pace(layout: Layout, change: SpeedChange, cue: Cue) {
@@ -54,21 +47,14 @@ proof fn change_keeps_pace(layout: Layout, change: SpeedChange, cue: Cue) {
   claim cues_are_on_track(start, changes, layout.cues + [cue])
   claim keeps_pace(layout.hero, layout.curve, start, changes, layout.cues + [cue])
 
-  prove is_track(seam, [change])
-  prove is_on_track(end, seam, [change])
   tracks_join(start, before, seam, [change])
   stays_on_track(start, before, seam, [change], end)
-  stays_on_track(start, before, seam, [change], seam)
-  prove every jump in layout.jumps { is_on_track(jump.start, start, changes) } by {
-    stays_on_track(start, before, seam, [change], jump.start)
-  }
 
+  // All that's been laid out comes before the change, which doesn't move it.
   prove every earlier in layout.cues { earlier.start.tick < seam.tick }
   prove every earlier in layout.cues { is_on_track(earlier.start, start, changes) } by {
     stays_on_track(start, before, seam, [change], earlier.start)
   }
-
-  prove speed_on(start, changes, seam.tick) == change.speed
 }
 
 proof fn end_is_on_ground(layout: Layout) {
@@ -84,5 +70,4 @@ proof fn cues_stay_on_ground(layout: Layout, jump: Jump) {
   claim every cue in layout.cues { is_on_ground(cue.start, layout.start, jumps) }
 
   end_is_on_ground(layout)
-  prove every cue in layout.cues { cue.start.tick < layout.end.tick }
 }

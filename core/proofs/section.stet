@@ -59,7 +59,6 @@ internal proof fn jumps_are_in_order(section: Section) {
       and jump.takeoff_edge() <= jump.landing_edge() < jump.right() <= section.right()
   } by {
     runs_are_in_order(section, index + 1, jumps.size)
-    runs_are_in_order(section, 0, index)
   }
 
   claim every later, jump in jumps {
@@ -205,6 +204,8 @@ proof fn speeds_join(first: Section, second: Section) {
   jumps_are_in_order(second)
   tracks_join(start, before, seam, after)
   stays_on_track(start, before, seam, after, second.end)
+
+  // Each jump is wholly on one side of the seam, so the other section's changes don't move it.
   prove every jump in first.jumps + second.jumps {
     is_on_track(jump.start, start, before + after)
   } by {

@@ -23,20 +23,13 @@ pub proof fn moves_by_its_speed(start: Footing, changes: [SpeedChange], tick: In
 
   if changes.last() is some(last) {
     earlier = changes[..changes.size - 1]
-    if last.tick > tick + 1 {
-      moves_by_its_speed(start, earlier, tick)
-    } else if last.tick == tick + 1 {
-      last_passed_is_in_force(start, changes, earlier.size, tick)
-    }
+    if last.tick > tick + 1 { moves_by_its_speed(start, earlier, tick) }
   }
 }
 
 pub proof fn start_is_on_track(start: Footing, changes: [SpeedChange]) {
   require is_track(start, changes)
   claim is_on_track(start, start, changes)
-
-  last_passed_is_in_force(start, changes, 0, start.tick - 1)
-  moves_by_its_speed(start, changes, start.tick - 1)
 }
 
 pub proof fn moves_right(start: Footing, changes: [SpeedChange], from: Int, to: Int) {
@@ -78,10 +71,6 @@ pub proof fn runs_through(start: Footing, changes: [SpeedChange], end: Footing, 
   claim speed_on(start, changes, tick) == end.arrival_speed
   claim position_on(start, changes, tick) == end.x + (tick - end.tick) * end.arrival_speed
   claim if tick >= start.tick { 0 <= position_on(start, changes, tick) <= tick * max_length }
-
-  last_passed_is_in_force(start, changes, changes.size, tick)
-  last_passed_is_in_force(start, changes, changes.size, end.tick)
-  last_passed_is_in_force(start, changes, changes.size, end.tick - 1)
 }
 
 // Whether the hero goes at the same speed and from the same place by both lists, on this tick.
@@ -100,10 +89,7 @@ proof fn later_changes_wait(
   decreases second.size
 
   if second.size > 0 {
-    prove (first + second)[..first.size + second.size - 1] == first + second[..second.size - 1]
     later_changes_wait(start, first, second[..second.size - 1], tick)
-  } else {
-    prove first + second == first
   }
 }
 
@@ -119,11 +105,7 @@ proof fn later_changes_take_over(
   decreases second.size
 
   if second.size > 0 {
-    prove (first + second)[..first.size + second.size - 1] == first + second[..second.size - 1]
     later_changes_take_over(start, first, seam, second[..second.size - 1], tick)
-  } else {
-    prove first + second == first
-    runs_through(start, first, seam, tick)
   }
 }
 
@@ -138,10 +120,7 @@ pub proof fn tracks_join(
 
   require leads_to(start, first, seam) and is_track(seam, second) and start.tick <= seam.tick
 
-  claim is_track(start, joined) by {
-    last_passed_is_in_force(start, first, first.size, seam.tick)
-    last_passed_is_in_force(start, first, first.size, seam.tick - 1)
-  }
+  claim is_track(start, joined)
 
   claim every tick: Int {
     if tick < seam.tick {
@@ -168,7 +147,6 @@ pub proof fn stays_on_track(
   if tick <= seam.tick and is_on_track(footing, start, first) {
     tracks_join(start, first, seam, second)
     later_changes_wait(start, first, second, tick - 1)
-    moves_by_its_speed(start, first, tick - 1)
     moves_by_its_speed(start, first + second, tick - 1)
   } else {
     later_changes_take_over(start, first, seam, second, tick - 1)
@@ -199,16 +177,13 @@ pub proof fn takes_up_its_changes(start: Footing, changes: [SpeedChange], tick: 
 
   require is_track(start, changes)
 
-  claim speed == before or any change in changes { change.tick == tick } by {
-    if is_steady(changes, tick, tick + 1) { stays_in_force(start, changes, tick, tick + 1) }
-  }
+  claim speed == before or any change in changes { change.tick == tick }
 
   claim every index, change in changes {
     if change.tick == tick {
       speed != before and change.speed == speed and change.x == position_on(start, changes, tick)
     }
   } by {
-    last_passed_is_in_force(start, changes, index, tick - 1)
     last_passed_is_in_force(start, changes, index + 1, tick)
   }
 }
