@@ -53,28 +53,73 @@ demo/main.stet draws a course as text. Build it with `stet build demo/main.stet 
 r  J           h        J           r     J           h        J           r     ~
 ```
 
+## Speeding up
+A difficulty's `pace` sets the speed, as a percentage of the hero's `run_speed`, rounded up. It goes from 1 to 1,000, is 100 if left out, and may fall as well as rise. A course starts at the curve's speed for tick 0, and takes up the curve's speed on the first tick of each rest. That holds until the next rest, across sections, so a rhythm with no rest keeps the speed that it started with.
+
+Beats, windows and slack stay in ticks, and the ground stretches to suit. After a rest that changes the speed, the hero has to run its own width at the new speed before the next window opens, or `build` refuses the rhythm.
+
+A game asks the section for each tick's speed, and gives that to `step`:
+```stet
+import games/hopscotch { Course, Curve, CurvePoint, Difficulty, Hero }
+import random
+
+fn main() {
+  hero = Hero { run_speed: 48, jump_speed: 128, hop_speed: 90, gravity: 7, width: 160, height: 256 }
+  curve = Curve([
+    CurvePoint { tick: 0, difficulty: Difficulty { min_window: 12, beat: 24 } },
+    CurvePoint { tick: 1200, difficulty: Difficulty { min_window: 4, beat: 12, pace: 200 } },
+  ])
+
+  var course = Course(hero, curve), rng = random.new(1)
+  var pose = hero.pose_at(course.end)
+  for _ in 0..3 {
+    section = course.grow(edit rng)
+    (solids, inputs) = (section.solids(), section.inputs())
+    for tick in section.start.tick..section.end.tick {
+      input = inputs[tick - section.start.tick]  // A game would ask its player.
+      pose = hero.step(solids, pose, input, section.speed_at(tick)) else return
+    }
+
+    for change in section.speed_changes {
+      Console.print("speed {change.speed} from tick {change.tick}, at {change.x}")
+    }
+  }
+
+  Console.print("reached the end: {pose == hero.pose_at(course.end)}")
+}
+```
+```text
+speed 70 from tick 528, at 25344
+speed 84 from tick 899, at 51314
+speed 96 from tick 1222, at 78446
+reached the end: true
+```
+
 ## The calls
 | Call | What it does |
 |-|-|
 | `Curve(points)`, `Curve.steady(difficulty)` | Says how hard the course is at each tick. Straight lines join the points. |
-| `Course(hero, curve)` | Starts a course at tick 0 and height 0. It fails if the curve ever asks for a wider window than the hero's jump can give. |
+| `Course(hero, curve)` | Starts a course at tick 0, position 0 and height 0. It fails if the curve ever asks for a wider window than the hero's jump can give, or for a speed of over 10^9. |
 | `course.grow(edit rng)` | Returns the next section, from a random phrase. It fails only when the course runs out of ticks. A course keeps no sections, so drop each when it's behind the hero. |
 | `course.build(rhythm)` | Returns the next section, from your own actions. If one doesn't fit, it fails and says which and why. |
 | `section.platforms()`, `.pieces`, `.solids()` | The ground, the ceilings and whatever you've placed, and both together. |
 | `section.inputs()` | One input for each tick: `:run`, `:jump(:hop)` or `:jump(:full)`. |
 | `section.jumps` | Each jump's `tick`, `early_slack()`, `late_slack()`, `window()` and `arc`. Ticks count from the start of the course. |
 | `section.cues` | Each action and where it starts, for music or for a checkpoint in a rest. |
+| `section.speed_changes` | The `tick`, `x` and new `speed` of each rest that really changes the speed. |
+| `section.speed_at(tick)`, `.x_at(tick)` | How far the hero moves on a tick, and where it is before it does, from the section's start on. At and past its end, its last speed holds. |
+| `section.start`, `.end`, `course.end` | A `Footing`, which has a `tick`, `x`, `y` and the `arrival_speed` that brought the hero there. A rest on that very tick may change the speed, so step by `speed_at`. |
 | `section.place(piece)` | Adds a platform, a ceiling or a decoration. It fails if that's in the hero's way, or reaches outside the section. |
-| `section.append(next)` | Joins two sections. A piece can then lie across the seam. |
-| `hero.step(solids, pose, input)`, `section.replay(inputs)` | Plays one tick, or many. A crash returns none. Falling down a gap isn't a crash, so compare the pose with `hero.pose_at(section.end)`. |
+| `section.append(next)` | Joins two sections, with their changes of speed. It fails unless `next` is for the same hero and its `start` is this one's `end`, in position and speed too. A piece can then lie across the seam. |
+| `hero.step(solids, pose, input, speed)`, `section.replay(inputs)` | Plays one tick, or many. A crash returns none. Falling down a gap isn't a crash, so compare the pose with `hero.pose_at(section.end)`. |
 
-The settings are described in core/difficulty.stet. Sizes and speeds go from 1 to 10^9, a course lasts up to 4 × 10^9 ticks, and a jump up to a million. Growing a section for the hero above takes about 10 microseconds. `replay` takes about 3 milliseconds for each hour of that hero's course. `step` looks at every solid that it's given, so give it just the sections that are near the hero.
+The settings are described in core/difficulty.stet. Sizes and speeds go from 1 to 10^9, and that includes the speed at each point of the curve. A course lasts up to 4 × 10^9 ticks, and a jump up to a million. Growing a section for the hero above takes about 10 microseconds. `replay` takes about 3 milliseconds for each hour of that hero's course. `speed_at` and `x_at` are a binary search of the section's changes. `step` looks at every solid that it's given, so give it just the sections that are near the hero.
 
 ## The movement rules
 The guarantees hold if your game moves its hero like this, which is what `hero.step` does. x is the front of the hero's body and y is its feet, with y growing upward. On each tick:
 
 1. If the hero is grounded and the input is a jump, its vertical speed becomes `jump_speed` or `hop_speed`. Otherwise that speed drops by `gravity`, down to `-max_fall_speed`, which is 10^9 unless you set it.
-2. The body moves right by `run_speed`.
+2. The body moves right by that tick's speed, which is `section.speed_at(tick)`. With no pace given, it's always `run_speed`.
 3. It then moves up or down by its vertical speed. If its feet would sink into the top of a solid, it stops there, grounded, with a vertical speed of 0. Otherwise it isn't grounded.
 
 Any other overlap with a solid along the way is a crash, and sharing an edge isn't an overlap. Well-timed inputs never crash, so your game can treat walls and ceilings more kindly.
@@ -84,24 +129,30 @@ These are proved for every hero, curve and rhythm, and for any random numbers.
 
 **Crossing a section**, for the calls that return:
 - Given its vertical speed, `step` flies, lands or crashes exactly as rules 2 and 3 say.
-- `replay` gives the same answer as calling `step` on each tick with all of the section's solids, whatever the inputs.
+- `replay` gives the same answer as calling `step` on each tick with all of the section's solids and that tick's `speed_at`, whatever the inputs.
 - Replaying a section's inputs leaves the hero standing at its end, whatever pieces have been placed.
-- So does pressing each jump anywhere within its early and late slack, in any combination.
-- Each section can be joined to the one before it, and their inputs join too, so both of those hold for a whole course.
+- So does pressing each jump anywhere within its early and late slack, in any combination and whatever the speeds.
+- Each section can be joined to the one before it, and their inputs join too, so both of those hold for a whole course. Sections join exactly when they're for one hero and the second's `start` is the first's `end`. They keep their changes of speed, and a refusal changes nothing.
 - A piece is accepted exactly when it's inside the section and clear of every run, and of the arc from every press in every window. A rejected piece changes nothing.
 
+**A section's speeds**, joined or not, for the calls that return:
+- `x_at` goes from the section's start to its end, and moves right on each tick by `speed_at`.
+- `speed_changes` has just the ticks on which the speed changes, each with the position and the speed there. The last speed holds at and past the end.
+- The speed never changes between the opening of a jump's window and the last landing from it.
+
 **What `grow` and `build` return:**
+- A course starts at the curve's speed for tick 0. The speed changes only on the first tick of a rest, and every rest has the curve's speed for that tick. Blending the pace between two points is only tested.
 - No window is narrower than the curve's `min_window` at the tick of its jump.
-- The first cue starts where the section does, and each other where the one before it ends, in both time and height. The section ends where its last cue does. From `build`, the cues are your actions, in order.
+- The first cue starts where the section does, and each other where the one before it ends, in time, position and height. The section ends where its last cue does. From `build`, the cues are your actions, in order.
 - The supplied presses are on just the ticks where the rhythm's jumps start. Each jump has its action's strength and rise, and has landed by the end of that action.
 
 **Not getting stuck:**
 - `Course`, `build` and `grow` always finish and never panic, given enough memory. In particular, the package's own ceilings are never in the way.
 - `Curve` accepts points exactly when there's at least one and their ticks increase.
-- `Course` accepts a hero exactly when its full, level jump takes at most a million ticks and has room for the window at every point of the curve.
-- `build` accepts a rhythm exactly when it isn't empty and every action fits, and otherwise names the first that doesn't. An action has to end by the last tick. A jump also needs an arc that reaches its rise within a million ticks, room for `min_window`, a run-up of the hero's width, and time to land from the latest press.
-- `grow` returns a section whenever the course has 13 × (2,000,000 + 4 beats + the ticks that the hero takes to run its own width) ticks left. For the hero above, that's the first 99.3% of the 4 × 10^9.
-- If `grow` or `build` fails, the course is unchanged.
+- `Course` accepts a hero exactly when its full, level jump takes at most a million ticks and has room for the window at every point of the curve, and no point's speed is over 10^9.
+- `build` accepts a rhythm exactly when it isn't empty and every action fits, and otherwise names the first that doesn't. An action has to end by the last tick. A jump also needs an arc that reaches its rise within a million ticks, room for `min_window`, a run-up of the hero's width since the section's start, the last landing and the last change of speed, and time to land from the latest press.
+- `grow` returns a section whenever the course has 13 × (2,000,000 + 4 beats + the ticks that the hero takes to run its own width at the course's present speed) ticks left. For the hero above, at any pace, that's the first 99.3% of the 4 × 10^9.
+- If `grow` or `build` fails, the course is unchanged, and so is its speed.
 
 A jump has room for a window if the earliest press clears the takeoff, the latest clears the landing, and running off the edge would drop the hero below the landing.
 
@@ -109,13 +160,14 @@ The compiler also checks that `Course`, `build` and `grow` read nothing but thei
 
 ## What's only tested
 - Nearer the last tick than that, `grow` fails only if its phrase really wouldn't fit.
-- The reason that a refusal gives, and the numbers in it. For `build`, those and each window's exact ticks are compared with a plain model, on generated rhythms.
+- The reason that a refusal gives, and the numbers in it. For `build`, those, each window's exact ticks and each gap's edges are compared with a plain model, on generated rhythms.
 - The same jump pressed outside its window misses, and so does leaving it out. That's tried among a section's platforms and ceilings, from the landing before each jump to its own. There may be other ways across, such as a full jump in place of a hop, or any piece that you place.
 - A piece that's rejected as an obstruction really would change some well-timed replay.
 - `step` picks the vertical speed that rule 1 gives.
 - Each action that asks for a ceiling gets one of the right shape, if it has room.
 - Phrases keep to the beat and the relief, and their runs and jumps ask for ceilings as often as `ceiling_percent` says. A phrase has a jump unless `jump_percent` is 0.
-- The time that `build`, `append`, `place` and `replay` take keeps in step with a section's length.
+- The time that `build`, `append`, `place` and `replay` take keeps in step with a section's length, and so does asking for the speed and the position on every tick.
+- With no pace given, 20 seeds give the courses that they gave before there was one.
 
 ## What's checked as it runs
-`step` panics on a pose that's more than 8 × 10^18 from the origin or has a speed of over 10^18, and `replay` on more than 4 × 10^9 inputs. They're proved not to panic otherwise. A section's other calls aren't proved free of panics, and their arithmetic is checked on every call.
+`step` panics on a pose that's more than 8 × 10^18 from the origin or has a speed of over 10^18, and `replay` on more than 4 × 10^9 inputs. They're proved not to panic otherwise. `speed_at` and `x_at` panic on a tick before the section's start. A section's other calls aren't proved free of panics, and their arithmetic is checked on every call.

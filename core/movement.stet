@@ -15,7 +15,7 @@ pub type Tick = Int where 0 <= it <= max_tick
 pub type Height = Int where -max_height <= it <= max_height
 
 pub data Hero {
-  run_speed: Length,
+  run_speed: Length,  // At a pace of 100. A section says what the speed is on each tick.
   jump_speed: Length,
   hop_speed: Length,  // For a hero with one kind of jump, this is jump_speed again.
   gravity: Length,

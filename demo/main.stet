@@ -46,9 +46,9 @@ fn main() -> u8 {
     }
 
     solids = section.solids()
-    for input in section.inputs() {
-      pose =
-        hero.step(solids, pose, input, hero.run_speed) else panic("the supplied inputs never crash")
+    for at, input in section.inputs() {
+      speed = section.speed_at(section.start.tick + at)
+      pose = hero.step(solids, pose, input, speed) else panic("the supplied inputs never crash")
     }
 
     Console.print("  Those inputs take the hero to ({pose.x}, {pose.y}).\n")
