@@ -6,7 +6,7 @@ import ./arc { Arc, NoArc }
 import ./difficulty { Curve }
 import ./fitting { fits, is_playable, settled_after, speed_after }
 import ./layout { Layout, Misfit, keeps_to_curve }
-import ./movement { Footing, Hero, max_length, max_tick }
+import ./movement { Footing, Hero, Length, max_length, max_tick }
 import ./phrase { EndOfWorld, add_phrase, longest_phrase }
 import ./rhythm { Action }
 import ./section { Section }
@@ -15,6 +15,8 @@ import ./timing { cues_are_on_track, follows_rhythm, keeps_pace }
 pub type Course {
   pub readonly hero: Hero,
   pub readonly curve: Curve,
+  // The widest that a gap may be, from one platform's right edge to the next one's left edge.
+  pub readonly gap_limit: Length?,
   // Where the next section will start, and the speed that it follows.
   pub readonly end: Footing,
 }
@@ -49,7 +51,8 @@ BadRhythm is Shown {
 }
 
 // The whole curve is checked now, so that a game doesn't find out in the middle of a run.
-pub fn Course.new(hero: Hero, take curve: Curve) -> Course fails Unplayable uses nothing {
+pub fn Course.new(hero: Hero, take curve: Curve, gap_limit: Length? = none) -> Course
+    fails Unplayable uses nothing {
   claim never panics
   claim terminates
   claim succeeds == is_playable(hero, old curve)
@@ -72,7 +75,7 @@ pub fn Course.new(hero: Hero, take curve: Curve) -> Course fails Unplayable uses
   }
 
   arrival_speed = curve.at(0).speed_for(hero)
-  Course { hero, curve, end: Footing { tick: 0, x: 0, y: 0, arrival_speed } }
+  Course { hero, curve, gap_limit, end: Footing { tick: 0, x: 0, y: 0, arrival_speed } }
 }
 
 // Makes the next section from a random phrase, which ends in a rest.
@@ -86,7 +89,7 @@ pub fn Course.grow(edit self, edit rng: Rng) -> Section fails EndOfWorld uses no
 
   claim if succeeds { (old self).is_continued(result, self) } else { self == old self }
 
-  var layout = Layout(@hero, copy @curve, @end)
+  var layout = Layout(@hero, copy @curve, @gap_limit, @end)
   add_phrase(edit layout, edit rng)
   @end = layout.end
   layout.finish()
@@ -115,7 +118,7 @@ pub fn Course.build(edit self, rhythm: [Action]) -> Section fails BadRhythm uses
   }
 
   if rhythm.is_empty() { fail :empty }
-  var layout = Layout(@hero, copy @curve, @end)
+  var layout = Layout(@hero, copy @curve, @gap_limit, @end)
   for index, action in rhythm {
     invariant layout.cues.size == index and layout.end.tick == @end.tick + duration(rhythm[..index])
     invariant @has_room_for(rhythm, index) and layout.settled() == @settled_after(rhythm, index)

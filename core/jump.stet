@@ -1,7 +1,7 @@
 // A jump at its place in a course: when to press, and where the edges of its gap have to be.
 
 import ./arc { Arc, speed_on_tick }
-import ./movement { Footing, Height, Input, Length, Pose, Rect, Tick, max_tick }
+import ./movement { Footing, Height, Hero, Input, Length, Pose, Rect, Tick, max_tick }
 
 pub type Jump {
   pub readonly arc: Arc,
@@ -25,6 +25,14 @@ pub fn ticks_before_press(window: Int) -> Int {
   require window >= 1
 
   (window - 1) / 2
+}
+
+// How far apart a jump's edges would be. Each tick that's added to its window takes off one tick's
+// travel.
+pub fn gap_width(arc: Arc, speed: Length, window: Int) -> Int {
+  require 1 <= window <= arc.ticks()
+
+  (arc.ticks() - window + 1) * speed + arc.hero.width - 2 * foothold(arc.hero, speed)
 }
 
 // Returns none if the jump would end outside the range of a Footing.
@@ -69,13 +77,17 @@ pub fn Jump.left(self) -> Int { @start.x - @arc.hero.width }
 pub fn Jump.right(self) -> Int { @end.x }
 
 // The left edge of the gap, which is just under the hero's heels at the latest press.
-pub fn Jump.takeoff_edge(self) -> Int { @x_at(@latest) - @arc.hero.width + @foothold() }
+pub fn Jump.takeoff_edge(self) -> Int {
+  @x_at(@latest) - @arc.hero.width + foothold(@arc.hero, @speed())
+}
 
 // The right edge of the gap, which is just under its toes when it lands from the earliest press.
-pub fn Jump.landing_edge(self) -> Int { @x_at(@start.tick + @arc.ticks()) - @foothold() }
+pub fn Jump.landing_edge(self) -> Int {
+  @x_at(@start.tick + @arc.ticks()) - foothold(@arc.hero, @speed())
+}
 
 // How much of the body is on an edge. More than one tick's travel would widen the window.
-fn Jump.foothold(self) -> Int { min(@arc.hero.width, @speed()) }
+fn foothold(hero: Hero, speed: Length) -> Int { min(hero.width, speed) }
 
 // Whether some press in the window would bring the hero's body into rect.
 pub fn Jump.is_obstructed_by(self, rect: Rect) -> Bool {

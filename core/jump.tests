@@ -1,4 +1,4 @@
-import ./movement { Hero, Strength, max_tick }
+import ./movement { Strength, max_tick }
 import ./samples { Small, SmallHero, frog, steady_footing }
 
 fn sample() -> Jump {
@@ -58,6 +58,7 @@ test "the presses that get across are those in the window" (
   jump =
     Jump(arc, steady_footing(hero, 3), min(window, arc.widest_window())) else panic("it's in range")
   expect jump.landing_edge() - jump.takeoff_edge() >= hero.width
+  expect jump.landing_edge() - jump.takeoff_edge() == gap_width(arc, hero.run_speed, jump.window())
 
   for press in 0..=jump.latest + 3 {
     expect gets_across(hero, jump, press) == (jump.earliest() <= press <= jump.latest)

@@ -6,8 +6,8 @@ import ./arc { Arc, NoArc, max_air_ticks }
 import ./ceilings { add_ceilings }
 import ./difficulty { Curve, Difficulty }
 import ./fitting { fits, is_playable, settled_after, speed_after }
-import ./jump { Jump, ticks_before_press }
-import ./movement { Footing, Hero, Tick, max_length, max_tick }
+import ./jump { Jump, gap_width, ticks_before_press }
+import ./movement { Footing, Hero, Length, Tick, max_length, max_tick }
 import ./rhythm { Action, Cue, Leap }
 import ./section { Section, is_route, is_run, run_start, run_up_ticks }
 import ./speeds {
@@ -41,6 +41,7 @@ Misfit is Shown {
 pub type Layout {
   pub readonly hero: Hero,
   pub readonly curve: Curve,
+  pub readonly gap_limit: Length?,
   pub readonly start: Footing,
   pub readonly end: Footing,
   pub readonly jumps: List<Jump> = [],
@@ -57,10 +58,10 @@ pub type Layout {
   claim is_run(run_start(@start, @jumps, @jumps.size), @end)
   claim @end.tick >= @start.tick + @cues.size and @end.is_in_reach()
 
-pub fn Layout.new(hero: Hero, take curve: Curve, start: Footing) -> Layout {
+pub fn Layout.new(hero: Hero, take curve: Curve, gap_limit: Length?, start: Footing) -> Layout {
   proved require is_playable(hero, curve) and start.is_in_reach()
 
-  Layout { hero, curve, start, end: start }
+  Layout { hero, curve, gap_limit, start, end: start }
 }
 
 // The difficulty where the layout starts.
@@ -131,7 +132,13 @@ fn Layout.fit(self, leap: Leap) -> Jump fails Misfit {
   narrowest = @curve.at(@end.tick).min_window
   widest = arc.widest_window()
   if widest < narrowest { fail :window_too_narrow(widest) }
-  window = min(narrowest + leap.extra_slack, widest)
+  var window = min(narrowest + leap.extra_slack, widest)
+  if @gap_limit is some(limit) {
+    excess = gap_width(arc, @end.arrival_speed, window) - limit
+    if excess > 0 {
+      window = min(window + excess.ceil_div(@end.arrival_speed), widest)
+    }
+  }
 
   opening = @end.tick - ticks_before_press(window)
   ready = @settled() + run_up_ticks(@hero, @end.arrival_speed)

@@ -4,6 +4,7 @@ import ./course { Course }
 import ./difficulty { Curve, CurvePoint, Difficulty, Pace }
 import ./movement { Footing, Height, Hero, Strength, Tick }
 import ./rhythm { Action }
+import ./section { Section }
 
 // Its full jump passes the heights 6, 10, 12, 12, 10, 6 and 0, and its hop 4, 6, 6, 4 and 0.
 pub const frog = Hero { run_speed: 3, jump_speed: 6, hop_speed: 4, gravity: 2, width: 4, height: 8 }
@@ -21,6 +22,11 @@ pub fn rising() -> Curve { paced([(0, 100), (20, 200)]) }
 // Where a hero is at this tick, if it has kept to its run speed from the start.
 pub fn steady_footing(hero: Hero, tick: Tick, y: Height = 0) -> Footing {
   Footing { tick, x: tick * hero.run_speed, y, arrival_speed: hero.run_speed }
+}
+
+// The left and right of each platform.
+pub fn spans(section: Section) -> List<(Int, Int)> {
+  section.platforms().map(platform => (platform.left, platform.right))
 }
 
 pub type Small = Int where 1 <= it <= 12

@@ -1,12 +1,8 @@
 import ./course { Course }
 import ./movement { Input, Pose, Rect }
 import ./rhythm { Action }
-import ./samples { frog, paced, rising }
+import ./samples { frog, paced, rising, spans }
 import ./section { NotConsecutive, Piece, Section }
-
-fn spans(section: Section) -> List<(Int, Int)> {
-  section.platforms().map(platform => (platform.left, platform.right))
-}
 
 fn standing_at(x: Int) -> Pose { Pose { x, y: 0, vertical_speed: 0, is_grounded: true } }
 
