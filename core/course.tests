@@ -160,6 +160,7 @@ test "a refusal's message says what to change" {
     :misfit(1, :still_in_air(2)),
     :misfit(2, :window_too_narrow(3)),
     :misfit(3, :no_arc(:too_high)),
+    :misfit(4, :gap_too_wide(16)),
   ]
 
   expect refusals.map(refusal => "{refusal}") == [
@@ -168,6 +169,7 @@ test "a refusal's message says what to change" {
     "action 1 doesn't fit: the jump ends 2 ticks before the hero is sure to have landed",
     "action 2 doesn't fit: the difficulty asks for a wider window than this jump's 3 ticks",
     "action 3 doesn't fit: the hero can't jump that high",
+    "action 4 doesn't fit: the jump's narrowest gap is 16, which is over the limit",
   ]
 
   expect "{Unplayable.window_too_narrow(1, 7)}"

@@ -1,8 +1,11 @@
 // Tests of a course's gap limit.
+import random
+
 import ./course { Course }
-import ./movement { Input, Length, Pose, Rect }
+import ./difficulty { Curve, Difficulty }
+import ./movement { Input, Length, Pose, Rect, Strength }
 import ./rhythm { Action }
-import ./samples { frog, paced, rising, spans }
+import ./samples { frog, gaps, paced, rising, spans }
 import ./section { Piece, Section }
 
 fn limited(gap_limit: Length?) -> Course { Course(frog, paced([(0, 100)]), gap_limit) }
@@ -83,4 +86,75 @@ test "sections join whatever their limits" {
   _ = unlimited.build(rhythm)
   section.append(unlimited.build(rhythm))
   expect spans(section) == [(0, 35), (45, 104), (120, 144)]
+}
+
+test "a jump whose widest window leaves too wide a gap is refused, and changes nothing" {
+  drop = Action.jump(20, rise: -20)
+  section = built(16, [Action.run(10), drop])
+  expect section.jumps[0].window() == 5
+  expect spans(section) == [(0, 35), (51, 90)]
+
+  var course = limited(15)
+  expect course.build([Action.run(10), drop]) fails :misfit(1, :gap_too_wide(16))
+  expect course.end.tick == 0 and course == limited(15)
+}
+
+test "the gap is checked after the room for the window, and before the run-up" {
+  expect built(1, [Action.run(10), Action.jump(20, rise: 12)]) fails :misfit(
+    1,
+    :window_too_narrow(2),
+  )
+  expect built(15, [Action.run(1), Action.jump(20, rise: -20)]) fails :misfit(1, :gap_too_wide(16))
+}
+
+// The frog's narrowest gap is 4, for a full, level jump with a window of 7.
+test "a limit that no jump can meet still lets a rhythm run and rest" {
+  expect gaps(built(4, [Action.run(10), Action.jump(14)])) == [4]
+  expect built(each(1..4), [Action.run(10), Action.jump(14)]) fails :misfit(1, :gap_too_wide(4))
+  expect spans(built(1, [Action.run(10), Action.rest(14)])) == [(0, 72)]
+}
+
+// The strength and rise of each jump in phrases that start far above their relief.
+fn descent(gap_limit: Length?) -> List<(Strength, Int)> {
+  var course = limited(gap_limit), rng = random.new(1), jumps = List<(Strength, Int)>()
+  for _ in 0..200 { _ = course.build([Action.run(10), Action.jump(14, rise: 6)]) }
+  for _ in 0..20 {
+    jumps += course.grow(edit rng).jumps.map(jump => (jump.arc.strength, jump.arc.rise()))
+  }
+
+  jumps
+}
+
+// At their narrowest, a drop of 7 leaves a gap of 10, one of 3 leaves 7, and one of 1 leaves 4.
+test "a grown jump's rise is halved until its gap is within the limit" {
+  free = descent(none)
+  expect Set.of(free.map(((_, rise)) => rise)) == Set.of([-7, -3, -1, 0])
+
+  (limit, deepest) = each((10, -7), (9, -3), (7, -3), (6, -1), (4, -1))
+  expect descent(limit) == free.map(((strength, rise)) => (strength, max(rise, deepest)))
+}
+
+test "where no jump can meet the limit, a phrase has runs in their place" {
+  tunnel = Difficulty { min_window: 3, beat: 4, jump_percent: 100, ceiling_percent: 100 }
+  var course = Course(frog, Curve.steady(tunnel), each(1..4)), rng = random.new(each(1..=5))
+  actions = course.grow(edit rng).cues.map(cue => cue.action)
+  expect actions.size >= 5 and actions[actions.size - 1].move == :rest
+  expect actions[..actions.size - 1].all(action => action == Action.run(4, has_ceiling: true))
+}
+
+test "a course keeps growing while it's too fast to jump, and jumps again once it has slowed" {
+  // The narrowest gap is 4 at speed 3, and 20 at speed 12.
+  curve = paced([(200, 100), (201, 400), (600, 400), (601, 100)])
+  var course = Course(frog, curve, gap_limit: 19), rng = random.new(each(1..=5))
+  var speeds = List<Int>()
+  while course.end.tick < 1200 {
+    section = course.grow(edit rng)
+    expect section.jumps.is_empty() == (section.start.arrival_speed == 12)
+    expect gaps(section).all(gap => gap <= 19)
+    expect section.replay(section.inputs()) == frog.pose_at(section.end)
+    speeds.push(section.start.arrival_speed)
+  }
+
+  speeds.dedup()
+  expect speeds == [3, 12, 3]
 }

@@ -20,6 +20,7 @@ import ./timing { cues_are_on_track, follows_rhythm, is_on_ground, keeps_pace }
 pub type Misfit =
   | no_arc(NoArc)
   | window_too_narrow(widest: Int)
+  | gap_too_wide(narrowest: Int)
   | short_run_up(missing_ticks: Int)
   | still_in_air(missing_ticks: Int)
   | end_of_world
@@ -29,6 +30,7 @@ Misfit is Shown {
     match self {
       :no_arc(reason) => "{reason}"
       :window_too_narrow(widest) => "the difficulty asks for a wider window than this jump's {widest.with_noun("tick", "ticks")}"
+      :gap_too_wide(narrowest) => "the jump's narrowest gap is {narrowest}, which is over the limit"
       :short_run_up(missing) =>
         "the run before the jump is {missing.with_noun("tick", "ticks")} too short"
       :still_in_air(missing) =>
@@ -134,10 +136,11 @@ fn Layout.fit(self, leap: Leap) -> Jump fails Misfit {
   if widest < narrowest { fail :window_too_narrow(widest) }
   var window = min(narrowest + leap.extra_slack, widest)
   if @gap_limit is some(limit) {
-    excess = gap_width(arc, @end.arrival_speed, window) - limit
-    if excess > 0 {
-      window = min(window + excess.ceil_div(@end.arrival_speed), widest)
-    }
+    speed = @end.arrival_speed
+    narrowest_gap = gap_width(arc, speed, widest)
+    if narrowest_gap > limit { fail :gap_too_wide(narrowest_gap) }
+    excess = gap_width(arc, speed, window) - limit
+    if excess > 0 { window += excess.ceil_div(speed) }
   }
 
   opening = @end.tick - ticks_before_press(window)
@@ -170,6 +173,7 @@ pub spec fn Layout.is_mendable(self, action: Action, misfit: Misfit) -> Bool {
   match misfit {
     :no_arc(_) | :window_too_narrow(_) =>
       action.move is :jump(leap) and (leap.rise != 0 or leap.strength == :hop)
+    :gap_too_wide(_) => action.move is :jump(_)
     :short_run_up(missing) => 1
       <= missing
       <= @settled() + run_up_ticks(@hero, @end.arrival_speed) + max_air_ticks / 2 - @end.tick

@@ -146,7 +146,7 @@ fn add_note(edit layout: Layout, note: Note) fails EndOfWorld {
 
     layout.add(action) catch misfit {
       match misfit {
-        :no_arc(_) | :window_too_narrow(_) => action.move = easier(action.move)
+        :no_arc(_) | :window_too_narrow(_) | :gap_too_wide(_) => action.move = easier(action.move)
         :still_in_air(missing) => action.ticks = in_whole_beats(action.ticks + missing, beat)
         :short_run_up(missing) => {
           run = Action.run(in_whole_beats(missing, beat), note.has_ceiling)
@@ -198,7 +198,7 @@ fn steered(rise: Int, y: Int, relief: Int) -> Int {
 }
 
 // Each call comes closer to a full, level jump, which Course.new has checked against the whole
-// curve.
+// curve. No jump has a narrower gap than that one, so if it's over the limit, only a run is left.
 fn easier(move: Move) -> Move {
   proved require ways_to_ease(move) > 0
   claim ways_to_ease(result) < ways_to_ease(move)
@@ -206,7 +206,8 @@ fn easier(move: Move) -> Move {
   match move {
     :jump(leap) if leap.rise != 0 => :jump(Leap { ..leap, rise: leap.rise / 2 })
     :jump(leap) if leap.strength == :hop => :jump(Leap { ..leap, strength: :full })
-    else => panic("a run, a rest and a full, level jump suit any difficulty on the curve")
+    :jump(_) => :run
+    else => panic("a run and a rest suit any difficulty and any gap limit")
   }
 }
 
@@ -224,5 +225,5 @@ spec fn longest_note(hero: Hero, speed: Length, beat: Int) -> Int {
 
 spec fn ways_to_ease(move: Move) -> Int {
   :jump(leap) = move else return 0
-  max(leap.rise, -leap.rise) + if leap.strength == :hop { 1 } else { 0 }
+  max(leap.rise, -leap.rise) + if leap.strength == :hop { 2 } else { 1 }
 }
