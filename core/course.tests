@@ -3,9 +3,11 @@ import random
 import sha256
 import sim
 
-import ./difficulty { CurvePoint, Difficulty, Ticks }
-import ./movement { Input, Rect, max_tick }
-import ./samples { Sketches, SmallCourse, frog, paced, rising, tightest_rhythm }
+import ./difficulty { CurvePoint, Difficulty, Pace, Ticks }
+import ./movement { Input, Rect, max_length, max_tick }
+import ./samples {
+  LimitedCourse, Sketches, SmallCourse, frog, gaps, paced, rising, tightest_rhythm,
+}
 import ./section { Piece }
 
 fn steady(min_window: Ticks) -> Course {
@@ -153,6 +155,16 @@ test "it misses in a grown section too" (small: SmallCourse, seed: Int) {
   expect_only_windows_get_across(course.grow(edit rng))
 }
 
+test "a window that a gap limit has widened is just as exact" (
+  limited: LimitedCourse,
+  sketches: Sketches,
+  seed: Int,
+) {
+  var course = limited.course(), rng = random.new(seed)
+  expect_only_windows_get_across(course.build(tightest_rhythm(course, sketches, _ => {})))
+  expect_only_windows_get_across(course.grow(edit rng))
+}
+
 test "a refusal's message says what to change" {
   refusals: List<BadRhythm> = [
     :empty,
@@ -197,10 +209,15 @@ const hard = Difficulty {
 
 const easy = Difficulty { min_window: 12, beat: 24 }
 
-// Games rely on their seeds. The digest is of the courses from before a difficulty had a pace.
-test "each seed still gives the course that it always has" {
-  curve =
-    Curve([CurvePoint { tick: 0, difficulty: easy }, CurvePoint { tick: 3600, difficulty: hard }])
+// README.md's first curve, ending at this pace.
+fn ending_at(pace: Pace) -> Curve {
+  Curve([
+    CurvePoint { tick: 0, difficulty: easy },
+    CurvePoint { tick: 3600, difficulty: Difficulty { ..hard, pace } },
+  ])
+}
+
+fn digest_of_seeds(curve: Curve) -> Text {
   var record = ""
   for seed in 1..=20 {
     var course = Course(runner, copy curve), rng = random.new(seed)
@@ -211,19 +228,37 @@ test "each seed still gives the course that it always has" {
     }
   }
 
-  expect codec.hex(sha256.sha256(record))
+  codec.hex(sha256.sha256(record))
+}
+
+// Games rely on their seeds. The first digest is of the courses from before a difficulty had a
+// pace, and the second from before a course had a gap limit.
+test "each seed still gives the course that it always has" {
+  expect digest_of_seeds(ending_at(100))
     == "3f170aad0683070a66027255ece281e167375a9cd93eb17f67a0f91643e651b7"
+  expect digest_of_seeds(ending_at(300))
+    == "e3627766413764132448b05fde727d77ad44d2713e168bd7de77876de512f971"
+}
+
+fn expect_earliest_and_latest_get_across(section: Section) {
+  for is_late in [false, true] {
+    var inputs = List.filled(section.end.tick, Input.run)
+    for jump in section.jumps {
+      inputs[if is_late { jump.latest } else { jump.earliest() }] = jump.input()
+    }
+
+    expect section.replay(inputs) == runner.pose_at(section.end)
+  }
+}
+
+fn hundred_sections(take course: Course, seed: Int) -> Section {
+  var rng = random.new(seed), section = course.grow(edit rng)
+  for _ in 1..100 { section.append(course.grow(edit rng)) }
+  section
 }
 
 test "README.md's course speeds up in its rests, and its earliest and latest presses cross it" {
-  var course = Course(runner, Curve([
-    CurvePoint { tick: 0, difficulty: easy },
-    CurvePoint { tick: 3600, difficulty: Difficulty { ..hard, pace: 200 } },
-  ]))
-
-  var rng = random.new(each(1..=20)), section = course.grow(edit rng)
-  for _ in 1..100 { section.append(course.grow(edit rng)) }
-
+  section = hundred_sections(Course(runner, ending_at(200)), each(1..=20))
   rests = section.cues.filter(cue => cue.action.move == :rest).map(cue => Int(cue.start.tick))
   fastest_from = rests.first_where(tick => tick >= 3600) else panic("the course is long enough")
   expect section.speed_at(0) == 48
@@ -233,14 +268,19 @@ test "README.md's course speeds up in its rests, and its earliest and latest pre
     expect tick < fastest_from or speed == 96
   }
 
-  for is_late in [false, true] {
-    var inputs = List.filled(section.end.tick, Input.run)
-    for jump in section.jumps {
-      inputs[if is_late { jump.latest } else { jump.earliest() }] = jump.input()
-    }
+  expect_earliest_and_latest_get_across(section)
+}
 
-    expect section.replay(inputs) == runner.pose_at(section.end)
-  }
+test "at three times the pace, a limit keeps its gaps within 200 pixels" {
+  seed = each(1..=20)
+  free = hundred_sections(Course(runner, ending_at(300)), seed)
+  expect gaps(free).any(gap => gap > 3200)
+  expect hundred_sections(Course(runner, ending_at(300), max_length), seed) == free
+
+  section = hundred_sections(Course(runner, ending_at(300), gap_limit: 3200), seed)
+  expect section.jumps.size >= 100
+  expect gaps(section).all(gap => gap <= 3200)
+  expect_earliest_and_latest_get_across(section)
 }
 
 test "an eight-hour course is replayed whole" {

@@ -3,9 +3,9 @@ import random
 
 import ./course { Course }
 import ./difficulty { Curve, Difficulty }
-import ./movement { Input, Length, Pose, Rect, Strength }
+import ./movement { Hero, Input, Length, Pose, Rect, Strength, max_length }
 import ./rhythm { Action }
-import ./samples { frog, gaps, paced, rising, spans }
+import ./samples { LimitedCourse, frog, gaps, paced, rising, spans }
 import ./section { Piece, Section }
 
 fn limited(gap_limit: Length?) -> Course { Course(frog, paced([(0, 100)]), gap_limit) }
@@ -157,4 +157,29 @@ test "a course keeps growing while it's too fast to jump, and jumps again once i
 
   speeds.dedup()
   expect speeds == [3, 12, 3]
+}
+
+test "whatever grows keeps to the limit, and has a jump unless none could" (
+  small: LimitedCourse,
+  seed: Int,
+) {
+  var course = small.course(), rng = random.new(seed)
+  for _ in 0..6 {
+    var before = copy course
+    section = course.grow(edit rng)
+    expect gaps(section).all(gap => gap <= small.limit())
+    expect section.replay(section.inputs()) == course.hero.pose_at(section.end)
+    expect before.build(section.cues.map(cue => cue.action)) == section
+
+    (width, speed) = (course.hero.width, section.start.arrival_speed)
+    expect section.jumps.is_empty() == (small.limit() < max(width, 2 * speed - width))
+  }
+}
+
+test "having no limit isn't the same as having the largest" {
+  swift = Hero { ..frog, run_speed: max_length / 2 }
+  rhythm = [Action.run(10), Action.jump(14)]
+  var free = Course(swift, paced([(0, 100)])), held = Course(swift, paced([(0, 100)]), max_length)
+  expect gaps(free.build(rhythm)) == [3 * max_length - 4]
+  expect gaps(held.build(rhythm)) == [max_length - 4]
 }

@@ -1,7 +1,7 @@
 // Compares `build` with a plain model of README.md and NOTES.md. They share only `Curve.at`.
 import ./course { BadRhythm, Course }
 import ./movement { Strength, max_tick }
-import ./samples { Sketches, Small, SmallCourse, tightest_rhythm }
+import ./samples { LimitedCourse, Sketches, Small, SmallCourse, tightest_rhythm }
 
 // The heights that the feet pass, from 0 until they're falling below rise.
 fn flight(hero: Hero, first_speed: Int, rise: Int) -> List<Int> {
@@ -23,6 +23,17 @@ fn has_room(hero: Hero, heights: [Int], rise: Int, window: Int) -> Bool {
   window + (if rise > 0 { 0 } else { fall.size }) <= heights.size
     and heights.first_items(window).all(height => height >= 0)
     and heights.last_items(window).all(height => height >= rise)
+}
+
+// The edges of a gap, for a jump that's pressed at x. The takeoff is just under the heels at the
+// latest press, and the landing just under the toes from the earliest.
+fn edges(hero: Hero, x: Int, run_speed: Int, air_ticks: Int, window: Int) -> (Int, Int) {
+  foothold = min(hero.width, run_speed)
+  late = window / 2
+  early = window - 1 - late
+  heels = x + late * run_speed - hero.width
+  toes = x + (air_ticks - early) * run_speed
+  (heels + foothold, toes - foothold)
 }
 
 data ModelJump { earliest: Int, press: Int, latest: Int, strength: Strength, landing: (Int, Int) }
@@ -74,7 +85,19 @@ fn modeled(course: Course, rhythm: [Action]) -> Outcome {
       narrowest = course.curve.at(tick).min_window
       if widest < narrowest { return :refused(:misfit(index, :window_too_narrow(widest))) }
 
-      window = min(narrowest + leap.extra_slack, widest)
+      var window = min(narrowest + leap.extra_slack, widest)
+      press_x = ticks[tick - course.end.tick].0
+      loop {
+        (left, right) = edges(hero, press_x, run_speed, heights.size, window)
+        if course.gap_limit is some(limit) and right - left > limit {
+          if window == widest { return :refused(:misfit(index, :gap_too_wide(right - left))) }
+          window += 1
+        } else {
+          gaps.push((left, right))
+          break
+        }
+      }
+
       latest = tick + window / 2
       earliest = latest - window + 1
       var ready = run_up_start
@@ -88,10 +111,6 @@ fn modeled(course: Course, rhythm: [Action]) -> Outcome {
       overrun = landed - tick - action.ticks
       if overrun > 0 { return :refused(:misfit(index, :still_in_air(overrun))) }
 
-      foothold = min(hero.width, run_speed)
-      heels = ticks[latest - course.end.tick].0 - hero.width
-      toes = ticks[earliest + heights.size - 1 - course.end.tick].0 + run_speed
-      gaps.push((heels + foothold, toes - foothold))
       run_up_start = landed
       y += leap.rise
       jumps.push(ModelJump {
@@ -148,6 +167,11 @@ test "rhythms are built and refused as the model says" (
   rhythms: [Sketches; 2],
 ) {
   var course = small.course()
+  for sketches in rhythms { _ = course.build(compare_with_model(course, sketches)) }
+}
+
+test "so are rhythms under a gap limit" (limited: LimitedCourse, rhythms: [Sketches; 2]) {
+  var course = limited.course()
   for sketches in rhythms { _ = course.build(compare_with_model(course, sketches)) }
 }
 

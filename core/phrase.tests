@@ -2,7 +2,7 @@ import sim
 import ./course { Course }
 import ./difficulty { Curve, CurvePoint, Pace }
 import ./movement { Hero, Pose, Rect, max_length, max_tick }
-import ./samples { Small, SmallHero, frog, paced }
+import ./samples { Small, SmallHero, frog, gaps, paced }
 import ./section { Section }
 
 const busy = Difficulty {
@@ -146,6 +146,23 @@ test "a long course grows for a hero of any size, as its window, relief and pace
     expect section.platforms().all(platform => 0 <= platform.top <= highest)
     expect section.jumps.all(jump => jump.window() >= curve.at(jump.tick).min_window)
     expect section.cues.all(cue => cue.action.ticks % difficulty.beat == 0)
+  }
+}
+
+test "a hero of any size keeps to a gap limit of any size, and jumps wherever one can fit" (
+  numbers: [Magnitude; 7],
+  limit: Magnitude,
+  seed: Int,
+) {
+  hero = hero_of(numbers)
+  curve = Curve.steady(Difficulty { ..busy, min_window: 1, relief: max_length })
+  var course = Course(hero, curve, limit.value()), rng = random.new(seed)
+  for _ in 0..5 {
+    section = course.grow(edit rng)
+    expect gaps(section).all(gap => gap <= limit.value())
+    expect section.replay(section.inputs()) == hero.pose_at(section.end)
+    expect section.jumps.is_empty()
+      == (limit.value() < max(hero.width, 2 * hero.run_speed - hero.width))
   }
 }
 

@@ -2,7 +2,7 @@
 import ./arc { Arc }
 import ./course { Course }
 import ./difficulty { Curve, CurvePoint, Difficulty, Pace }
-import ./movement { Footing, Height, Hero, Strength, Tick }
+import ./movement { Footing, Height, Hero, Length, Strength, Tick }
 import ./rhythm { Action }
 import ./section { Section }
 
@@ -76,6 +76,19 @@ pub fn SmallCourse.course(self) -> Course {
       pace: if @paces is some(paces) { paces[index] } else { 100 },
     },
   })))
+}
+
+// A course with a gap limit of a few ticks' travel at its first speed, or at a later one.
+pub data LimitedCourse { small: SmallCourse, speed_tick: Small, travel: Slack, extra: Small }
+
+pub fn LimitedCourse.limit(self) -> Length {
+  free = @small.course()
+  free.curve.at(8 * (@speed_tick - 1)).speed_for(free.hero) * @travel + @extra
+}
+
+pub fn LimitedCourse.course(self) -> Course {
+  free = @small.course()
+  Course(free.hero, copy free.curve, @limit())
 }
 
 pub type Kind = run | rest | jump(Strength) | plunge(Strength)
