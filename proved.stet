@@ -1,5 +1,7 @@
 // The package's laws that are about several calls. This file is only here for its proofs.
-import ./hopscotch { Jump, Section, Tick }
+import random { Rng }
+
+import ./hopscotch { Action, Course, Jump, Length, Section, Tick }
 import ./core/movement { max_tick }
 import ./core/speeds { moves_by_its_speed, runs_steadily, takes_up_its_changes }
 
@@ -71,4 +73,32 @@ pub fn last_speed_holds_past_the_end(section: Section, tick: Int) -> Bool {
   claim result
 
   section.speed_at(tick) == section.speed_at(section.end.tick - 1)
+}
+
+// The limit holds for the platforms that a game draws, and not just for the jumps' own edges.
+pub fn built_gaps_are_within_the_limit(
+  edit course: Course,
+  rhythm: [Action],
+  limit: Length,
+) -> Section {
+  require course.gap_limit == limit
+  claim if succeeds { has_no_gap_over(result, limit) }
+
+  course.build(rhythm)
+}
+
+pub fn grown_gaps_are_within_the_limit(
+  edit course: Course,
+  edit rng: Rng,
+  limit: Length,
+) -> Section {
+  require course.gap_limit == limit
+  claim if succeeds { has_no_gap_over(result, limit) }
+
+  course.grow(edit rng)
+}
+
+spec fn has_no_gap_over(section: Section, limit: Length) -> Bool {
+  platforms = section.platforms()
+  every index in 1..platforms.size { platforms[index].left - platforms[index - 1].right <= limit }
 }

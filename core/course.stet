@@ -5,6 +5,7 @@ import random { Rng }
 import ./arc { Arc, NoArc }
 import ./difficulty { Curve }
 import ./fitting { fits, is_playable, settled_after, speed_after }
+import ./gaps { keeps_to_limit, widens_only_as_needed }
 import ./layout { Layout, Misfit, keeps_to_curve }
 import ./movement { Footing, Hero, Length, max_length, max_tick }
 import ./phrase { EndOfWorld, add_phrase, longest_phrase }
@@ -59,6 +60,7 @@ pub fn Course.new(hero: Hero, take curve: Curve, gap_limit: Length? = none) -> C
   claim if succeeds {
     result.hero == hero
       and result.curve == old curve
+      and result.gap_limit == gap_limit
       and result.end
         == Footing { tick: 0, x: 0, y: 0, arrival_speed: result.curve.at(0).speed_for(hero) }
   }
@@ -143,7 +145,8 @@ spec fn Course.has_room_for(self, rhythm: [Action], count: Int) -> Bool {
   every index, action in rhythm {
     tick = @end.tick + duration(rhythm[..index])
     speed = @speed_after(rhythm, index)
-    index >= count or fits(@hero, @curve, action, tick, speed, @settled_after(rhythm, index))
+    index >= count
+      or fits(@hero, @curve, @gap_limit, action, tick, speed, @settled_after(rhythm, index))
   }
 }
 
@@ -157,7 +160,7 @@ spec fn Course.settled_after(self, rhythm: [Action], count: Int) -> Int {
   action = rhythm.get(count - 1) else return @end.tick
   tick = @end.tick + duration(rhythm[..count - 1])
   speed = @speed_after(rhythm, count - 1)
-  settled_after(@hero, @curve, action, tick, speed, @settled_after(rhythm, count - 1))
+  settled_after(@hero, @curve, @gap_limit, action, tick, speed, @settled_after(rhythm, count - 1))
 }
 
 // Whether section carries on from this course, within its rules, and leaves it as `after`.
@@ -165,6 +168,8 @@ pub spec fn Course.is_continued(self, section: Section, after: Course) -> Bool {
   section.hero == @hero
     and section.start == @end
     and keeps_to_curve(section.jumps, @curve)
+    and keeps_to_limit(section.jumps, @gap_limit)
+    and widens_only_as_needed(section.jumps, section.cues, @curve, @gap_limit)
     and follows_rhythm(section.start, section.jumps, section.cues, section.end)
     and keeps_pace(@hero, @curve, section.start, section.speed_changes, section.cues)
     and cues_are_on_track(section.start, section.speed_changes, section.cues)

@@ -2,7 +2,7 @@
 
 import ./arc { Arc }
 import ./difficulty { Curve }
-import ./movement { Hero, Strength, Tick, max_length, max_tick }
+import ./movement { Hero, Length, Strength, Tick, max_length, max_tick }
 import ./rhythm { Action, Leap }
 
 // Whether a full, level jump has room for every window that the curve asks for, and no speed is
@@ -19,6 +19,7 @@ pub spec fn is_playable(hero: Hero, curve: Curve) -> Bool {
 pub spec fn fits(
   hero: Hero,
   curve: Curve,
+  gap_limit: Length?,
   action: Action,
   tick: Int,
   speed: Int,
@@ -26,11 +27,24 @@ pub spec fn fits(
 ) -> Bool {
   if tick < 0 or tick + action.ticks > max_tick { return false }
   :jump(leap) = action.move else return true
-  window = window_for(hero, curve, leap, tick)
+  can_take_off(hero, curve, gap_limit, leap, tick, speed, settled)
+    and settled_after(hero, curve, gap_limit, action, tick, speed, settled) <= tick + action.ticks
+}
+
+// Whether the jump's arc has room for the window that it needs, and there's a run-up before that.
+pub spec fn can_take_off(
+  hero: Hero,
+  curve: Curve,
+  gap_limit: Length?,
+  leap: Leap,
+  tick: Tick,
+  speed: Int,
+  settled: Int,
+) -> Bool {
+  window = window_for(hero, curve, gap_limit, leap, tick, speed)
   run_up = tick - (window - 1) / 2 - settled
-  window >= curve.at(tick).min_window
+  curve.at(tick).min_window <= window <= widest_window(hero, leap.strength, leap.rise)
     and run_up * speed >= hero.width
-    and settled_after(hero, curve, action, tick, speed, settled) <= tick + action.ticks
 }
 
 pub spec fn speed_after(hero: Hero, curve: Curve, action: Action, tick: Int, speed: Int) -> Int {
@@ -46,6 +60,7 @@ pub spec fn speed_after(hero: Hero, curve: Curve, action: Action, tick: Int, spe
 pub spec fn settled_after(
   hero: Hero,
   curve: Curve,
+  gap_limit: Length?,
   action: Action,
   tick: Int,
   speed: Int,
@@ -54,11 +69,45 @@ pub spec fn settled_after(
   if not (0 <= tick <= max_tick) { return settled }
   if speed_after(hero, curve, action, tick, speed) != speed { return tick }
   :jump(leap) = action.move else return settled
-  tick + window_for(hero, curve, leap, tick) / 2 + air_ticks(hero, leap.strength, leap.rise)
+  landing_tick(hero, curve, gap_limit, leap, tick, speed)
 }
 
-spec fn window_for(hero: Hero, curve: Curve, leap: Leap, tick: Tick) -> Int {
-  min(curve.at(tick).min_window + leap.extra_slack, widest_window(hero, leap.strength, leap.rise))
+// When the hero has landed from the latest press.
+pub spec fn landing_tick(
+  hero: Hero,
+  curve: Curve,
+  gap_limit: Length?,
+  leap: Leap,
+  tick: Tick,
+  speed: Int,
+) -> Int {
+  window = window_for(hero, curve, gap_limit, leap, tick, speed)
+  tick + window / 2 + air_ticks(hero, leap.strength, leap.rise)
+}
+
+// The window that a jump needs. For the sake of its gap, that may be more than its arc has room
+// for.
+spec fn window_for(
+  hero: Hero,
+  curve: Curve,
+  gap_limit: Length?,
+  leap: Leap,
+  tick: Tick,
+  speed: Int,
+) -> Int {
+  asked =
+    min(curve.at(tick).min_window + leap.extra_slack, widest_window(hero, leap.strength, leap.rise))
+  limit = gap_limit else return asked
+  max(asked, window_within(hero, air_ticks(hero, leap.strength, leap.rise), speed, limit))
+}
+
+// The narrowest window that keeps a jump's gap within limit.
+pub spec fn window_within(hero: Hero, arc_ticks: Int, speed: Int, limit: Length) -> Int {
+  if speed < 1 { return 0 }
+
+  // The most ticks that there can be from the latest press until the landing from the earliest.
+  crossing = (limit - hero.width + 2 * min(hero.width, speed)).floor_div(speed)
+  arc_ticks + 1 - crossing
 }
 
 // These two are 0 for a jump that has no arc.

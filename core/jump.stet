@@ -45,6 +45,7 @@ internal fn Jump.new(take arc: Arc, start: Footing, window: Int) -> Jump? {
     jump.arc == old arc
       and jump.start == start
       and jump.window() == window
+      and jump.gap() == gap_width(old arc, start.arrival_speed, window)
       and jump.tick == start.tick + ticks_before_press(window)
   }
 
@@ -122,6 +123,8 @@ pub fn Jump.is_obstructed_by(self, rect: Rect) -> Bool {
 spec fn Jump.position(self, tick: Int) -> Int {
   @start.x + (tick - @start.tick) * @start.arrival_speed
 }
+
+pub spec fn Jump.gap(self) -> Int { @landing_edge() - @takeoff_edge() }
 
 spec fn Jump.height_at(self, press: Int, tick: Int) -> Int {
   @start.y + @arc.heights[max(0, min(tick - press, @arc.heights.size - 1))]

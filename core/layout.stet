@@ -5,7 +5,10 @@ part proofs/layout
 import ./arc { Arc, NoArc, max_air_ticks }
 import ./ceilings { add_ceilings }
 import ./difficulty { Curve, Difficulty }
-import ./fitting { fits, is_playable, settled_after, speed_after }
+import ./fitting {
+  can_take_off, fits, is_playable, landing_tick, settled_after, speed_after, window_within,
+}
+import ./gaps { has_least_window, is_within_limit, keeps_to_limit, widens_only_as_needed }
 import ./jump { Jump, gap_width, ticks_before_press }
 import ./movement { Footing, Hero, Length, Tick, max_length, max_tick }
 import ./rhythm { Action, Cue, Leap }
@@ -52,6 +55,8 @@ pub type Layout {
 }
   claim is_playable(@hero, @curve)
   claim is_route(@hero, @start, @jumps) and keeps_to_curve(@jumps, @curve)
+  claim keeps_to_limit(@jumps, @gap_limit)
+  claim widens_only_as_needed(@jumps, @cues, @curve, @gap_limit)
   claim follows_rhythm(@start, @jumps, @cues, @end)
   claim follows_speeds(@start, @speed_changes, @jumps, @end)
   claim keeps_pace(@hero, @curve, @start, @speed_changes, @cues)
@@ -79,15 +84,23 @@ pub fn Layout.add(edit self, action: Action) fails Misfit {
   spec speed_before = old @end.arrival_speed
 
   claim @has_same_setting(old self)
-  claim succeeds == fits(@hero, @curve, action, old @end.tick, speed_before, (old self).settled())
+  claim succeeds
+    == fits(@hero, @curve, @gap_limit, action, old @end.tick, speed_before, (old self).settled())
   claim if fails { self == old self }
   claim if fails Misfit(misfit) { @is_mendable(action, misfit) }
   claim if succeeds {
     @cues == old @cues + [Cue { start: old @end, action }]
       and @end.tick == old @end.tick + action.ticks
       and @end.arrival_speed == speed_after(@hero, @curve, action, old @end.tick, speed_before)
-      and @settled()
-        == settled_after(@hero, @curve, action, old @end.tick, speed_before, (old self).settled())
+      and @settled() == settled_after(
+        @hero,
+        @curve,
+        @gap_limit,
+        action,
+        old @end.tick,
+        speed_before,
+        (old self).settled(),
+      )
   }
 
   cue = Cue { start: @end, action }
@@ -116,11 +129,17 @@ pub fn Layout.add(edit self, action: Action) fails Misfit {
 
 // Returns the jump that's pressed where the layout now ends.
 fn Layout.fit(self, leap: Leap) -> Jump fails Misfit {
+  spec landing = landing_tick(@hero, @curve, @gap_limit, leap, @end.tick, @end.arrival_speed)
+
+  claim succeeds
+    == (can_take_off(@hero, @curve, @gap_limit, leap, @end.tick, @end.arrival_speed, @settled())
+      and landing <= max_tick)
   claim if succeeds {
     result.arc.hero == @hero
       and result.arc.strength == leap.strength
       and result.arc.rise() == leap.rise
       and result.tick == @end.tick
+      and result.end.tick == landing
       and result.start.y == @end.y
       and result.start.x >= run_start(@start, @jumps, @jumps.size).x + @hero.width
       and result.end.x == @end.x + (result.end.tick - @end.tick) * @end.arrival_speed
@@ -128,6 +147,8 @@ fn Layout.fit(self, leap: Leap) -> Jump fails Misfit {
       and is_steady(@speed_changes, result.start.tick, result.end.tick)
       and result.start.tick >= @settled() + run_up_ticks(@hero, @end.arrival_speed)
       and @curve.allows_window(result.tick, result.window())
+      and is_within_limit(result, @gap_limit)
+      and has_least_window(result, leap, @curve, @gap_limit)
   }
 
   arc = Arc(@hero, leap.strength, leap.rise) catch reason { fail :no_arc(reason) }
@@ -137,6 +158,8 @@ fn Layout.fit(self, leap: Leap) -> Jump fails Misfit {
   var window = min(narrowest + leap.extra_slack, widest)
   if @gap_limit is some(limit) {
     speed = @end.arrival_speed
+    proof excess_gives_window(arc, speed, widest, limit)
+    proof excess_gives_window(arc, speed, window, limit)
     narrowest_gap = gap_width(arc, speed, widest)
     if narrowest_gap > limit { fail :gap_too_wide(narrowest_gap) }
     excess = gap_width(arc, speed, window) - limit
@@ -167,13 +190,14 @@ pub fn Layout.finish(self) -> Section {
 pub const max_jump_ticks = max_air_ticks / 2 + max_air_ticks
 
 // What a refusal means to a caller that mends the action and offers it again. A full, level jump
-// always has room, a refusal that asks for time asks for a limited amount, and the world only ends
-// near the last tick.
+// always has room for its window, a refusal that asks for time asks for a limited amount, and the
+// world only ends near the last tick.
 pub spec fn Layout.is_mendable(self, action: Action, misfit: Misfit) -> Bool {
   match misfit {
     :no_arc(_) | :window_too_narrow(_) =>
       action.move is :jump(leap) and (leap.rise != 0 or leap.strength == :hop)
-    :gap_too_wide(_) => action.move is :jump(_)
+    :gap_too_wide(narrowest) =>
+      action.move is :jump(_) and @gap_limit is some(limit) and narrowest > limit
     :short_run_up(missing) => 1
       <= missing
       <= @settled() + run_up_ticks(@hero, @end.arrival_speed) + max_air_ticks / 2 - @end.tick
@@ -183,7 +207,10 @@ pub spec fn Layout.is_mendable(self, action: Action, misfit: Misfit) -> Bool {
 }
 
 pub spec fn Layout.has_same_setting(self, other: Layout) -> Bool {
-  @hero == other.hero and @curve == other.curve and @start == other.start
+  @hero == other.hero
+    and @curve == other.curve
+    and @gap_limit == other.gap_limit
+    and @start == other.start
 }
 
 // Whether no window is narrower than the curve allows at the tick of its jump.
