@@ -48,10 +48,11 @@ proof fn change_keeps_pace(layout: Layout, change: SpeedChange, cue: Cue) {
   claim keeps_pace(layout.hero, layout.curve, start, changes, layout.cues + [cue])
 
   tracks_join(start, before, seam, [change])
-  stays_on_track(start, before, seam, [change], end)
 
-  // All that's been laid out comes before the change, which doesn't move it.
+  // All that's been laid out comes before the change.
   prove every earlier in layout.cues { earlier.start.tick < seam.tick }
+
+  // So the change doesn't move it.
   prove every earlier in layout.cues { is_on_track(earlier.start, start, changes) } by {
     stays_on_track(start, before, seam, [change], earlier.start)
   }

@@ -173,9 +173,7 @@ proof fn piece_stays_clear(first: Section, second: Section, piece: Piece) {
   jumps = first.jumps + second.jumps
 
   // The other section's jumps are wholly to one side of the piece.
-  prove every jump in jumps { jump.is_clear_of(rect) } by {
-    if rect.right <= jump.left() or rect.left >= jump.right() { ground_is_clear(jump, rect) }
-  }
+  prove every jump in jumps { jump.is_clear_of(rect) }
 
   prove every index in 0..=jumps.size {
     run_is_clear_of(hero, first.start, second.end, jumps, index, rect)
@@ -206,9 +204,5 @@ proof fn speeds_join(first: Section, second: Section) {
   stays_on_track(start, before, seam, after, second.end)
 
   // Each jump is wholly on one side of the seam, so the other section's changes don't move it.
-  prove every jump in first.jumps + second.jumps {
-    is_on_track(jump.start, start, before + after)
-  } by {
-    stays_on_track(start, before, seam, after, jump.start)
-  }
+  prove every jump in first.jumps + second.jumps { is_on_track(jump.start, start, before + after) }
 }
