@@ -95,11 +95,41 @@ speed 96 from tick 1222, at 78446
 reached the end: true
 ```
 
+## Limiting the gaps
+Gaps stretch as the hero speeds up. To keep each landing on the screen, give the course a gap limit, from 1 to 10^9. There's none if you leave it out. A gap runs from one platform's right edge to the next one's left edge, and placed pieces don't count.
+
+```stet
+import games/hopscotch { Action, Course, Curve, Difficulty, Hero }
+
+fn main() {
+  hero = Hero { run_speed: 48, jump_speed: 128, hop_speed: 90, gravity: 7, width: 160, height: 256 }
+  curve = Curve.steady(Difficulty { min_window: 4, beat: 12, pace: 300 })
+
+  // The screen shows 200 pixels ahead of the hero.
+  var course = Course(hero, curve, gap_limit: 3200)
+  jump = course.build([Action.run(30), Action.jump(60)]).jumps[0]
+  gap = jump.landing_edge() - jump.takeoff_edge()
+  Console.print("a window of {jump.window()}, and a gap of {gap}")
+
+  _ = course.build([Action.run(30), Action.jump(90, rise: -2000)]) catch e { Console.print("{e}") }
+}
+```
+```text
+a window of 16, and a gap of 3184
+action 1 doesn't fit: the jump's narrowest gap is 3472, which is over the limit
+```
+
+Where a gap would be wider than the limit, the jump's window is widened by the fewest ticks that bring it within. Other jumps keep their windows. The press stays on its action's first tick, and the slack, the edges, the ceiling and the space that pieces must leave clear follow from the wider window. So do the run-up and the time to land, which may need more ticks than your rhythm gave them.
+
+If even the arc's widest window leaves too wide a gap, `build` refuses the action with `gap_too_wide`, which has the narrowest gap that the jump could have. That's checked after the room for `min_window`, and before the run-up. `grow` eases the jump instead, toward a full, level one.
+
+**A limit can rule out every jump.** No gap is narrower than the hero's width, or than twice its speed less its width. While the limit is below either, `build` refuses every jump, and `grow` puts runs in their place so that the course goes on. For the hero above, a limit of 3,200 leaves room for a jump at any pace.
+
 ## The calls
 | Call | What it does |
 |-|-|
 | `Curve(points)`, `Curve.steady(difficulty)` | Says how hard the course is at each tick. Straight lines join the points. |
-| `Course(hero, curve)` | Starts a course at tick 0, position 0 and height 0. It fails if the curve ever asks for a wider window than the hero's jump can give, or for a speed of over 10^9. |
+| `Course(hero, curve, gap_limit)` | Starts a course at tick 0, position 0 and height 0. The gap limit can be left out. It fails if the curve ever asks for a wider window than the hero's jump can give, or for a speed of over 10^9. |
 | `course.grow(edit rng)` | Returns the next section, from a random phrase. It fails only when the course runs out of ticks. A course keeps no sections, so drop each when it's behind the hero. |
 | `course.build(rhythm)` | Returns the next section, from your own actions. If one doesn't fit, it fails and says which and why. |
 | `section.platforms()`, `.pieces`, `.solids()` | The ground, the ceilings and whatever you've placed, and both together. |
@@ -110,7 +140,7 @@ reached the end: true
 | `section.speed_at(tick)`, `.x_at(tick)` | How far the hero moves on a tick, and where it is before it does, from the section's start on. At and past its end, its last speed holds. |
 | `section.start`, `.end`, `course.end` | A `Footing`, which has a `tick`, `x`, `y` and the `arrival_speed` that brought the hero there. A rest on that very tick may change the speed, so step by `speed_at`. |
 | `section.place(piece)` | Adds a platform, a ceiling or a decoration. It fails if that's in the hero's way, or reaches outside the section. |
-| `section.append(next)` | Joins two sections, with their changes of speed. It fails unless `next` is for the same hero and its `start` is this one's `end`, in position and speed too. A piece can then lie across the seam. |
+| `section.append(next)` | Joins two sections, with their changes of speed. It fails unless `next` is for the same hero and its `start` is this one's `end`, in position and speed too. It takes no notice of gap limits. A piece can then lie across the seam. |
 | `hero.step(solids, pose, input, speed)`, `section.replay(inputs)` | Plays one tick, or many. A crash returns none. Falling down a gap isn't a crash, so compare the pose with `hero.pose_at(section.end)`. |
 
 The settings are described in core/difficulty.stet. Sizes and speeds go from 1 to 10^9, and that includes the speed at each point of the curve. A course lasts up to 4 × 10^9 ticks, and a jump up to a million. Growing a section for the hero above takes about 10 microseconds. `replay` takes about 3 milliseconds for each hour of that hero's course. `speed_at` and `x_at` are a binary search of the section's changes. `step` looks at every solid that it's given, so give it just the sections that are near the hero.
@@ -125,7 +155,7 @@ The guarantees hold if your game moves its hero like this, which is what `hero.s
 Any other overlap with a solid along the way is a crash, and sharing an edge isn't an overlap. Well-timed inputs never crash, so your game can treat walls and ceilings more kindly.
 
 ## What's proved
-These are proved for every hero, curve and rhythm, and for any random numbers.
+These are proved for every hero, curve, gap limit and rhythm, and for any random numbers.
 
 **Crossing a section**, for the calls that return:
 - Given its vertical speed, `step` flies, lands or crashes exactly as rules 2 and 3 say.
@@ -143,6 +173,8 @@ These are proved for every hero, curve and rhythm, and for any random numbers.
 **What `grow` and `build` return:**
 - A course starts at the curve's speed for tick 0. The speed changes only on the first tick of a rest, and every rest has the curve's speed for that tick. Blending the pace between two points is only tested.
 - No window is narrower than the curve's `min_window` at the tick of its jump.
+- No gap between two of a section's platforms is wider than the course's limit.
+- A jump's window is its `min_window` plus its `extra_slack`, as far as its arc has room. It's wider only if there's a limit, and with one tick less the gap would be over it. For a grown jump, that's the action in its cue, after any easing.
 - The first cue starts where the section does, and each other where the one before it ends, in time, position and height. The section ends where its last cue does. From `build`, the cues are your actions, in order.
 - The supplied presses are on just the ticks where the rhythm's jumps start. Each jump has its action's strength and rise, and has landed by the end of that action.
 
@@ -150,7 +182,7 @@ These are proved for every hero, curve and rhythm, and for any random numbers.
 - `Course`, `build` and `grow` always finish and never panic, given enough memory. In particular, the package's own ceilings are never in the way.
 - `Curve` accepts points exactly when there's at least one and their ticks increase.
 - `Course` accepts a hero exactly when its full, level jump takes at most a million ticks and has room for the window at every point of the curve, and no point's speed is over 10^9.
-- `build` accepts a rhythm exactly when it isn't empty and every action fits, and otherwise names the first that doesn't. An action has to end by the last tick. A jump also needs an arc that reaches its rise within a million ticks, room for `min_window`, a run-up of the hero's width since the section's start, the last landing and the last change of speed, and time to land from the latest press.
+- `build` accepts a rhythm exactly when it isn't empty and every action fits, and otherwise names the first that doesn't. An action has to end by the last tick. A jump also needs an arc that reaches its rise within a million ticks, room for `min_window` and for a window that brings its gap within any limit, a run-up of the hero's width since the section's start, the last landing and the last change of speed, and time to land from the latest press.
 - `grow` returns a section whenever the course has 13 × (2,000,000 + 4 beats + the ticks that the hero takes to run its own width at the course's present speed) ticks left. For the hero above, at any pace, that's the first 99.3% of the 4 × 10^9.
 - If `grow` or `build` fails, the course is unchanged, and so is its speed.
 
@@ -165,9 +197,10 @@ The compiler also checks that `Course`, `build` and `grow` read nothing but thei
 - A piece that's rejected as an obstruction really would change some well-timed replay.
 - `step` picks the vertical speed that rule 1 gives.
 - Each action that asks for a ceiling gets one of the right shape, if it has room.
-- Phrases keep to the beat and the relief, and their runs and jumps ask for ceilings as often as `ceiling_percent` says. A phrase has a jump unless `jump_percent` is 0.
+- Phrases keep to the beat and the relief, and their runs and jumps ask for ceilings as often as `ceiling_percent` says. A phrase has a jump unless `jump_percent` is 0 or the gap limit rules out every jump.
+- A grown jump's rise is halved only until its gap can meet the limit.
 - The time that `build`, `append`, `place` and `replay` take keeps in step with a section's length, and so does asking for the speed and the position on every tick.
-- With no pace given, 20 seeds give the courses that they gave before there was one.
+- With no pace given, 20 seeds give the courses that they gave before there was one. With no gap limit, so do 20 that speed up.
 
 ## What's checked as it runs
 `step` panics on a pose that's more than 8 × 10^18 from the origin or has a speed of over 10^18, and `replay` on more than 4 × 10^9 inputs. They're proved not to panic otherwise. `speed_at` and `x_at` panic on a tick before the section's start. A section's other calls aren't proved free of panics, and their arithmetic is checked on every call.
