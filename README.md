@@ -96,7 +96,7 @@ reached the end: true
 ```
 
 ## Limiting the gaps
-Gaps stretch as the hero speeds up. To keep each landing on the screen, give the course a gap limit, from 1 to 10^9. There's none if you leave it out. A gap runs from one platform's right edge to the next one's left edge, and placed pieces don't count.
+Gaps stretch as the hero speeds up. To keep them narrow, give the course a gap limit, from 1 to 10^9. There's none if you leave it out. A gap runs from one platform's right edge to the next one's left edge, and placed pieces don't count.
 
 ```stet
 import games/hopscotch { Action, Course, Curve, Difficulty, Hero }
@@ -122,6 +122,8 @@ action 1 doesn't fit: the jump's narrowest gap is 3472, which is over the limit
 Where a gap would be wider than the limit, the jump's window is widened by the fewest ticks that bring it within. Other jumps keep their windows. The press stays on its action's first tick, and the slack, the edges, the ceiling and the space that pieces must leave clear follow from the wider window. So do the run-up and the time to land, which may need more ticks than your rhythm gave them.
 
 If even the arc's widest window leaves too wide a gap, `build` refuses the action with `gap_too_wide`, which has the narrowest gap that the jump could have. That's checked after the room for `min_window`, and before the run-up. `grow` eases the jump instead, toward a full, level one.
+
+**The landing can still be off the screen when the player jumps.** It's sure to be within the limit of the hero only by the window's last tick. In the example, it's 3,168 ahead then, but 4,320 at the supplied press and 5,328 at the earliest. A smaller limit brings it closer at the supplied press, but not at the earliest.
 
 **A limit can rule out every jump.** No gap is narrower than the hero's width, or than twice its speed less its width. While the limit is below either, `build` refuses every jump, and `grow` puts runs in their place so that the course goes on. For the hero above, a limit of 3,200 leaves room for a jump at any pace.
 
@@ -155,26 +157,27 @@ The guarantees hold if your game moves its hero like this, which is what `hero.s
 Any other overlap with a solid along the way is a crash, and sharing an edge isn't an overlap. Well-timed inputs never crash, so your game can treat walls and ceilings more kindly.
 
 ## What's proved
-These are proved for every hero, curve, gap limit and rhythm, and for any random numbers.
+These are proved for every hero, curve, gap limit and rhythm, and for any random numbers. A few calls could panic instead of answering, and the last part of this page names them.
 
-**Crossing a section**, for the calls that return:
-- Given its vertical speed, `step` flies, lands or crashes exactly as rules 2 and 3 say.
+**Crossing a section:**
+- `step` flies, lands or crashes exactly as movement rules 2 and 3 say. Rule 1 is only tested.
 - `replay` gives the same answer as calling `step` on each tick with all of the section's solids and that tick's `speed_at`, whatever the inputs.
 - Replaying a section's inputs leaves the hero standing at its end, whatever pieces have been placed.
-- So does pressing each jump anywhere within its early and late slack, in any combination and whatever the speeds.
-- Each section can be joined to the one before it, and their inputs join too, so both of those hold for a whole course. Sections join exactly when they're for one hero and the second's `start` is the first's `end`. They keep their changes of speed, and a refusal changes nothing.
+- So does pressing each jump once, at its own strength, anywhere within its early and late slack. That holds in any combination, and whatever the speeds.
+- Each section can be joined to the one before it, and their inputs join too, so both of those hold for a whole course.
+- Sections join exactly when they're for one hero and the second's `start` is the first's `end`. They keep their changes of speed, and a refusal changes nothing.
 - A piece is accepted exactly when it's inside the section and clear of every run, and of the arc from every press in every window. A rejected piece changes nothing.
 
-**A section's speeds**, joined or not, for the calls that return:
+**A section's speeds**, joined or not:
 - `x_at` goes from the section's start to its end, and moves right on each tick by `speed_at`.
 - `speed_changes` has just the ticks on which the speed changes, each with the position and the speed there. The last speed holds at and past the end.
 - The speed never changes between the opening of a jump's window and the last landing from it.
 
 **What `grow` and `build` return:**
-- A course starts at the curve's speed for tick 0. The speed changes only on the first tick of a rest, and every rest has the curve's speed for that tick. Blending the pace between two points is only tested.
+- A course starts at the curve's speed for tick 0. The speed changes only on the first tick of a rest, and every rest has the curve's speed for that tick. Reading the pace off the curve is only tested.
 - No window is narrower than the curve's `min_window` at the tick of its jump.
 - No gap between two of a section's platforms is wider than the course's limit.
-- A jump's window is its `min_window` plus its `extra_slack`, as far as its arc has room. It's wider only if there's a limit, and with one tick less the gap would be over it. For a grown jump, that's the action in its cue, after any easing.
+- A jump's window is its `min_window` plus its `extra_slack`, as far as its arc has room. Only a gap limit makes it wider, and then by the fewest ticks that will do. A grown jump's `extra_slack` is the one in its cue.
 - The first cue starts where the section does, and each other where the one before it ends, in time, position and height. The section ends where its last cue does. From `build`, the cues are your actions, in order.
 - The supplied presses are on just the ticks where the rhythm's jumps start. Each jump has its action's strength and rise, and has landed by the end of that action.
 
@@ -182,8 +185,12 @@ These are proved for every hero, curve, gap limit and rhythm, and for any random
 - `Course`, `build` and `grow` always finish and never panic, given enough memory. In particular, the package's own ceilings are never in the way.
 - `Curve` accepts points exactly when there's at least one and their ticks increase.
 - `Course` accepts a hero exactly when its full, level jump takes at most a million ticks and has room for the window at every point of the curve, and no point's speed is over 10^9.
-- `build` accepts a rhythm exactly when it isn't empty and every action fits, and otherwise names the first that doesn't. An action has to end by the last tick. A jump also needs an arc that reaches its rise within a million ticks, room for `min_window` and for a window that brings its gap within any limit, a run-up of the hero's width since the section's start, the last landing and the last change of speed, and time to land from the latest press.
-- `grow` returns a section whenever the course has 13 × (2,000,000 + 4 beats + the ticks that the hero takes to run its own width at the course's present speed) ticks left. For the hero above, at any pace, that's the first 99.3% of the 4 × 10^9.
+- `build` accepts a rhythm exactly when it isn't empty and every action fits, and otherwise names the first that doesn't. An action has to end by the last tick. A jump also needs:
+  - an arc that reaches its rise, and lands within a million ticks
+  - room for `min_window`, and for a window wide enough to bring its gap within any limit
+  - a run-up of the hero's width before its window opens, counted from the section's start, the last landing or the last change of speed, whichever is latest
+  - time to land from the latest press
+- `grow` returns a section until the course is near its last tick. For the hero above, at any pace, that's the first 99.3% of the 4 × 10^9. In general, it's while the course has 13 × (2,000,000 + 4 beats + a run-up at its present speed) ticks left.
 - If `grow` or `build` fails, the course is unchanged, and so is its speed.
 
 A jump has room for a window if the earliest press clears the takeoff, the latest clears the landing, and running off the edge would drop the hero below the landing.
@@ -191,9 +198,9 @@ A jump has room for a window if the earliest press clears the takeoff, the lates
 The compiler also checks that `Course`, `build` and `grow` read nothing but their arguments, so a seed always gives the same course.
 
 ## What's only tested
-- Nearer the last tick than that, `grow` fails only if its phrase really wouldn't fit.
-- The reason that a refusal gives, and the numbers in it. For `build`, those, each window's exact ticks and each gap's edges are compared with a plain model, on generated rhythms.
-- The same jump pressed outside its window misses, and so does leaving it out. That's tried among a section's platforms and ceilings, from the landing before each jump to its own. There may be other ways across, such as a full jump in place of a hop, or any piece that you place.
+- Near the last tick, `grow` fails only if its phrase really wouldn't fit.
+- The reason that a refusal gives and the numbers in it, how a window is split into early and late slack, and exactly where a gap's edges are. For `build`, these are compared with a plain model, on generated rhythms.
+- A jump that's pressed outside its window misses, and so does leaving it out. That's tried among a section's platforms and ceilings, from the landing before each jump to its own. There may be other ways across, such as a full jump in place of a hop, or any piece that you place.
 - A piece that's rejected as an obstruction really would change some well-timed replay.
 - `step` picks the vertical speed that rule 1 gives.
 - Each action that asks for a ceiling gets one of the right shape, if it has room.
