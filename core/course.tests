@@ -283,6 +283,10 @@ test "at three times the pace, a limit keeps its gaps within 200 pixels" {
   expect_earliest_and_latest_get_across(section)
 }
 
+test "a limit that would take the jumps away at four times the pace is refused at the start" {
+  expect Course(runner, ending_at(400), gap_limit: 200) fails _
+}
+
 test "an eight-hour course is replayed whole" {
   var course = Course(runner, Curve.steady(hard)), rng = random.new(1)
   var section = course.grow(edit rng)
