@@ -91,6 +91,9 @@ pub fn Course.grow(edit self, edit rng: Rng) -> Section fails EndOfWorld uses no
 
   claim if succeeds { (old self).is_continued(result, self) } else { self == old self }
 
+  // The jumps never give out, unless the curve asks for none.
+  claim if succeeds { result.jumps.is_empty() == (@curve.at(old @end.tick).jump_percent == 0) }
+
   var layout = Layout(@hero, copy @curve, @gap_limit, @end)
   add_phrase(edit layout, edit rng)
   @end = layout.end
