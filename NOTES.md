@@ -1,7 +1,7 @@
 # Notes
 
 ## Open questions
-- **What should `grow` do when even a full, level jump's gap is over the limit?** Easing ends there, and no other jump has a narrower gap. That happens when the limit is under the hero's width, or under twice the speed less that width. To keep rules 5 and 9, we made the jump a run, so phrases have no jumps while that speed holds. `Course` could refuse such a limit instead, which would tell you sooner, but the ticket allows any limit from 1 to 10^9.
+None.
 
 ## Rules that must always hold
 1. Replaying the supplied inputs takes my hero to the end, across any number of sections.
@@ -14,6 +14,7 @@
 8. The speed changes only on the first tick of a rest, and never between the opening of a jump's window and the last landing from it.
 9. No gap, grown or built, is wider than my limit.
 10. A jump whose gap is already within the limit keeps its window, and with no limit each seed and rhythm gives the course that it gave before there were limits.
+11. Once my course is accepted, every grown phrase has a jump, unless its chance of a jump is 0.
 
 ## Other rules
 - The hero starts with its front on the left edge of the first platform, and counts as grounded. There's no ground behind that.
@@ -27,10 +28,11 @@
 - Sections join only if the second starts at the tick, position and height where the first ends, and was made to follow the speed that the first ends with. They keep their changes of speed.
 - `extra_slack` widens a window only as far as the arc has room. If even `min_window` doesn't fit, `build` fails.
 - A course may have a gap limit, from 1 to 10^9. A gap runs from one platform's right edge to the next one's left edge, and pieces don't count. Joining takes no notice of limits.
+- After its other checks, `Course` refuses a limit that's under a full, level jump's narrowest gap at the speed of any point, whatever that point's `jump_percent`. It names the first such point, and gives the largest of those gaps over the whole curve, even if that's over 10^9.
 - Where a gap would be over the limit, the window that `min_window` and `extra_slack` gave is widened by the fewest ticks that bring it within. The press stays on its tick, and all else follows from the wider window.
 - If the arc's widest window leaves too wide a gap, `build` fails with the narrowest gap that the jump could have. That's checked after the room for `min_window`, and before the run-up.
-- Where a grown jump doesn't fit, for its window or its gap, its rise is halved until it's level, and then a hop becomes a full jump. If the gap is still too wide, it becomes a run of one beat, which keeps its ceiling. Missing time is added in whole beats. A run that's added to lead up to a jump has a ceiling if the jump does.
-- A phrase is a motif of two to four actions, one or two variations, and a rest. Each motif has a jump, unless `jump_percent` is 0 or the gap limit leaves no jump possible.
+- Where a grown jump doesn't fit, for its window or its gap, its rise is halved until it's level, and then a hop becomes a full jump. Missing time is added in whole beats. A run that's added to lead up to a jump has a ceiling if the jump does.
+- A phrase is a motif of two to four actions, one or two variations, and a rest. Each motif has a jump, unless `jump_percent` is 0.
 - A phrase takes its settings from the tick where it starts, apart from `min_window` and `pace`. Settings between two points of a curve are rounded up.
 - A hero whose `hop_speed` equals its `jump_speed` gets no hops in grown phrases.
 - Platforms and ceilings are half the hero's height thick. A ceiling is a quarter of that height above the highest point of its head.

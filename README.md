@@ -125,13 +125,13 @@ If even the arc's widest window leaves too wide a gap, `build` refuses the actio
 
 **The landing can still be off the screen when the player jumps.** It's sure to be within the limit of the hero only by the window's last tick. In the example, it's 3,168 ahead then, but 4,320 at the supplied press and 5,328 at the earliest. A smaller limit brings it closer at the supplied press, but not at the earliest.
 
-**A limit can rule out every jump.** No gap is narrower than the hero's width, or than twice its speed less its width. While the limit is below either, `build` refuses every jump, and `grow` puts runs in their place so that the course goes on. For the hero above, a limit of 3,200 leaves room for a jump at any pace.
+**A limit has to leave room for a jump.** No gap is narrower than the hero's width, or than twice its speed less its width. If the limit is below either at any point of the curve, `Course` refuses it with `gap_too_wide`, even where `jump_percent` is 0. That has the first such point, and the least limit that the whole curve needs. For the hero above, it's 224 at a pace of 400, and 800 at 1,000. If it's over 10^9, only a course with no limit can run that fast.
 
 ## The calls
 | Call | What it does |
 |-|-|
 | `Curve(points)`, `Curve.steady(difficulty)` | Says how hard the course is at each tick. Straight lines join the points. |
-| `Course(hero, curve, gap_limit)` | Starts a course at tick 0, position 0 and height 0. The gap limit can be left out. It fails if the curve ever asks for a wider window than the hero's jump can give, or for a speed of over 10^9. |
+| `Course(hero, curve, gap_limit)` | Starts a course at tick 0, position 0 and height 0. The gap limit can be left out. It fails if the curve ever asks for a wider window than the hero's jump can give, for a speed of over 10^9, or for one at which no jump fits the limit. |
 | `course.grow(edit rng)` | Returns the next section, from a random phrase. It fails only when the course runs out of ticks. A course keeps no sections, so drop each when it's behind the hero. |
 | `course.build(rhythm)` | Returns the next section, from your own actions. If one doesn't fit, it fails and says which and why. |
 | `section.platforms()`, `.pieces`, `.solids()` | The ground, the ceilings and whatever you've placed, and both together. |
@@ -175,6 +175,7 @@ These are proved for every hero, curve, gap limit and rhythm, and for any random
 
 **What `grow` and `build` return:**
 - A course starts at the curve's speed for tick 0. The speed changes only on the first tick of a rest, and every rest has the curve's speed for that tick. Reading the pace off the curve is only tested.
+- A grown section has a jump exactly when the curve's `jump_percent` is above 0 where it starts. Reading that off the curve is only tested.
 - No window is narrower than the curve's `min_window` at the tick of its jump.
 - No gap between two of a section's platforms is wider than the course's limit.
 - A jump's window is its `min_window` plus its `extra_slack`, as far as its arc has room. Only a gap limit makes it wider, and then by the fewest ticks that will do. A grown jump's `extra_slack` is the one in its cue.
@@ -184,7 +185,8 @@ These are proved for every hero, curve, gap limit and rhythm, and for any random
 **Not getting stuck:**
 - `Course`, `build` and `grow` always finish and never panic, given enough memory. In particular, the package's own ceilings are never in the way.
 - `Curve` accepts points exactly when there's at least one and their ticks increase.
-- `Course` accepts a hero exactly when its full, level jump takes at most a million ticks and has room for the window at every point of the curve, and no point's speed is over 10^9.
+- `Course` accepts a hero exactly when its full, level jump takes at most a million ticks and has room for the window at every point of the curve, no point's speed is over 10^9, and that jump can keep to any gap limit at every point's speed.
+- A limit is refused only if all else is in order. The refusal names the first point that it's too small for, and gives the least limit that's enough for every point.
 - `build` accepts a rhythm exactly when it isn't empty and every action fits, and otherwise names the first that doesn't. An action has to end by the last tick. A jump also needs:
   - an arc that reaches its rise, and lands within a million ticks
   - room for `min_window`, and for a window wide enough to bring its gap within any limit
@@ -199,12 +201,12 @@ The compiler also checks that `Course`, `build` and `grow` read nothing but thei
 
 ## What's only tested
 - Near the last tick, `grow` fails only if its phrase really wouldn't fit.
-- The reason that a refusal gives and the numbers in it, how a window is split into early and late slack, and exactly where a gap's edges are. For `build`, these are compared with a plain model, on generated rhythms.
+- The reason that a refusal gives and the numbers in it, beyond what's said above, how a window is split into early and late slack, and exactly where a gap's edges are. For `build`, these are compared with a plain model, on generated rhythms.
 - A jump that's pressed outside its window misses, and so does leaving it out. That's tried among a section's platforms and ceilings, from the landing before each jump to its own. There may be other ways across, such as a full jump in place of a hop, or any piece that you place.
 - A piece that's rejected as an obstruction really would change some well-timed replay.
 - `step` picks the vertical speed that rule 1 gives.
 - Each action that asks for a ceiling gets one of the right shape, if it has room.
-- Phrases keep to the beat and the relief, and their runs and jumps ask for ceilings as often as `ceiling_percent` says. A phrase has a jump unless `jump_percent` is 0 or the gap limit rules out every jump.
+- Phrases keep to the beat and the relief, and their runs and jumps ask for ceilings as often as `ceiling_percent` says.
 - A grown jump's rise is halved only until its gap can meet the limit.
 - The time that `build`, `append`, `place` and `replay` take keeps in step with a section's length, and so does asking for the speed and the position on every tick.
 - With no pace given, 20 seeds give the courses that they gave before there was one. With no gap limit, so do 20 that speed up.

@@ -88,6 +88,7 @@ pub fn Arc.widest_window(self) -> Int {
   claim terminates
   claim result >= 1 and @allows_window(result) and @needs_jump(result)
   claim not (@allows_window(result + 1) and @needs_jump(result + 1))
+  claim if @rise() == 0 { result == @ticks() - 1 }
 
   airborne = @heights[..@ticks()]
   above_takeoff = airborne.find_where(height => height < 0) else airborne.size

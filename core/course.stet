@@ -4,8 +4,9 @@ import random { Rng }
 
 import ./arc { Arc, NoArc }
 import ./difficulty { Curve }
-import ./fitting { fits, is_playable, settled_after, speed_after }
+import ./fitting { can_jump_at, fits, is_playable, level_gap, settled_after, speed_after }
 import ./gaps { keeps_to_limit, widens_only_as_needed }
+import ./jump { gap_width }
 import ./layout { Layout, Misfit, keeps_to_curve }
 import ./movement { Footing, Hero, Length, max_length, max_tick }
 import ./phrase { EndOfWorld, add_phrase, longest_phrase }
@@ -21,13 +22,17 @@ pub type Course {
   // Where the next section will start, and the speed that it follows.
   pub readonly end: Footing,
 }
-  claim is_playable(@hero, @curve) and @end.is_in_reach()
+  claim is_playable(@hero, @curve, @gap_limit) and @end.is_in_reach()
+  claim can_jump_at(@hero, @gap_limit, @end.arrival_speed)
 
-// Why the hero doesn't suit the curve. `point` is an index into the curve's points.
+// Why the hero doesn't suit the curve or the gap limit. `point` is an index into the curve's
+// points.
 pub type Unplayable =
   | no_arc(NoArc)
   | window_too_narrow(point: Size, widest: Int)
   | too_fast(point: Size)
+  // `least_limit` would do for the whole curve, and not just for this point.
+  | gap_too_wide(point: Size, least_limit: Int)
 
 Unplayable is Shown {
   fn text(self) -> Text {
@@ -36,6 +41,7 @@ Unplayable is Shown {
       :window_too_narrow(point, widest) =>
         "the hero's widest window is {widest}, and point {point} of the curve asks for more"
       :too_fast(point) => "point {point} of the curve asks for a speed of over {max_length}"
+      :gap_too_wide(point, least_limit) => "no jump fits the gap limit at point {point} of the curve, and the whole curve needs a limit of {least_limit}"
     }
   }
 }
@@ -56,13 +62,30 @@ pub fn Course.new(hero: Hero, take curve: Curve, gap_limit: Length? = none) -> C
     fails Unplayable uses nothing {
   claim never panics
   claim terminates
-  claim succeeds == is_playable(hero, old curve)
+  claim succeeds == is_playable(hero, old curve, gap_limit)
   claim if succeeds {
     result.hero == hero
       and result.curve == old curve
       and result.gap_limit == gap_limit
       and result.end
         == Footing { tick: 0, x: 0, y: 0, arrival_speed: result.curve.at(0).speed_for(hero) }
+  }
+
+  // A limit is refused last of all, at the first point that it's too small for, and with the least
+  // that's enough for every point.
+  claim if fails :gap_too_wide(index, least_limit) {
+    points = (old curve).points
+    is_playable(hero, old curve, none)
+      and index < points.size
+      and (every at, point in points {
+        at > index or can_jump_at(hero, gap_limit, point.difficulty.speed_for(hero)) == (at < index)
+      })
+      and (every point in points {
+        level_gap(hero, point.difficulty.speed_for(hero)) <= least_limit
+      })
+      and any point in points {
+        level_gap(hero, point.difficulty.speed_for(hero)) == least_limit
+      }
   }
 
   level = Arc(hero, :full, 0) catch reason { fail :no_arc(reason) }
@@ -74,6 +97,13 @@ pub fn Course.new(hero: Hero, take curve: Curve, gap_limit: Length? = none) -> C
   if curve.points.find_where(point => point.difficulty.speed_for(hero) > max_length)
       is some(index) {
     fail :too_fast(index)
+  }
+
+  if gap_limit is some(limit) {
+    gaps = curve.points.map(point => gap_width(level, point.difficulty.speed_for(hero), widest))
+    if gaps.find_where(gap => gap > limit) is some(index) {
+      fail :gap_too_wide(index, gaps.max() else panic("a curve has points"))
+    }
   }
 
   arrival_speed = curve.at(0).speed_for(hero)
@@ -92,7 +122,9 @@ pub fn Course.grow(edit self, edit rng: Rng) -> Section fails EndOfWorld uses no
   claim if succeeds { (old self).is_continued(result, self) } else { self == old self }
 
   // The jumps never give out, unless the curve asks for none.
-  claim if succeeds { result.jumps.is_empty() == (@curve.at(old @end.tick).jump_percent == 0) }
+  claim if succeeds {
+    result.jumps.is_empty() == (@curve.at(old @end.tick).jump_percent == 0)
+  }
 
   var layout = Layout(@hero, copy @curve, @gap_limit, @end)
   add_phrase(edit layout, edit rng)

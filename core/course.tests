@@ -187,6 +187,8 @@ test "a refusal's message says what to change" {
   expect "{Unplayable.window_too_narrow(1, 7)}"
     == "the hero's widest window is 7, and point 1 of the curve asks for more"
   expect "{Unplayable.too_fast(1)}" == "point 1 of the curve asks for a speed of over 1000000000"
+  expect "{Unplayable.gap_too_wide(1, 224)}"
+    == "no jump fits the gap limit at point 1 of the curve, and the whole curve needs a limit of 224"
 }
 
 // The hero and the harder difficulty from README.md, at 60 ticks a second.
@@ -284,7 +286,11 @@ test "at three times the pace, a limit keeps its gaps within 200 pixels" {
 }
 
 test "a limit that would take the jumps away at four times the pace is refused at the start" {
-  expect Course(runner, ending_at(400), gap_limit: 200) fails _
+  expect Course(runner, ending_at(400), gap_limit: each(200, 223)) fails :gap_too_wide(1, 224)
+  expect Course(runner, ending_at(400), gap_limit: 159) fails :gap_too_wide(0, 224)
+
+  var course = Course(runner, ending_at(400), gap_limit: 224), rng = random.new(1)
+  for _ in 0..100 { expect not course.grow(edit rng).jumps.is_empty() }
 }
 
 test "an eight-hour course is replayed whole" {

@@ -5,14 +5,23 @@ import ./difficulty { Curve }
 import ./movement { Hero, Length, Strength, Tick, max_length, max_tick }
 import ./rhythm { Action, Leap }
 
-// Whether a full, level jump has room for every window that the curve asks for, and no speed is
-// over the limit.
-pub spec fn is_playable(hero: Hero, curve: Curve) -> Bool {
+// Whether a full, level jump has room for every window that the curve asks for, and can keep to the
+// gap limit at every speed, and no speed is over max_length.
+pub spec fn is_playable(hero: Hero, curve: Curve, gap_limit: Length?) -> Bool {
   every point in curve.points {
     point.difficulty.min_window <= widest_window(hero, :full, 0)
       and point.difficulty.speed_for(hero) <= max_length
+      and can_jump_at(hero, gap_limit, point.difficulty.speed_for(hero))
   }
 }
+
+pub spec fn can_jump_at(hero: Hero, gap_limit: Length?, speed: Int) -> Bool {
+  limit = gap_limit else return true
+  level_gap(hero, speed) <= limit
+}
+
+// The narrowest gap that a level jump can have.
+pub spec fn level_gap(hero: Hero, speed: Int) -> Int { max(hero.width, 2 * speed - hero.width) }
 
 // Whether action can start at this tick, when the hero has been running at this speed since the
 // tick `settled`.

@@ -2,10 +2,10 @@
 import random
 
 import ./course { Course }
-import ./difficulty { Curve, Difficulty }
+import ./difficulty { Curve, CurvePoint, Difficulty, Percent, Ticks }
 import ./movement { Hero, Input, Length, Pose, Rect, Strength, max_length }
 import ./rhythm { Action }
-import ./samples { LimitedCourse, frog, gaps, paced, rising, spans }
+import ./samples { LimitedCourse, frog, gaps, least_limit, paced, rising, spans }
 import ./section { Piece, Section }
 
 fn limited(gap_limit: Length?) -> Course { Course(frog, paced([(0, 100)]), gap_limit) }
@@ -100,7 +100,7 @@ test "a jump whose widest window leaves too wide a gap is refused, and changes n
 }
 
 test "the gap is checked after the room for the window, and before the run-up" {
-  expect built(1, [Action.run(10), Action.jump(20, rise: 12)]) fails :misfit(
+  expect built(4, [Action.run(10), Action.jump(20, rise: 12)]) fails :misfit(
     1,
     :window_too_narrow(2),
   )
@@ -108,10 +108,63 @@ test "the gap is checked after the room for the window, and before the run-up" {
 }
 
 // The frog's narrowest gap is 4, for a full, level jump with a window of 7.
-test "a limit that no jump can meet still lets a rhythm run and rest" {
+test "a limit that no jump can meet is refused at the start" {
   expect gaps(built(4, [Action.run(10), Action.jump(14)])) == [4]
-  expect built(each(1..4), [Action.run(10), Action.jump(14)]) fails :misfit(1, :gap_too_wide(4))
-  expect spans(built(1, [Action.run(10), Action.rest(14)])) == [(0, 72)]
+  expect limited(each(1..4)) fails :gap_too_wide(0, 4)
+}
+
+// The frog's narrowest gaps at these points are 4, 8 and 14.
+fn tripling(jump_percent: Percent, last_window: Ticks = 3) -> Curve {
+  first = Difficulty { min_window: 3, beat: 4, jump_percent }
+  Curve([
+    CurvePoint { tick: 0, difficulty: first },
+    CurvePoint { tick: 20, difficulty: Difficulty { ..first, pace: 200 } },
+    CurvePoint { tick: 40, difficulty: Difficulty { ..first, pace: 300, min_window: last_window } },
+  ])
+}
+
+test "the refusal names the first point that's too fast to jump, and the limit that all need" {
+  curve = tripling(jump_percent: each(60, 0))
+  (limit, point) = each((3, 0), (4, 1), (7, 1), (8, 2), (13, 2))
+  expect Course(frog, curve, limit) fails :gap_too_wide(point, 14)
+  expect Course(frog, curve, 14) succeeds
+}
+
+test "the limit is checked after the jump, every window and every speed" {
+  expect Course(Hero { ..frog, jump_speed: 1_000_000 }, tripling(60), 3) fails :no_arc(:too_long)
+  expect Course(frog, tripling(60, last_window: 8), 3) fails :window_too_narrow(2, 7)
+  expect Course(Hero { ..frog, run_speed: max_length / 2 }, tripling(60), 3) fails :too_fast(2)
+}
+
+test "a curve that's too fast to jump for a while is refused, though it slows again" {
+  // The narrowest gap is 4 at speed 3, and 20 at speed 12.
+  curve = paced([(200, 100), (201, 400), (600, 400), (601, 100)])
+  expect Course(frog, curve, gap_limit: 19) fails :gap_too_wide(1, 20)
+
+  var course = Course(frog, curve, gap_limit: 20), rng = random.new(each(1..=5))
+  var speeds = List<Int>()
+  while course.end.tick < 1200 {
+    section = course.grow(edit rng)
+    expect not section.jumps.is_empty() and gaps(section).all(gap => gap <= 20)
+    expect section.replay(section.inputs()) == frog.pose_at(section.end)
+    speeds.push(section.start.arrival_speed)
+  }
+
+  speeds.dedup()
+  expect speeds == [3, 12, 3]
+}
+
+test "any limit is accepted, or else has to be raised only once" (small: LimitedCourse) {
+  free = small.small.course()
+  least = least_limit(free.hero, free.curve)
+  _ = Course(free.hero, free.curve, small.wanted_limit()) catch refusal {
+    expect refusal is :gap_too_wide(_, needed) and needed == least
+    expect small.wanted_limit() < least
+    expect Course(free.hero, free.curve, least) succeeds
+    return
+  }
+
+  expect small.wanted_limit() >= least
 }
 
 // The strength and rise of each jump in phrases that start far above their relief.
@@ -134,35 +187,7 @@ test "a grown jump's rise is halved until its gap is within the limit" {
   expect descent(limit) == free.map(((strength, rise)) => (strength, max(rise, deepest)))
 }
 
-test "where no jump can meet the limit, a phrase has runs in their place" {
-  tunnel = Difficulty { min_window: 3, beat: 4, jump_percent: 100, ceiling_percent: 100 }
-  var course = Course(frog, Curve.steady(tunnel), each(1..4)), rng = random.new(each(1..=5))
-  actions = course.grow(edit rng).cues.map(cue => cue.action)
-  expect actions.size >= 5 and actions[actions.size - 1].move == :rest
-  expect actions[..actions.size - 1].all(action => action == Action.run(4, has_ceiling: true))
-}
-
-test "a course keeps growing while it's too fast to jump, and jumps again once it has slowed" {
-  // The narrowest gap is 4 at speed 3, and 20 at speed 12.
-  curve = paced([(200, 100), (201, 400), (600, 400), (601, 100)])
-  var course = Course(frog, curve, gap_limit: 19), rng = random.new(each(1..=5))
-  var speeds = List<Int>()
-  while course.end.tick < 1200 {
-    section = course.grow(edit rng)
-    expect section.jumps.is_empty() == (section.start.arrival_speed == 12)
-    expect gaps(section).all(gap => gap <= 19)
-    expect section.replay(section.inputs()) == frog.pose_at(section.end)
-    speeds.push(section.start.arrival_speed)
-  }
-
-  speeds.dedup()
-  expect speeds == [3, 12, 3]
-}
-
-test "whatever grows keeps to the limit, and has a jump unless none could" (
-  small: LimitedCourse,
-  seed: Int,
-) {
+test "whatever grows keeps to the limit, and has a jump" (small: LimitedCourse, seed: Int) {
   var course = small.course(), rng = random.new(seed)
   for _ in 0..6 {
     var before = copy course
@@ -170,9 +195,7 @@ test "whatever grows keeps to the limit, and has a jump unless none could" (
     expect gaps(section).all(gap => gap <= small.limit())
     expect section.replay(section.inputs()) == course.hero.pose_at(section.end)
     expect before.build(section.cues.map(cue => cue.action)) == section
-
-    (width, speed) = (course.hero.width, section.start.arrival_speed)
-    expect section.jumps.is_empty() == (small.limit() < max(width, 2 * speed - width))
+    expect not section.jumps.is_empty()
   }
 }
 

@@ -6,7 +6,8 @@ import ./arc { Arc, NoArc, max_air_ticks }
 import ./ceilings { add_ceilings }
 import ./difficulty { Curve, Difficulty }
 import ./fitting {
-  can_take_off, fits, is_playable, landing_tick, settled_after, speed_after, window_within,
+  can_jump_at, can_take_off, fits, is_playable, landing_tick, settled_after, speed_after,
+  window_within,
 }
 import ./gaps { has_least_window, is_within_limit, keeps_to_limit, widens_only_as_needed }
 import ./jump { Jump, gap_width, ticks_before_press }
@@ -53,7 +54,8 @@ pub type Layout {
   pub readonly cues: List<Cue> = [],
   pub readonly speed_changes: List<SpeedChange> = [],
 }
-  claim is_playable(@hero, @curve)
+  claim is_playable(@hero, @curve, @gap_limit)
+    and can_jump_at(@hero, @gap_limit, @end.arrival_speed)
   claim is_route(@hero, @start, @jumps) and keeps_to_curve(@jumps, @curve)
   claim keeps_to_limit(@jumps, @gap_limit)
   claim widens_only_as_needed(@jumps, @cues, @curve, @gap_limit)
@@ -66,7 +68,8 @@ pub type Layout {
   claim @end.tick >= @start.tick + @cues.size and @end.is_in_reach()
 
 pub fn Layout.new(hero: Hero, take curve: Curve, gap_limit: Length?, start: Footing) -> Layout {
-  proved require is_playable(hero, curve) and start.is_in_reach()
+  proved require is_playable(hero, curve, gap_limit) and start.is_in_reach()
+  proved require can_jump_at(hero, gap_limit, start.arrival_speed)
 
   Layout { hero, curve, gap_limit, start, end: start }
 }
@@ -88,6 +91,11 @@ pub fn Layout.add(edit self, action: Action) fails Misfit {
     == fits(@hero, @curve, @gap_limit, action, old @end.tick, speed_before, (old self).settled())
   claim if fails { self == old self }
   claim if fails Misfit(misfit) { @is_mendable(action, misfit) }
+  claim if fails :gap_too_wide(narrowest) { @gap_limit is some(limit) and narrowest > limit }
+  claim if succeeds {
+    @jumps.size == old @jumps.size + if action.move is :jump(_) { 1 } else { 0 }
+  }
+
   claim if succeeds {
     @cues == old @cues + [Cue { start: old @end, action }]
       and @end.tick == old @end.tick + action.ticks
@@ -190,14 +198,12 @@ pub fn Layout.finish(self) -> Section {
 pub const max_jump_ticks = max_air_ticks / 2 + max_air_ticks
 
 // What a refusal means to a caller that mends the action and offers it again. A full, level jump
-// always has room for its window, a refusal that asks for time asks for a limited amount, and the
-// world only ends near the last tick.
+// always suits the window and the limit, a refusal that asks for time asks for a limited amount,
+// and the world only ends near the last tick.
 pub spec fn Layout.is_mendable(self, action: Action, misfit: Misfit) -> Bool {
   match misfit {
-    :no_arc(_) | :window_too_narrow(_) =>
+    :no_arc(_) | :window_too_narrow(_) | :gap_too_wide(_) =>
       action.move is :jump(leap) and (leap.rise != 0 or leap.strength == :hop)
-    :gap_too_wide(narrowest) =>
-      action.move is :jump(_) and @gap_limit is some(limit) and narrowest > limit
     :short_run_up(missing) => 1
       <= missing
       <= @settled() + run_up_ticks(@hero, @end.arrival_speed) + max_air_ticks / 2 - @end.tick

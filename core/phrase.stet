@@ -42,8 +42,14 @@ pub fn add_phrase(edit layout: Layout, edit rng: Rng) fails EndOfWorld {
   claim layout.has_same_setting(before)
   claim if succeeds { not layout.cues.is_empty() }
   claim if succeeds { layout.end.tick <= limit } else { limit > max_tick }
+  claim if succeeds {
+    (layout.jumps.size > before.jumps.size) == (before.difficulty().jump_percent > 0)
+  }
 
-  for index, note in compose(layout.difficulty(), edit rng) {
+  notes = compose(layout.difficulty(), edit rng)
+  for index, note in notes {
+    invariant layout.jumps.size >= before.jumps.size
+    invariant (layout.jumps.size > before.jumps.size) == has_jump(notes[..index])
     invariant layout.end.arrival_speed == before.end.arrival_speed
     invariant layout.end.tick
       <= before.end.tick + index * longest_note(layout.hero, before.end.arrival_speed, beat)
@@ -56,11 +62,13 @@ pub fn add_phrase(edit layout: Layout, edit rng: Rng) fails EndOfWorld {
 
 fn compose(difficulty: Difficulty, edit rng: Rng) -> List<Note> {
   claim result.size <= 12 and every note in result { note.shape != :rest }
+  claim has_jump(result) == (difficulty.jump_percent > 0)
 
   motif = random_motif(difficulty, edit rng)
   var notes = copy motif
   for done in 0..rng.between(1, 2) {
     invariant notes.size <= 4 + 4 * done and every note in notes { note.shape != :rest }
+    invariant has_jump(notes) == has_jump(motif)
 
     notes += match Variation.all[rng.below(Variation.all.size)] {
       :repeat => copy motif
@@ -75,6 +83,7 @@ fn compose(difficulty: Difficulty, edit rng: Rng) -> List<Note> {
 
 fn random_motif(difficulty: Difficulty, edit rng: Rng) -> List<Note> {
   claim result.size <= 4 and every note in result { note.shape != :rest }
+  claim has_jump(result) == (difficulty.jump_percent > 0)
 
   size = rng.between(2, 4)
 
@@ -82,6 +91,9 @@ fn random_motif(difficulty: Difficulty, edit rng: Rng) -> List<Note> {
   accent = rng.below(size)
   var notes = List<Note>()
   for index in 0..size {
+    invariant if index > accent and difficulty.jump_percent > 0 { has_jump(notes) }
+    invariant if has_jump(notes) { difficulty.jump_percent > 0 }
+
     is_jump = if index == accent {
       difficulty.jump_percent > 0
     } else {
@@ -123,6 +135,9 @@ fn add_note(edit layout: Layout, note: Note) fails EndOfWorld {
   claim layout.has_same_setting(before)
   claim if succeeds { not layout.cues.is_empty() }
   claim if succeeds { layout.end.tick <= limit } else { limit > max_tick }
+  claim if succeeds {
+    layout.jumps.size == before.jumps.size + if note.shape is :jump(_, _, _) { 1 } else { 0 }
+  }
 
   // A phrase keeps the beat that it began with.
   beat = layout.difficulty().beat
@@ -136,6 +151,8 @@ fn add_note(edit layout: Layout, note: Note) fails EndOfWorld {
     invariant layout.has_same_setting(before) and layout.settled() == before.settled()
     invariant layout.end.arrival_speed == before.end.arrival_speed
     invariant (action.move == :rest) == (note.shape == :rest)
+    invariant (action.move is :jump(_)) == (note.shape is :jump(_, _, _))
+    invariant layout.jumps.size == before.jumps.size
     invariant action.ticks <= max_jump_ticks + 3 * beat
     invariant layout.end.tick
       <= before.end.tick
@@ -198,16 +215,15 @@ fn steered(rise: Int, y: Int, relief: Int) -> Int {
 }
 
 // Each call comes closer to a full, level jump, which Course.new has checked against the whole
-// curve. No jump has a narrower gap than that one, so if it's over the limit, only a run is left.
+// curve and the gap limit.
 fn easier(move: Move) -> Move {
   proved require ways_to_ease(move) > 0
-  claim ways_to_ease(result) < ways_to_ease(move)
+  claim result is :jump(_) and ways_to_ease(result) < ways_to_ease(move)
 
   match move {
     :jump(leap) if leap.rise != 0 => :jump(Leap { ..leap, rise: leap.rise / 2 })
     :jump(leap) if leap.strength == :hop => :jump(Leap { ..leap, strength: :full })
-    :jump(_) => :run
-    else => panic("a run and a rest suit any difficulty and any gap limit")
+    else => panic("a run, a rest and a full, level jump suit any course")
   }
 }
 
@@ -223,7 +239,11 @@ spec fn longest_note(hero: Hero, speed: Length, beat: Int) -> Int {
   run_up_ticks(hero, speed) + 2 * max_air_ticks + 4 * beat
 }
 
+spec fn has_jump(notes: [Note]) -> Bool {
+  any note in notes { note.shape is :jump(_, _, _) }
+}
+
 spec fn ways_to_ease(move: Move) -> Int {
   :jump(leap) = move else return 0
-  max(leap.rise, -leap.rise) + if leap.strength == :hop { 2 } else { 1 }
+  max(leap.rise, -leap.rise) + if leap.strength == :hop { 1 } else { 0 }
 }

@@ -2,7 +2,7 @@ import sim
 import ./course { Course }
 import ./difficulty { Curve, CurvePoint, Pace }
 import ./movement { Hero, Pose, Rect, max_length, max_tick }
-import ./samples { Small, SmallHero, frog, gaps, paced }
+import ./samples { Small, SmallHero, frog, gaps, least_limit, paced }
 import ./section { Section }
 
 const busy = Difficulty {
@@ -149,20 +149,25 @@ test "a long course grows for a hero of any size, as its window, relief and pace
   }
 }
 
-test "a hero of any size keeps to a gap limit of any size, and jumps wherever one can fit" (
+test "a hero of any size keeps to a gap limit of any size, unless no jump can fit it" (
   numbers: [Magnitude; 7],
   limit: Magnitude,
   seed: Int,
 ) {
   hero = hero_of(numbers)
   curve = Curve.steady(Difficulty { ..busy, min_window: 1, relief: max_length })
+  least = least_limit(hero, curve)
+  if limit.value() < least {
+    expect Course(hero, curve, limit.value()) fails :gap_too_wide(0, least)
+    return
+  }
+
   var course = Course(hero, curve, limit.value()), rng = random.new(seed)
   for _ in 0..5 {
     section = course.grow(edit rng)
     expect gaps(section).all(gap => gap <= limit.value())
     expect section.replay(section.inputs()) == hero.pose_at(section.end)
-    expect section.jumps.is_empty()
-      == (limit.value() < max(hero.width, 2 * hero.run_speed - hero.width))
+    expect not section.jumps.is_empty()
   }
 }
 

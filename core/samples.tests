@@ -78,12 +78,24 @@ pub fn SmallCourse.course(self) -> Course {
   })))
 }
 
+// The narrowest gap that README.md says a jump can have, at the curve's fastest point.
+pub fn least_limit(hero: Hero, curve: Curve) -> Int {
+  speed = curve.points.map(point => point.difficulty.speed_for(hero)).max() else panic("no points")
+  max(hero.width, 2 * speed - hero.width)
+}
+
 // A course with a gap limit of a few ticks' travel at its first speed, or at a later one.
 pub data LimitedCourse { small: SmallCourse, speed_tick: Small, travel: Slack, extra: Small }
 
-pub fn LimitedCourse.limit(self) -> Length {
+pub fn LimitedCourse.wanted_limit(self) -> Length {
   free = @small.course()
   free.curve.at(8 * (@speed_tick - 1)).speed_for(free.hero) * @travel + @extra
+}
+
+// A limit that would be refused is raised just enough.
+pub fn LimitedCourse.limit(self) -> Length {
+  free = @small.course()
+  max(@wanted_limit(), least_limit(free.hero, free.curve))
 }
 
 pub fn LimitedCourse.course(self) -> Course {
