@@ -4,9 +4,9 @@ import sha256
 import sim
 
 import ./difficulty { CurvePoint, Difficulty, Pace, Ticks }
-import ./movement { Input, Rect, max_length, max_tick }
+import ./movement { Input, Length, Rect, max_length, max_tick }
 import ./samples {
-  LimitedCourse, Sketches, SmallCourse, frog, gaps, paced, rising, tightest_rhythm,
+  LimitedCourse, Sketches, SmallCourse, frog, gaps, paced, rising, spans, tightest_rhythm,
 }
 import ./section { Piece }
 
@@ -219,18 +219,24 @@ fn ending_at(pace: Pace) -> Curve {
   ])
 }
 
-fn digest_of_seeds(curve: Curve) -> Text {
+fn digest(sections: [Section]) -> Text {
   var record = ""
-  for seed in 1..=20 {
-    var course = Course(runner, copy curve), rng = random.new(seed)
-    for _ in 0..30 {
-      section = course.grow(edit rng)
-      record.add("{section.solids()} {section.cues.map(cue => cue.action)}")
-      record.add("{section.jumps.map(jump => (jump.earliest(), jump.tick, jump.latest))}")
-    }
+  for section in sections {
+    record.add("{section.solids()} {section.cues.map(cue => cue.action)}")
+    record.add("{section.jumps.map(jump => (jump.earliest(), jump.tick, jump.latest))}")
   }
 
   codec.hex(sha256.sha256(record))
+}
+
+fn digest_of_seeds(curve: Curve) -> Text {
+  var sections = List<Section>()
+  for seed in 1..=20 {
+    var course = Course(runner, copy curve), rng = random.new(seed)
+    for _ in 0..30 { sections.push(course.grow(edit rng)) }
+  }
+
+  digest(sections)
 }
 
 // Games rely on their seeds. The first digest is of the courses from before a difficulty had a
@@ -291,6 +297,88 @@ test "a limit that would take the jumps away at four times the pace is refused a
 
   var course = Course(runner, ending_at(400), gap_limit: 224), rng = random.new(1)
   for _ in 0..100 { expect not course.grow(edit rng).jumps.is_empty() }
+}
+
+const hilly = Difficulty { min_window: 4, beat: 12, relief: 1600, pace: 300 }
+
+fn rises(section: Section) -> List<Int> { section.jumps.map(jump => jump.arc.rise()) }
+
+test "under a tight limit, the ground wanders over the whole of its relief" {
+  sections = List.filled_by(20, index => {
+    hundred_sections(Course(runner, Curve.steady(hilly), gap_limit: 1000), index + 1)
+  })
+
+  expect sections.flat_map(rises).max() == 146
+  expect sections.flat_map(rises).min() == -146
+
+  landings = sections.flat_map(section => section.jumps.map(jump => jump.end.y))
+  for quarter in 0..4 {
+    count = landings.count(y => min(y / 400, 3) == quarter)
+    expect 10 * landings.size <= 100 * count <= 45 * landings.size
+  }
+}
+
+test "where no drop fits, the ground doesn't climb" {
+  curve = Curve([
+    CurvePoint { tick: 3600, difficulty: Difficulty { ..hilly, pace: 1000 } },
+    CurvePoint { tick: 3601, difficulty: Difficulty { ..hilly, pace: 1000, relief: 0 } },
+  ])
+
+  var course = Course(Hero { ..runner, gravity: 1 }, curve, gap_limit: 1200), rng = random.new(1)
+  expect course.build([Action.run(300), Action.jump(600, rise: -1)]) fails :misfit(
+    1,
+    :gap_too_wide(1280),
+  )
+
+  for _ in 0..100 {
+    section = course.grow(edit rng)
+    expect not section.jumps.is_empty()
+    expect section.platforms().all(platform => platform.top == 0)
+  }
+}
+
+fn one_hilly_jump(rise: Int) -> Section {
+  var course = Course(runner, Curve.steady(hilly), gap_limit: 1000)
+  course.build([Action.run(30), Action.jump(60, rise)])
+}
+
+test "a rhythm of your own may climb further than it could drop" {
+  expect one_hilly_jump(600).jumps[0].window() == 27
+  expect spans(one_hilly_jump(600)) == [(0, 6176), (7056, 12960)]
+  expect one_hilly_jump(-146).jumps[0].window() == 33
+  expect one_hilly_jump(-147) fails :misfit(1, :gap_too_wide(1024))
+}
+
+test "a climb out of a pit may be larger than any drop" {
+  curve = Curve([
+    CurvePoint { tick: 0, difficulty: Difficulty { min_window: 4, beat: 12 } },
+    CurvePoint { tick: 100, difficulty: Difficulty { min_window: 4, beat: 12, pace: 300 } },
+  ])
+
+  var course = Course(runner, curve, gap_limit: 1000), rng = random.new(1)
+  _ = course.build([Action.run(30), Action.jump(90, rise: -1000), Action.rest(12)])
+  var section = course.grow(edit rng)
+  expect section.end.y == 0
+  for _ in 1..10 { section.append(course.grow(edit rng)) }
+  expect rises(section).max() == 630
+  expect digest([section]) == "d50f8a4a3eb936061bc5b977ffda186dde373f1b84a060a8e0fecf688919ff71"
+}
+
+fn digest_at_triple_pace(gap_limit: Length?) -> Text {
+  digest(List.filled_by(20, index => {
+    hundred_sections(Course(runner, ending_at(300), gap_limit), index + 1)
+  }))
+}
+
+// These digests are of the courses from before a limit held back any climb.
+test "a limit that leaves room for every drop changes no climb" {
+  expect digest_at_triple_pace(each(none, max_length))
+    == "f9cbb0e3048f3663bc2a71ca50e7776aac627cedbdd0d8dd17546a4d69b3caa1"
+}
+
+test "nor does README.md's limit at three times the pace" {
+  expect digest_at_triple_pace(3200)
+    == "fa6a98fdbb9511e70239c1cd41d2e3b61ab774cc800ad7a2c1bb3077a4e8321b"
 }
 
 test "an eight-hour course is replayed whole" {
