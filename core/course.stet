@@ -5,7 +5,7 @@ import random { Rng }
 import ./arc { Arc, NoArc }
 import ./difficulty { Curve }
 import ./fitting { can_jump_at, fits, is_playable, level_gap, settled_after, speed_after }
-import ./gaps { keeps_to_limit, widens_only_as_needed }
+import ./gaps { climbs_can_be_undone, keeps_to_limit, widens_only_as_needed }
 import ./jump { gap_width }
 import ./layout { Layout, Misfit, keeps_to_curve }
 import ./movement { Footing, Hero, Length, max_length, max_tick }
@@ -125,6 +125,9 @@ pub fn Course.grow(edit self, edit rng: Rng) -> Section fails EndOfWorld uses no
   claim if succeeds {
     result.jumps.is_empty() == (@curve.at(old @end.tick).jump_percent == 0)
   }
+
+  // The gap limit never lets the ground go up by more than it could come down.
+  claim if succeeds { climbs_can_be_undone(result.jumps, @gap_limit) }
 
   var layout = Layout(@hero, copy @curve, @gap_limit, @end)
   add_phrase(edit layout, edit rng)

@@ -1,8 +1,9 @@
 // What it means for a section's jumps to keep to a gap limit. Only claims use these terms.
 
+import ./arc { Arc }
 import ./difficulty { Curve }
-import ./jump { Jump }
-import ./movement { Length }
+import ./jump { Jump, gap_width }
+import ./movement { Hero, Length, Strength }
 import ./rhythm { Cue, Leap }
 
 pub spec fn keeps_to_limit(jumps: [Jump], gap_limit: Length?) -> Bool {
@@ -37,4 +38,28 @@ pub spec fn has_least_window(jump: Jump, leap: Leap, curve: Curve, gap_limit: Le
     or (jump.window() > asked
       and gap_limit is some(limit)
       and jump.gap() + jump.start.arrival_speed > limit)
+}
+
+// Whether each climb from height 0 or above is matched by a drop that can keep to the limit.
+pub spec fn climbs_can_be_undone(jumps: [Jump], gap_limit: Length?) -> Bool {
+  every jump in jumps {
+    (arc, start) = (jump.arc, jump.start)
+    start.y < 0 or allows_drop(arc.hero, gap_limit, arc.strength, arc.rise(), start.arrival_speed)
+  }
+}
+
+// Whether a drop of this depth, if there is one, has a narrowest gap that's within the limit.
+pub spec fn allows_drop(
+  hero: Hero,
+  gap_limit: Length?,
+  strength: Strength,
+  depth: Int,
+  speed: Length,
+) -> Bool {
+  limit = gap_limit else return true
+  if depth > 0 and Arc(hero, strength, -depth) returns drop {
+    gap_width(drop, speed, drop.widest_window()) <= limit
+  } else {
+    true
+  }
 }

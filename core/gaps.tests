@@ -199,6 +199,24 @@ test "whatever grows keeps to the limit, and has a jump" (small: LimitedCourse, 
   }
 }
 
+test "the limit never refuses the drop that would undo a grown climb" (
+  small: LimitedCourse,
+  seed: Int,
+) {
+  var course = small.course(), rng = random.new(seed)
+  for _ in 0..6 {
+    before = copy course
+    for jump in course.grow(edit rng).jumps.filter(jump => jump.arc.rise() > 0) {
+      // The speed holds until the phrase's rest.
+      var trial = copy before
+      drop = Action.jump(1000, rise: -jump.arc.rise(), strength: jump.arc.strength)
+      _ = trial.build([Action.run(1000), drop]) catch refusal {
+        expect refusal is :misfit(1, :window_too_narrow(_))
+      }
+    }
+  }
+}
+
 test "having no limit isn't the same as having the largest" {
   swift = Hero { ..frog, run_speed: max_length / 2 }
   rhythm = [Action.run(10), Action.jump(14)]
