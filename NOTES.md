@@ -15,6 +15,7 @@ None.
 9. No gap, grown or built, is wider than my limit.
 10. A jump whose gap is already within the limit keeps its window, and with no limit each seed and rhythm gives the course that it gave before there were limits.
 11. Once my course is accepted, every grown phrase has a jump, unless its chance of a jump is 0.
+12. No grown climb from height 0 or above is so large that a drop of the same size, strength and speed would have a narrowest gap over my limit.
 
 ## Other rules
 - The hero starts with its front on the left edge of the first platform, and counts as grounded. There's no ground behind that.
@@ -32,6 +33,7 @@ None.
 - Where a gap would be over the limit, the window that `min_window` and `extra_slack` gave is widened by the fewest ticks that bring it within. The press stays on its tick, and all else follows from the wider window.
 - If the arc's widest window leaves too wide a gap, `build` fails with the narrowest gap that the jump could have. That's checked after the room for `min_window`, and before the run-up.
 - Where a grown jump doesn't fit, for its window or its gap, its rise is halved until it's level, and then a hop becomes a full jump. Missing time is added in whole beats. A run that's added to lead up to a jump has a ceiling if the jump does.
+- A grown climb from height 0 or above is also halved while a drop of the same size, strength and speed would have a narrowest gap over the limit. Only that gap counts, even if the drop has no room for its window or would take over a million ticks. Climbs from below 0, and those in a rhythm of your own, aren't held back.
 - A phrase is a motif of two to four actions, one or two variations, and a rest. Each motif has a jump, unless `jump_percent` is 0.
 - A phrase takes its settings from the tick where it starts, apart from `min_window` and `pace`. Settings between two points of a curve are rounded up.
 - A hero whose `hop_speed` equals its `jump_speed` gets no hops in grown phrases.

@@ -1,5 +1,7 @@
 // The path of one jump through the air, measured from where it takes off.
 
+part proofs/arc
+
 import ./movement { Hero, Strength, max_length }
 
 // An arc stores a height for each tick. Without this limit, a hero with almost no gravity would
@@ -88,28 +90,33 @@ pub fn Arc.widest_window(self) -> Int {
   claim terminates
   claim result >= 1 and @allows_window(result) and @needs_jump(result)
   claim not (@allows_window(result + 1) and @needs_jump(result + 1))
-  claim if @rise() == 0 { result == @ticks() - 1 }
+  claim if @rise() <= 0 { result == @ticks() - ticks_to_fall(@hero, @rise()) }
 
+  proof jumping_beats_falling(self, @ticks() - 1)
+  proof if @rise() <= 0 { drop_has_room(self) }
   airborne = @heights[..@ticks()]
   above_takeoff = airborne.find_where(height => height < 0) else airborne.size
   last_below_landing = airborne.find_last_where(height => height < @rise()) else -1
   above_landing = airborne.size - 1 - last_below_landing
-  min(min(above_takeoff, above_landing), @ticks() - @ticks_to_fall())
+  min(min(above_takeoff, above_landing), @ticks() - ticks_to_fall(@hero, @rise()))
 }
 
-// How long a hero that ran off the edge would take to drop below the landing.
-fn Arc.ticks_to_fall(self) -> Int {
-  claim 0 <= result < @ticks()
-  claim fall_height(@hero, result) < @rise()
-  claim result == 0 or fall_height(@hero, result - 1) >= @rise()
+// How long a hero that ran off an edge would take to drop below a landing at this rise.
+pub fn ticks_to_fall(hero: Hero, rise: Int) -> Int {
+  proved require rise >= -max_air_ticks * max_length
+  claim 0 <= result <= max(1 - rise, 0)
+  claim fall_height(hero, result) < rise
+  claim every ticks in 0..result { fall_height(hero, ticks) >= rise }
 
-  var ticks = 0, y = 0
-  while y >= @rise() {
-    invariant 0 <= ticks < @ticks() and y < @heights[ticks + 1]
-    decreases @ticks() - ticks
+  var ticks = 0, y = 0, speed = 0
+  while y >= rise {
+    invariant 0 <= ticks <= -y and y == fall_height(hero, ticks)
+    invariant speed == min(ticks * hero.gravity, hero.max_fall_speed)
+    decreases y - rise
 
     ticks += 1
-    y -= min(ticks * @hero.gravity, @hero.max_fall_speed)
+    speed = min(speed + hero.gravity, hero.max_fall_speed)
+    y -= speed
   }
 
   ticks

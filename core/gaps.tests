@@ -1,11 +1,13 @@
 // Tests of a course's gap limit.
 import random
 
+import ./arc { max_air_ticks }
 import ./course { Course }
 import ./difficulty { Curve, CurvePoint, Difficulty, Percent, Ticks }
+import ./jump { narrowest_drop_gap }
 import ./movement { Hero, Input, Length, Pose, Rect, Strength, max_length }
 import ./rhythm { Action }
-import ./samples { LimitedCourse, frog, gaps, least_limit, paced, rising, spans }
+import ./samples { LimitedCourse, Small, SmallHero, frog, gaps, least_limit, paced, rising, spans }
 import ./section { Piece, Section }
 
 fn limited(gap_limit: Length?) -> Course { Course(frog, paced([(0, 100)]), gap_limit) }
@@ -215,6 +217,51 @@ test "the limit never refuses the drop that would undo a grown climb" (
       }
     }
   }
+}
+
+// The rise of a course's first jump. With a window of 1, every climb has room.
+fn first_rise(hero: Hero, gap_limit: Length?, seed: Int) -> Int {
+  curve = Curve.steady(Difficulty { min_window: 1, beat: 4, relief: max_length })
+  var course = Course(hero, curve, gap_limit), rng = random.new(seed)
+  course.grow(edit rng).jumps[0].arc.rise()
+}
+
+test "a grown climb is halved only until the drop that would undo it is within the limit" {
+  (limit, highest) = each((10, 7), (9, 3), (7, 3), (6, 1), (4, 1))
+  free = List.filled_by(60, seed => first_rise(frog, none, seed))
+  expect Set.of(free) == Set.of([0, 1, 3, 7])
+  expect List.filled_by(60, seed => first_rise(frog, limit, seed))
+    == free.map(rise => min(rise, highest))
+}
+
+test "a drop's narrowest gap is the one that its arc gives, at either strength" (
+  small: SmallHero,
+  speed: Small,
+  depth: [Small; 2],
+) {
+  hero = small.hero()
+  drop = Arc(hero, each(Strength.all), -depth[0] * depth[1])
+  expect narrowest_drop_gap(hero, speed, -drop.rise())
+    == gap_width(drop, speed, drop.widest_window())
+}
+
+test "only the limit holds a climb back, even where the drop would be too long to make" {
+  set_time_limit(120s)
+
+  // It rises for one tick, and then sinks by 1 on each. A drop of d would leave a gap of 3d + 4.
+  speed = max_air_ticks - 2
+  balloon = Hero {
+    ..frog,
+    jump_speed: speed,
+    hop_speed: speed,
+    gravity: max_length,
+    max_fall_speed: 1,
+  }
+
+  // This seed starts with the steepest climb.
+  (limit, rise) = each((max_length, 599_998), (1000, 292))
+  expect first_rise(balloon, limit, 6) == rise
+  expect Arc(balloon, :full, -rise) fails :too_long
 }
 
 test "having no limit isn't the same as having the largest" {

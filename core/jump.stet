@@ -1,7 +1,7 @@
 // A jump at its place in a course: when to press, and where the edges of its gap have to be.
 
-import ./arc { Arc, speed_on_tick }
-import ./movement { Footing, Height, Hero, Input, Length, Pose, Rect, Tick, max_tick }
+import ./arc { Arc, speed_on_tick, ticks_to_fall }
+import ./movement { Footing, Height, Hero, Input, Length, Pose, Rect, Strength, Tick, max_tick }
 
 pub type Jump {
   pub readonly arc: Arc,
@@ -32,7 +32,24 @@ pub fn ticks_before_press(window: Int) -> Int {
 pub fn gap_width(arc: Arc, speed: Length, window: Int) -> Int {
   require 1 <= window <= arc.ticks()
 
-  (arc.ticks() - window + 1) * speed + arc.hero.width - 2 * foothold(arc.hero, speed)
+  gap_crossed_in(arc.hero, speed, arc.ticks() - window)
+}
+
+// The gap of a drop at its widest window, where it's just too wide to cross by running off the
+// edge. That's the same at either strength. It needs no arc, so a drop that's too long to have one
+// still has an answer.
+pub fn narrowest_drop_gap(hero: Hero, speed: Length, depth: Length) -> Int {
+  claim every strength: Strength {
+    if Arc(hero, strength, -depth) returns drop {
+      result == gap_width(drop, speed, drop.widest_window())
+    }
+  }
+
+  gap_crossed_in(hero, speed, ticks_to_fall(hero, -depth))
+}
+
+fn gap_crossed_in(hero: Hero, speed: Length, ticks: Int) -> Int {
+  (ticks + 1) * speed + hero.width - 2 * foothold(hero, speed)
 }
 
 // Returns none if the jump would end outside the range of a Footing.

@@ -93,7 +93,14 @@ pub fn Layout.add(edit self, action: Action) fails Misfit {
   claim if fails Misfit(misfit) { @is_mendable(action, misfit) }
   claim if fails :gap_too_wide(narrowest) { @gap_limit is some(limit) and narrowest > limit }
   claim if succeeds {
-    @jumps.size == old @jumps.size + if action.move is :jump(_) { 1 } else { 0 }
+    if action.move is :jump(leap) {
+      @jumps.last() is some(jump)
+        and @jumps == old @jumps + [jump]
+        and (jump.arc.hero, jump.arc.strength, jump.arc.rise()) == (@hero, leap.strength, leap.rise)
+        and (jump.start.y, jump.start.arrival_speed) == (old @end.y, speed_before)
+    } else {
+      @jumps == old @jumps and @end.y == old @end.y
+    }
   }
 
   claim if succeeds {

@@ -5,8 +5,10 @@ import random { Rng }
 
 import ./arc { Arc, hop_lands_too, max_air_ticks }
 import ./difficulty { Difficulty, Percent, Ticks }
+import ./gaps { allows_drop, climbs_can_be_undone }
+import ./jump { narrowest_drop_gap }
 import ./layout { Layout, max_jump_ticks }
-import ./movement { Hero, Length, Strength, max_tick }
+import ./movement { Hero, Length, Strength, max_length, max_tick }
 import ./rhythm { Action, Leap, Move }
 import ./section { run_up_ticks }
 
@@ -46,8 +48,11 @@ pub fn add_phrase(edit layout: Layout, edit rng: Rng) fails EndOfWorld {
     (layout.jumps.size > before.jumps.size) == (before.difficulty().jump_percent > 0)
   }
 
+  claim if can_come_down(before) { can_come_down(layout) }
+
   notes = compose(layout.difficulty(), edit rng)
   for index, note in notes {
+    invariant if can_come_down(before) { can_come_down(layout) }
     invariant layout.jumps.size >= before.jumps.size
     invariant (layout.jumps.size > before.jumps.size) == has_jump(notes[..index])
     invariant layout.end.arrival_speed == before.end.arrival_speed
@@ -139,6 +144,8 @@ fn add_note(edit layout: Layout, note: Note) fails EndOfWorld {
     layout.jumps.size == before.jumps.size + if note.shape is :jump(_, _, _) { 1 } else { 0 }
   }
 
+  claim if can_come_down(before) { can_come_down(layout) }
+
   // A phrase keeps the beat that it began with.
   beat = layout.difficulty().beat
   var action = Action {
@@ -152,7 +159,8 @@ fn add_note(edit layout: Layout, note: Note) fails EndOfWorld {
     invariant layout.end.arrival_speed == before.end.arrival_speed
     invariant (action.move == :rest) == (note.shape == :rest)
     invariant (action.move is :jump(_)) == (note.shape is :jump(_, _, _))
-    invariant layout.jumps.size == before.jumps.size
+    invariant layout.jumps == before.jumps and layout.end.y == before.end.y
+    invariant if layout.end.y >= 0 and action.move is :jump(leap) { leap.rise <= max_length }
     invariant action.ticks <= max_jump_ticks + 3 * beat
     invariant layout.end.tick
       <= before.end.tick
@@ -160,6 +168,11 @@ fn add_note(edit layout: Layout, note: Note) fails EndOfWorld {
         + max_air_ticks / 2
         + beat
     decreases (ways_to_ease(action.move), max_tick - action.ticks, max_tick - layout.end.tick)
+
+    if is_one_way_climb(action.move, layout) {
+      action.move = easier(action.move)
+      continue
+    }
 
     layout.add(action) catch misfit {
       match misfit {
@@ -214,6 +227,16 @@ fn steered(rise: Int, y: Int, relief: Int) -> Int {
   (target - y).clamp(-rise.abs(), rise.abs())
 }
 
+// Whether the gap limit would refuse the drop that undoes this move. Such climbs would leave the
+// ground stuck at the top of its relief. One that starts in a pit needs no way back.
+fn is_one_way_climb(move: Move, layout: Layout) -> Bool {
+  limit = layout.gap_limit else return false
+  :jump(leap) = move else return false
+  leap.rise > 0
+    and layout.end.y >= 0
+    and narrowest_drop_gap(layout.hero, layout.end.arrival_speed, leap.rise) > limit
+}
+
 // Each call comes closer to a full, level jump, which Course.new has checked against the whole
 // curve and the gap limit.
 fn easier(move: Move) -> Move {
@@ -237,6 +260,10 @@ pub spec fn longest_phrase(hero: Hero, speed: Length, beat: Int) -> Int {
 // A note takes a run-up, a window, an arc and its own beats. Rounding up adds one more beat.
 spec fn longest_note(hero: Hero, speed: Length, beat: Int) -> Int {
   run_up_ticks(hero, speed) + 2 * max_air_ticks + 4 * beat
+}
+
+pub spec fn can_come_down(layout: Layout) -> Bool {
+  climbs_can_be_undone(layout.jumps, layout.gap_limit)
 }
 
 spec fn has_jump(notes: [Note]) -> Bool {
