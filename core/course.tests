@@ -430,3 +430,17 @@ test "so is one whose speed changes at every rest, with a question on each tick"
 
   expect section.replay(section.inputs()) == runner.pose_at(section.end)
 }
+
+test "a curve with a point on every tick of an hour gives the sections of a steady one" {
+  curve = Curve(List.filled_by(216_000, tick => CurvePoint { tick, difficulty: hard }))
+  var fine = Course(runner, curve), plain = Course(runner, Curve.steady(hard))
+  if each(true, false) {
+    var fine_rng = random.new(1), plain_rng = random.new(1)
+    for _ in 0..2000 {
+      expect fine.grow(edit fine_rng) == plain.grow(edit plain_rng)
+    }
+  } else {
+    bar = [Action.run(30), Action.jump(60), Action.rest(12)]
+    for _ in 0..2000 { expect fine.build(bar) == plain.build(bar) }
+  }
+}
