@@ -35,6 +35,7 @@ None.
 - Where a grown jump doesn't fit, for its window or its gap, its rise is halved until it's level, and then a hop becomes a full jump. Missing time is added in whole beats. A run that's added to lead up to a jump has a ceiling if the jump does.
 - A grown climb from height 0 or above is also halved while a drop of the same size, strength and speed would have a narrowest gap over the limit. Only that gap counts, even if the drop has no room for its window or would take over a million ticks. Climbs from below 0, and those in a rhythm of your own, aren't held back.
 - A phrase is a motif of two to four actions, one or two variations, and a rest. Each motif has a jump, unless `jump_percent` is 0.
+- The time to grow or build a section hardly depends on how many points the curve has. Making the curve and starting the course take time in step with them.
 - A phrase takes its settings from the tick where it starts, apart from `min_window` and `pace`. Settings between two points of a curve are rounded up.
 - A hero whose `hop_speed` equals its `jump_speed` gets no hops in grown phrases.
 - Platforms and ceilings are half the hero's height thick. A ceiling is a quarter of that height above the highest point of its head.

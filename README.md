@@ -149,7 +149,7 @@ A drop needs a wider gap than a climb. So that the ground can come down again, `
 | `section.append(next)` | Joins two sections, with their changes of speed. It fails unless `next` is for the same hero and its `start` is this one's `end`, in position and speed too. It takes no notice of gap limits. A piece can then lie across the seam. |
 | `hero.step(solids, pose, input, speed)`, `section.replay(inputs)` | Plays one tick, or many. A crash returns none. Falling down a gap isn't a crash, so compare the pose with `hero.pose_at(section.end)`. |
 
-The settings are described in core/difficulty.stet. Sizes and speeds go from 1 to 10^9, and that includes the speed at each point of the curve. A course lasts up to 4 × 10^9 ticks, and a jump up to a million. Growing a section for the hero above takes about 10 microseconds. `replay` takes about 3 milliseconds for each hour of that hero's course. `speed_at` and `x_at` are a binary search of the section's changes. `step` looks at every solid that it's given, so give it just the sections that are near the hero.
+The settings are described in core/difficulty.stet. Sizes and speeds go from 1 to 10^9, and that includes the speed at each point of the curve. A course lasts up to 4 × 10^9 ticks, and a jump up to a million. Growing a section for the hero above takes about 10 microseconds. The curve's points hardly change that, or the time to build one, though `Curve` and `Course` take time in step with them. `replay` takes about 3 milliseconds for each hour of that hero's course. `speed_at` and `x_at` are a binary search of the section's changes. `step` looks at every solid that it's given, so give it just the sections that are near the hero.
 
 ## The movement rules
 The guarantees hold if your game moves its hero like this, which is what `hero.step` does. x is the front of the hero's body and y is its feet, with y growing upward. On each tick:
@@ -215,6 +215,7 @@ The compiler also checks that `Course`, `build` and `grow` read nothing but thei
 - A grown jump's rise is halved only until its gap can meet the limit, and for a climb, until the matching drop's can.
 - Under a tight limit, the ground wanders over the whole of its relief. That's tried on one steady curve, for 20 seeds.
 - The time that `build`, `append`, `place` and `replay` take keeps in step with a section's length, and so does asking for the speed and the position on every tick.
+- Growing or building a section on a curve of 216,000 points takes at most five times as long as on one of one or two.
 - With no pace given, 20 seeds give the courses that they gave before there was one. With no gap limit, so do 20 that speed up. They're also held to their courses under a limit of 3,200.
 
 ## What's checked as it runs

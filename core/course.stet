@@ -129,7 +129,7 @@ pub fn Course.grow(edit self, edit rng: Rng) -> Section fails EndOfWorld uses no
   // The gap limit never lets the ground go up by more than it could come down.
   claim if succeeds { climbs_can_be_undone(result.jumps, @gap_limit) }
 
-  var layout = Layout(@hero, copy @curve, @gap_limit, @end)
+  var layout = Layout(@hero, @curve, @gap_limit, @end)
   add_phrase(edit layout, edit rng)
   @end = layout.end
   layout.finish()
@@ -158,7 +158,7 @@ pub fn Course.build(edit self, rhythm: [Action]) -> Section fails BadRhythm uses
   }
 
   if rhythm.is_empty() { fail :empty }
-  var layout = Layout(@hero, copy @curve, @gap_limit, @end)
+  var layout = Layout(@hero, @curve, @gap_limit, @end)
   for index, action in rhythm {
     invariant layout.cues.size == index and layout.end.tick == @end.tick + duration(rhythm[..index])
     invariant @has_room_for(rhythm, index) and layout.settled() == @settled_after(rhythm, index)

@@ -46,7 +46,8 @@ Misfit is Shown {
 
 pub type Layout {
   pub readonly hero: Hero,
-  pub readonly curve: Curve,
+  // This is borrowed, since a copy would cost each section time in step with the points.
+  pub readonly curve: read Curve,
   pub readonly gap_limit: Length?,
   pub readonly start: Footing,
   pub readonly end: Footing,
@@ -67,7 +68,7 @@ pub type Layout {
   claim is_run(run_start(@start, @jumps, @jumps.size), @end)
   claim @end.tick >= @start.tick + @cues.size and @end.is_in_reach()
 
-pub fn Layout.new(hero: Hero, take curve: Curve, gap_limit: Length?, start: Footing) -> Layout {
+pub fn Layout.new(hero: Hero, curve: Curve, gap_limit: Length?, start: Footing) -> Layout {
   proved require is_playable(hero, curve, gap_limit) and start.is_in_reach()
   proved require can_jump_at(hero, gap_limit, start.arrival_speed)
 
