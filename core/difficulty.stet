@@ -47,11 +47,19 @@ BadCurve is Shown {
 }
 
 // Straight lines join the points, and the curve is level before the first and after the last.
-pub type Curve { pub readonly points: List<CurvePoint> }
+pub type Curve {
+  pub readonly points: List<CurvePoint>,
+  // The points' ticks again, packed so that searching a long curve seldom misses the cache.
+  ticks: List<u32>,
+}
+  claim @ticks.size == @points.size
+    and every index, point in @points { @ticks[index] == point.tick }
   claim @points.size >= 1
   claim every later, point in @points {
     every earlier in 0..later { @points[earlier].tick < point.tick }
   }
+
+Curve is Equal
 
 pub fn Curve.new(points: [CurvePoint]) -> Curve fails BadCurve {
   claim succeeds
@@ -63,11 +71,11 @@ pub fn Curve.new(points: [CurvePoint]) -> Curve fails BadCurve {
     if points[index].tick <= points[index - 1].tick { fail :out_of_order(index) }
   }
 
-  Curve { points }
+  Curve { points, ticks: points.map(point => u32(point.tick)) }
 }
 
 pub fn Curve.steady(difficulty: Difficulty) -> Curve {
-  Curve { points: [CurvePoint { tick: 0, difficulty }] }
+  Curve { points: [CurvePoint { tick: 0, difficulty }], ticks: [0] }
 }
 
 pub fn Curve.at(self, tick: Tick) -> Difficulty {
@@ -78,7 +86,7 @@ pub fn Curve.at(self, tick: Tick) -> Difficulty {
     @allows_window(tick, window) == (window >= result.min_window)
   }
 
-  passed = @points.partition_point(point => point.tick <= tick)
+  passed = @points_reached(tick)
   if passed == 0 { return @points[0].difficulty }
   before = @points[passed - 1]
   after = @points.get(passed) else return before.difficulty
@@ -92,6 +100,15 @@ pub fn Curve.at(self, tick: Tick) -> Difficulty {
     relief: blend(from.relief, to.relief, done, whole),
     pace: blend(from.pace, to.pace, done, whole),
   }
+}
+
+// How many of the points are at or before this tick.
+fn Curve.points_reached(self, tick: Tick) -> Size {
+  claim result <= @points.size
+  claim result == 0 or @points[result - 1].tick <= tick
+  claim result == @points.size or tick < @points[result].tick
+
+  @ticks.partition_point(at => Int(at) <= tick)
 }
 
 // This rounds up, so that a window is never below the line.
