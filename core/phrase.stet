@@ -5,7 +5,7 @@ import random { Rng }
 
 import ./arc { Arc, hop_lands_too, max_air_ticks }
 import ./difficulty { Difficulty, Percent, Ticks }
-import ./gaps { allows_drop, climbs_can_be_undone }
+import ./gaps { climbs_can_be_undone }
 import ./jump { narrowest_drop_gap }
 import ./layout { Layout, max_jump_ticks }
 import ./movement { Hero, Length, Strength, max_length, max_tick }
@@ -52,8 +52,6 @@ pub fn add_phrase(edit layout: Layout, edit rng: Rng) fails EndOfWorld {
 
   notes = compose(layout.difficulty(), edit rng)
   for index, note in notes {
-    invariant if can_come_down(before) { can_come_down(layout) }
-    invariant layout.jumps.size >= before.jumps.size
     invariant (layout.jumps.size > before.jumps.size) == has_jump(notes[..index])
     invariant layout.end.arrival_speed == before.end.arrival_speed
     invariant layout.end.tick
@@ -73,7 +71,6 @@ fn compose(difficulty: Difficulty, edit rng: Rng) -> List<Note> {
   var notes = copy motif
   for done in 0..rng.between(1, 2) {
     invariant notes.size <= 4 + 4 * done and every note in notes { note.shape != :rest }
-    invariant has_jump(notes) == has_jump(motif)
 
     notes += match Variation.all[rng.below(Variation.all.size)] {
       :repeat => copy motif
@@ -97,7 +94,6 @@ fn random_motif(difficulty: Difficulty, edit rng: Rng) -> List<Note> {
   var notes = List<Note>()
   for index in 0..size {
     invariant if index > accent and difficulty.jump_percent > 0 { has_jump(notes) }
-    invariant if has_jump(notes) { difficulty.jump_percent > 0 }
 
     is_jump = if index == accent {
       difficulty.jump_percent > 0

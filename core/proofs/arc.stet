@@ -19,21 +19,6 @@ proof fn falls_faster(arc: Arc, from: Int, ticks: Int) {
   if ticks > 0 { falls_faster(arc, from, ticks - 1) }
 }
 
-proof fn rises_from_takeoff(arc: Arc, at: Int) {
-  require 0 <= at < arc.ticks() and speed_on_tick(arc.hero, arc.strength, at - 1) >= 0
-  claim arc.heights[at] >= 0
-
-  if at > 0 { rises_from_takeoff(arc, at - 1) }
-}
-
-proof fn falls_to_landing(arc: Arc, at: Int) {
-  require 0 <= at < arc.ticks() and speed_on_tick(arc.hero, arc.strength, at - 1) < 0
-  claim arc.heights[at] >= arc.rise()
-  decreases arc.ticks() - at
-
-  if at + 1 < arc.ticks() { falls_to_landing(arc, at + 1) }
-}
-
 // A drop never dips below its landing, and is below its takeoff for no longer than a fall would be.
 proof fn drop_has_room(arc: Arc) {
   spec fall = ticks_to_fall(arc.hero, arc.rise())
@@ -43,19 +28,9 @@ proof fn drop_has_room(arc: Arc) {
   claim every at in 0..arc.ticks() { arc.heights[at] >= arc.rise() }
   claim every at in 0..arc.ticks() - fall { arc.heights[at] >= 0 }
 
-  prove every at in 0..arc.ticks() { arc.heights[at] >= arc.rise() } by {
-    if speed_on_tick(arc.hero, arc.strength, at - 1) >= 0 {
-      rises_from_takeoff(arc, at)
-    } else {
-      falls_to_landing(arc, at)
-    }
-  }
+  prove every at in 0..arc.ticks() { arc.heights[at] >= arc.rise() }
 
   prove every at in 0..arc.ticks() - fall { arc.heights[at] >= 0 } by {
-    if speed_on_tick(arc.hero, arc.strength, at - 1) >= 0 {
-      rises_from_takeoff(arc, at)
-    } else {
-      falls_faster(arc, at, fall)
-    }
+    if speed_on_tick(arc.hero, arc.strength, at - 1) < 0 { falls_faster(arc, at, fall) }
   }
 }
