@@ -52,3 +52,6 @@ None.
 - `build` doesn't refuse a ceiling that has no room. It leaves it out without saying so, when a run is all run-up.
 - When two rests change the speed before one jump, the run-up counts from the later one only, since the hero no longer runs at the earlier one's speed.
 - Asking a section about a tick before its start is the caller's mistake, and panics, since it can't know the speeds there.
+- The limit is on the gap, and not on the distance from a press to its landing.
+- A piece may cost time in step with its length.
+- Holding back climbs is the only rule that keeps the ground from sticking. Under a tight limit, ground that's already high comes down slowly, or not at all if no drop fits, and a very wide window can still hold it high.

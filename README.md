@@ -123,13 +123,13 @@ Where a gap would be wider than the limit, the jump's window is widened by the f
 
 If even the arc's widest window leaves too wide a gap, `build` refuses the action with `gap_too_wide`, which has the narrowest gap that the jump could have. That's checked after the room for `min_window`, and before the run-up. `grow` eases the jump instead, toward a full, level one.
 
-A drop needs a wider gap than a climb. So that the ground can come down again, `grow` also halves a climb while a drop of the same size, strength and speed would have a narrowest gap over the limit. That leaves out a climb from below height 0, so the ground still comes back from a pit. Your own rhythms may climb as far as they fit.
+A drop usually needs a wider gap than a climb of the same size. So that the ground can come down again, `grow` also halves a climb while a drop of the same size, strength and speed would have a narrowest gap over the limit. A climb from below height 0 isn't held back, so the ground still comes back from a pit. Your own rhythms may climb as far as they fit.
 
 **High ground can still stay high.** Under a tight limit, ground that's already high comes down slowly, or not at all if no drop fits. Your own rhythm may have put it there, or climbs at a slower pace, or the curve may have lowered the relief. A very wide `min_window` can also hold the ground high, with or without a limit, since deep drops have no room for it.
 
 **The landing can still be off the screen when the player jumps.** It's sure to be within the limit of the hero only by the window's last tick. In the example, it's 3,168 ahead then, but 4,320 at the supplied press and 5,328 at the earliest. A smaller limit brings it closer at the supplied press, but not at the earliest.
 
-**A limit has to leave room for a jump.** No gap is narrower than the hero's width, or than twice its speed less its width. If the limit is below either at any point of the curve, `Course` refuses it with `gap_too_wide`, even where `jump_percent` is 0. That has the first such point, and the least limit that the whole curve needs. For the hero above, it's 224 at a pace of 400, and 800 at 1,000. If it's over 10^9, only a course with no limit can run that fast.
+**A limit has to leave room for a jump.** No gap is narrower than the hero's width, or than twice its speed less its width. If the limit is below either at any point of the curve, `Course` refuses it with `gap_too_wide`, even where `jump_percent` is 0. The refusal has the first such point, and the least limit that the whole curve needs. For the hero above, that's 224 at a pace of 400, and 800 at 1,000. A curve that needs more than 10^9 can only be run with no limit.
 
 ## The calls
 | Call | What it does |
@@ -215,8 +215,8 @@ The compiler also checks that `Course`, `build` and `grow` read nothing but thei
 - A grown jump's rise is halved only until its gap can meet the limit, and for a climb, until the matching drop's can.
 - Under a tight limit, the ground wanders over the whole of its relief. That's tried on one steady curve, for 20 seeds.
 - The time that `build`, `append`, `place` and `replay` take keeps in step with a section's length, and so does asking for the speed and the position on every tick.
-- Growing or building a section on a curve of 216,000 points takes at most five times as long as on one of one or two.
-- With no pace given, 20 seeds give the courses that they gave before there was one. With no gap limit, so do 20 that speed up. They're also held to their courses under a limit of 3,200.
+- Growing or building a section on a curve of 216,000 points takes at most five times as long as on a curve of one or two. test/long_curves.stet times that.
+- With no pace given, 20 seeds give the courses that they gave before there was one. With no gap limit, so do 20 that speed up. A limit of 3,200 holds back none of their climbs.
 
 ## What's checked as it runs
 `step` panics on a pose that's more than 8 × 10^18 from the origin or has a speed of over 10^18, and `replay` on more than 4 × 10^9 inputs. They're proved not to panic otherwise. `speed_at` and `x_at` panic on a tick before the section's start. A section's other calls aren't proved free of panics, and their arithmetic is checked on every call.
