@@ -6,7 +6,8 @@ import sim
 import ./difficulty { CurvePoint, Difficulty, Pace, Ticks }
 import ./movement { Input, Length, Rect, max_length, max_tick }
 import ./samples {
-  LimitedCourse, Sketches, SmallCourse, frog, gaps, paced, rising, spans, tightest_rhythm,
+  LimitedCourse, Sketches, SmallCourse, frog, gaps, paced, rising, short_rhythm, spans,
+  tightest_rhythm,
 }
 import ./section { Piece }
 
@@ -189,6 +190,40 @@ test "a refusal's message says what to change" {
   expect "{Unplayable.too_fast(1)}" == "point 1 of the curve asks for a speed of over 1000000000"
   expect "{Unplayable.gap_too_wide(1, 224)}"
     == "no jump fits the gap limit at point 1 of the curve, and the whole curve needs a limit of 224"
+}
+
+// The words that a call is refused with, or none if it succeeds.
+fn refusal_of<E: Shown>(call: fn() fails E) -> Text? {
+  call() catch refusal { return "{refusal}" }
+  none
+}
+
+test "a curve with no points, or with two at one tick, is refused in plain words" {
+  expect refusal_of(() => { _ = paced([]) }) == "the curve has no points"
+  expect refusal_of(() => { _ = paced([(5, 100), (5, 100)]) })
+    == "point 1 of the curve isn't later than the one before it"
+}
+
+test "a section that doesn't come next is refused in plain words" {
+  var course = steady(3), section = course.build(short_rhythm)
+  expect refusal_of(() => section.append(copy section))
+    == "the second section doesn't continue the first"
+}
+
+test "a course or a jump that would be too long is refused in plain words" {
+  var course = steady(3)
+  expect refusal_of(() => {
+    _ = course.build([Action.run(4), Action.jump(20, rise: -(10.pow(18)))])
+  }) == "action 1 doesn't fit: the hero would be in the air for more than 1000000 ticks"
+
+  _ = course.build(short_rhythm)
+  expect refusal_of(() => { _ = course.build([Action.rest(max_tick)]) })
+    == "action 0 doesn't fit: the course would leave the range of ticks or heights"
+
+  var slow = Course(frog, Curve.steady(Difficulty { min_window: 3, beat: max_tick }))
+  var rng = random.new(1)
+  expect refusal_of(() => { _ = slow.grow(edit rng) })
+    == "the course would leave the range of ticks or heights"
 }
 
 // The hero and the harder difficulty from README.md, at 60 ticks a second.

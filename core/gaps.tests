@@ -73,6 +73,16 @@ test "each gap is measured at the speed in force, and its ceiling follows the wi
   expect section.replay(inputs) == Pose { x: 150, y: 0, vertical_speed: 0, is_grounded: true }
 }
 
+test "a hop's gap and ceiling follow the window that the limit gives it" {
+  (limit, window, takeoff, landing, ceiling_right) =
+    each((10, 3, 32, 42, 51), (9, 4, 35, 42, 54), (6, 5, 35, 39, 54))
+  section = built(limit, [Action.run(10), Action.jump(12, strength: :hop, has_ceiling: true)])
+  expect section.jumps[0].window() == window
+  expect spans(section) == [(0, takeoff), (landing, 66)]
+  expect section.pieces.map(piece => piece.rect)
+    == [Rect { left: 30, right: ceiling_right, bottom: 16, top: 20 }]
+}
+
 test "a piece has to leave clear the presses that the limit added" {
   // Only a press at tick 12 has the hero's head this high so far along.
   block = Piece { kind: :decoration, rect: Rect { left: 50, right: 51, bottom: 19, top: 30 } }
@@ -234,6 +244,14 @@ test "a grown climb is halved only until the drop that would undo it is within t
     == free.map(rise => min(rise, highest))
 }
 
+test "a climb is held back from height 0, but not from just below it" {
+  (built_rise, grown_rise) = each((0, 1), (-1, 3))
+  curve = Curve.steady(Difficulty { min_window: 1, beat: 4, relief: 100 })
+  var course = Course(frog, curve, gap_limit: 4), rng = random.new(5)
+  _ = course.build([Action.run(10), Action.jump(14, rise: built_rise)])
+  expect course.grow(edit rng).jumps[0].arc.rise() == grown_rise
+}
+
 test "a drop's narrowest gap is the one that its arc gives, at either strength" (
   small: SmallHero,
   speed: Small,
@@ -270,4 +288,10 @@ test "having no limit isn't the same as having the largest" {
   var free = Course(swift, paced([(0, 100)])), held = Course(swift, paced([(0, 100)]), max_length)
   expect gaps(free.build(rhythm)) == [3 * max_length - 4]
   expect gaps(held.build(rhythm)) == [max_length - 4]
+}
+
+test "a hero that's too fast for the largest limit can still run with none" {
+  swift = Hero { ..frog, run_speed: 600_000_000 }
+  expect Course(swift, paced([(0, 100)]), max_length) fails :gap_too_wide(0, 1_199_999_996)
+  expect Course(swift, paced([(0, 100)])) succeeds
 }

@@ -302,6 +302,14 @@ test "extra slack doesn't use up a gap" {
   expect full_jumps.all(jump => jump.window() < jump.arc.widest_window())
 }
 
+test "a hop that has no room for the window becomes a full jump" {
+  (min_window, hops, full_jumps) = each((5, 141, 147), (6, 0, 288))
+  strengths = grown(frog, Curve.steady(Difficulty { min_window, beat: 4 }), 1, 50)
+    .flat_map(section => section.jumps.map(jump => jump.arc.strength))
+  expect strengths.count(strength => strength == :hop) == hops
+  expect strengths.count(strength => strength == :full) == full_jumps
+}
+
 test "a hero with one kind of jump is never asked to hop" {
   sections = grown(Hero { ..frog, hop_speed: frog.jump_speed }, Curve.steady(busy), 1, 20)
   expect not sections.any(section => section.inputs().has(:jump(:hop)))

@@ -2,9 +2,9 @@
 import ./arc { Arc }
 import ./course { Course }
 import ./difficulty { Curve, CurvePoint, Difficulty, Pace }
-import ./movement { Footing, Height, Hero, Length, Strength, Tick }
+import ./movement { Footing, Height, Hero, Length, Rect, Strength, Tick }
 import ./rhythm { Action }
-import ./section { Section }
+import ./section { Piece, Section }
 
 // Its full jump passes the heights 6, 10, 12, 12, 10, 6 and 0, and its hop 4, 6, 6, 4 and 0.
 pub const frog = Hero { run_speed: 3, jump_speed: 6, hop_speed: 4, gravity: 2, width: 4, height: 8 }
@@ -22,6 +22,13 @@ pub fn rising() -> Curve { paced([(0, 100), (20, 200)]) }
 // Where a hero is at this tick, if it has kept to its run speed from the start.
 pub fn steady_footing(hero: Hero, tick: Tick, y: Height = 0) -> Footing {
   Footing { tick, x: tick * hero.run_speed, y, arrival_speed: hero.run_speed }
+}
+
+// Its platforms go from 0 to 14 and from 30 to 42, for the frog with a window of 3.
+pub const short_rhythm = [Action.run(4), Action.jump(10)]
+
+pub fn decoration(left: Int, right: Int, bottom: Int, top: Int) -> Piece {
+  Piece { kind: :decoration, rect: Rect { left, right, bottom, top } }
 }
 
 // The left and right of each platform.

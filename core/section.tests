@@ -3,7 +3,10 @@ import ./arc { Arc }
 import ./course { Course }
 import ./movement { Strength }
 import ./rhythm { Action }
-import ./samples { Sketches, Small, SmallCourse, SmallHero, frog, steady_footing, tightest_rhythm }
+import ./samples {
+  Sketches, Small, SmallCourse, SmallHero, decoration, frog, paced, short_rhythm, spans,
+  steady_footing, tightest_rhythm,
+}
 
 type Rise = Int where -20 <= it <= 20
 
@@ -94,6 +97,46 @@ test "a piece can have any size that an Int holds" {
   section.place(Piece { kind: :ceiling, rect: sky })
   wall = Rect { ..sky, left: 22, right: 23, bottom: Int.min_value() }
   expect section.place(Piece { kind: :platform, rect: wall }) fails :obstructs_jump(0)
+}
+
+fn short_section() -> Section {
+  var course = Course(frog, paced([(0, 100)]))
+  course.build(short_rhythm)
+}
+
+test "pieces may overlap a platform or one another, and are listed as they were placed" {
+  var section = short_section()
+  expect spans(section) == [(0, 14), (30, 42)]
+
+  pieces = [decoration(20, 22, 20, 24), decoration(2, 6, -3, 0), decoration(20, 22, 20, 24)]
+  for piece in pieces { section.place(piece) }
+  expect section.pieces == pieces
+  expect section.replay(section.inputs()) == frog.pose_at(section.end)
+}
+
+test "a rejection names the section's ends first, then the earliest run, and then a jump" {
+  (left, right, message) = each(
+    (20, 34, "the piece obstructs jump 0"),
+    (20, 42, "the piece obstructs the run on platform 1"),
+    (0, 42, "the piece obstructs the run on platform 0"),
+    (0, 43, "the piece reaches outside the section"),
+  )
+
+  var section = short_section()
+  section.place(decoration(left, right, 0, 1)) catch rejection { expect "{rejection}" == message }
+  expect section.pieces.is_empty()
+}
+
+test "a piece can lie across a seam only once the sections are joined" {
+  var course = Course(frog, paced([(0, 100)]))
+  var first = course.build(short_rhythm), second = course.build([Action.run(4)])
+  overhead = decoration(40, 44, 8, 9)
+  expect first.place(overhead) fails :outside_section
+  expect second.place(overhead) fails :outside_section
+
+  first.append(second)
+  expect first.place(decoration(40, 44, 7, 9)) fails :obstructs_run(1)
+  expect first.place(overhead) succeeds
 }
 
 // Whether adding rect would change any tick of any well-timed replay.

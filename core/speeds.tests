@@ -1,8 +1,8 @@
 import ./course { Course }
 import ./movement { Input, Pose, Rect }
 import ./rhythm { Action }
-import ./samples { frog, paced, rising, spans }
-import ./section { NotConsecutive, Piece, Section }
+import ./samples { decoration, frog, paced, rising, spans }
+import ./section { NotConsecutive, Section }
 
 fn standing_at(x: Int) -> Pose { Pose { x, y: 0, vertical_speed: 0, is_grounded: true } }
 
@@ -52,10 +52,6 @@ test "well-timed presses cross a change of speed, and the last speed holds past 
   falling = Pose { x: 144, y: -2, vertical_speed: -2, is_grounded: false }
   expect section.replay(inputs) == falling
   expect stepped(section, inputs) == falling
-}
-
-fn decoration(left: Int, right: Int, bottom: Int, top: Int) -> Piece {
-  Piece { kind: :decoration, rect: Rect { left, right, bottom, top } }
 }
 
 test "pieces have to leave clear where the hero really goes" {
