@@ -3,8 +3,11 @@
 import random { Rng }
 
 import ./arc { Arc, NoArc }
+import ./constraints { Constraints }
 import ./difficulty { Curve }
-import ./fitting { can_jump_at, fits, is_playable, level_gap, settled_after, speed_after }
+import ./fitting {
+  can_go_on, can_jump_at, fits, is_playable, level_gap, settled_after, speed_after,
+}
 import ./gaps { climbs_can_be_undone, keeps_to_limit, widens_only_as_needed }
 import ./jump { gap_width }
 import ./layout { Layout, Misfit, keeps_to_curve }
@@ -22,8 +25,12 @@ pub type Course {
   // Where the next section will start, and the speed that it follows.
   pub readonly end: Footing,
 }
-  claim is_playable(@hero, @curve, @gap_limit) and @end.is_in_reach()
-  claim can_jump_at(@hero, @gap_limit, @end.arrival_speed)
+  claim can_go_on(@constraints(), @end)
+
+// These are three fields of a course because games read them, and a Constraints only borrows.
+fn Course.constraints(self) -> Constraints {
+  Constraints { hero: @hero, curve: @curve, gap_limit: @gap_limit }
+}
 
 // Why the hero doesn't suit the curve or the gap limit. `point` is an index into the curve's
 // points.
@@ -60,9 +67,11 @@ BadRhythm is Shown {
 // The whole curve is checked now, so that a game doesn't find out in the middle of a run.
 pub fn Course.new(hero: Hero, take curve: Curve, gap_limit: Length? = none) -> Course
     fails Unplayable uses nothing {
+  spec constraints = Constraints { hero, curve: old curve, gap_limit }
+
   claim never panics
   claim terminates
-  claim succeeds == is_playable(hero, old curve, gap_limit)
+  claim succeeds == is_playable(constraints)
   claim if succeeds {
     result.hero == hero
       and result.curve == old curve
@@ -75,10 +84,10 @@ pub fn Course.new(hero: Hero, take curve: Curve, gap_limit: Length? = none) -> C
   // that's enough for every point.
   claim if fails :gap_too_wide(index, least_limit) {
     points = (old curve).points
-    is_playable(hero, old curve, none)
+    is_playable(Constraints { ..constraints, gap_limit: none })
       and index < points.size
       and (every at, point in points {
-        at > index or can_jump_at(hero, gap_limit, point.difficulty.speed_for(hero)) == (at < index)
+        at > index or can_jump_at(constraints, point.difficulty.speed_for(hero)) == (at < index)
       })
       and (every point in points {
         level_gap(hero, point.difficulty.speed_for(hero)) <= least_limit
@@ -129,10 +138,11 @@ pub fn Course.grow(edit self, edit rng: Rng) -> Section fails EndOfWorld uses no
   // The gap limit never lets the ground go up by more than it could come down.
   claim if succeeds { climbs_can_be_undone(result.jumps, @gap_limit) }
 
-  var layout = Layout(@hero, @curve, @gap_limit, @end)
+  var layout = Layout(@constraints(), @end)
   add_phrase(edit layout, edit rng)
-  @end = layout.end
-  layout.finish()
+  section = layout.finish()
+  @end = section.end
+  section
 }
 
 // Makes the next section from a rhythm of your own.
@@ -158,7 +168,7 @@ pub fn Course.build(edit self, rhythm: [Action]) -> Section fails BadRhythm uses
   }
 
   if rhythm.is_empty() { fail :empty }
-  var layout = Layout(@hero, @curve, @gap_limit, @end)
+  var layout = Layout(@constraints(), @end)
   for index, action in rhythm {
     invariant layout.cues.size == index and layout.end.tick == @end.tick + duration(rhythm[..index])
     invariant @has_room_for(rhythm, index) and layout.settled() == @settled_after(rhythm, index)
@@ -170,8 +180,9 @@ pub fn Course.build(edit self, rhythm: [Action]) -> Section fails BadRhythm uses
     layout.add(action) catch reason { fail :misfit(index, reason) }
   }
 
-  @end = layout.end
-  layout.finish()
+  section = layout.finish()
+  @end = section.end
+  section
 }
 
 // The terms that claims use.
@@ -183,22 +194,21 @@ spec fn Course.has_room_for(self, rhythm: [Action], count: Int) -> Bool {
   every index, action in rhythm {
     tick = @end.tick + duration(rhythm[..index])
     speed = @speed_after(rhythm, index)
-    index >= count
-      or fits(@hero, @curve, @gap_limit, action, tick, speed, @settled_after(rhythm, index))
+    index >= count or fits(@constraints(), action, tick, speed, @settled_after(rhythm, index))
   }
 }
 
 spec fn Course.speed_after(self, rhythm: [Action], count: Int) -> Int {
   action = rhythm.get(count - 1) else return @end.arrival_speed
   tick = @end.tick + duration(rhythm[..count - 1])
-  speed_after(@hero, @curve, action, tick, @speed_after(rhythm, count - 1))
+  speed_after(@constraints(), action, tick, @speed_after(rhythm, count - 1))
 }
 
 spec fn Course.settled_after(self, rhythm: [Action], count: Int) -> Int {
   action = rhythm.get(count - 1) else return @end.tick
   tick = @end.tick + duration(rhythm[..count - 1])
   speed = @speed_after(rhythm, count - 1)
-  settled_after(@hero, @curve, @gap_limit, action, tick, speed, @settled_after(rhythm, count - 1))
+  settled_after(@constraints(), action, tick, speed, @settled_after(rhythm, count - 1))
 }
 
 // Whether section carries on from this course, within its rules, and leaves it as `after`.
@@ -207,9 +217,9 @@ pub spec fn Course.is_continued(self, section: Section, after: Course) -> Bool {
     and section.start == @end
     and keeps_to_curve(section.jumps, @curve)
     and keeps_to_limit(section.jumps, @gap_limit)
-    and widens_only_as_needed(section.jumps, section.cues, @curve, @gap_limit)
+    and widens_only_as_needed(section.jumps, section.cues, @constraints())
     and follows_rhythm(section.start, section.jumps, section.cues, section.end)
-    and keeps_pace(@hero, @curve, section.start, section.speed_changes, section.cues)
+    and keeps_pace(@constraints(), section.start, section.speed_changes, section.cues)
     and cues_are_on_track(section.start, section.speed_changes, section.cues)
     and after == Course { ..self, end: section.end }
 }

@@ -1,23 +1,29 @@
 // What it means for a curve or a rhythm to fit a hero. Only claims use these terms.
 
 import ./arc { Arc }
-import ./difficulty { Curve }
-import ./movement { Hero, Length, Strength, Tick, max_length, max_tick }
+import ./constraints { Constraints }
+import ./movement { Footing, Hero, Length, Strength, Tick, max_length, max_tick }
 import ./rhythm { Action, Leap }
 
 // Whether a full, level jump has room for every window that the curve asks for, and can keep to the
 // gap limit at every speed, and no speed is over max_length.
-pub spec fn is_playable(hero: Hero, curve: Curve, gap_limit: Length?) -> Bool {
-  every point in curve.points {
+pub spec fn is_playable(constraints: Constraints) -> Bool {
+  hero = constraints.hero
+  every point in constraints.curve.points {
     point.difficulty.min_window <= widest_window(hero, :full, 0)
       and point.difficulty.speed_for(hero) <= max_length
-      and can_jump_at(hero, gap_limit, point.difficulty.speed_for(hero))
+      and can_jump_at(constraints, point.difficulty.speed_for(hero))
   }
 }
 
-pub spec fn can_jump_at(hero: Hero, gap_limit: Length?, speed: Int) -> Bool {
-  limit = gap_limit else return true
-  level_gap(hero, speed) <= limit
+// Whether a course that has got as far as `end` can go on from there.
+pub spec fn can_go_on(constraints: Constraints, end: Footing) -> Bool {
+  is_playable(constraints) and can_jump_at(constraints, end.arrival_speed) and end.is_in_reach()
+}
+
+pub spec fn can_jump_at(constraints: Constraints, speed: Int) -> Bool {
+  limit = constraints.gap_limit else return true
+  level_gap(constraints.hero, speed) <= limit
 }
 
 // The narrowest gap that a level jump can have.
@@ -26,9 +32,7 @@ pub spec fn level_gap(hero: Hero, speed: Int) -> Int { max(hero.width, 2 * speed
 // Whether action can start at this tick, when the hero has been running at this speed since the
 // tick `settled`.
 pub spec fn fits(
-  hero: Hero,
-  curve: Curve,
-  gap_limit: Length?,
+  constraints: Constraints,
   action: Action,
   tick: Int,
   speed: Int,
@@ -36,29 +40,29 @@ pub spec fn fits(
 ) -> Bool {
   if tick < 0 or tick + action.ticks > max_tick { return false }
   :jump(leap) = action.move else return true
-  can_take_off(hero, curve, gap_limit, leap, tick, speed, settled)
-    and settled_after(hero, curve, gap_limit, action, tick, speed, settled) <= tick + action.ticks
+  can_take_off(constraints, leap, tick, speed, settled)
+    and settled_after(constraints, action, tick, speed, settled) <= tick + action.ticks
 }
 
 // Whether the jump's arc has room for the window that it needs, and there's a run-up before that.
 pub spec fn can_take_off(
-  hero: Hero,
-  curve: Curve,
-  gap_limit: Length?,
+  constraints: Constraints,
   leap: Leap,
   tick: Tick,
   speed: Int,
   settled: Int,
 ) -> Bool {
-  window = window_for(hero, curve, gap_limit, leap, tick, speed)
+  window = window_for(constraints, leap, tick, speed)
   run_up = tick - (window - 1) / 2 - settled
-  curve.at(tick).min_window <= window <= widest_window(hero, leap.strength, leap.rise)
-    and run_up * speed >= hero.width
+  constraints.curve.at(tick).min_window
+      <= window
+      <= widest_window(constraints.hero, leap.strength, leap.rise)
+    and run_up * speed >= constraints.hero.width
 }
 
-pub spec fn speed_after(hero: Hero, curve: Curve, action: Action, tick: Int, speed: Int) -> Int {
+pub spec fn speed_after(constraints: Constraints, action: Action, tick: Int, speed: Int) -> Int {
   if action.move is :rest and 0 <= tick <= max_tick {
-    curve.at(tick).speed_for(hero)
+    constraints.curve.at(tick).speed_for(constraints.hero)
   } else {
     speed
   }
@@ -67,46 +71,31 @@ pub spec fn speed_after(hero: Hero, curve: Curve, action: Action, tick: Int, spe
 // The tick since which the hero is sure to have been on the ground at one speed, once action is
 // over.
 pub spec fn settled_after(
-  hero: Hero,
-  curve: Curve,
-  gap_limit: Length?,
+  constraints: Constraints,
   action: Action,
   tick: Int,
   speed: Int,
   settled: Int,
 ) -> Int {
   if not (0 <= tick <= max_tick) { return settled }
-  if speed_after(hero, curve, action, tick, speed) != speed { return tick }
+  if speed_after(constraints, action, tick, speed) != speed { return tick }
   :jump(leap) = action.move else return settled
-  landing_tick(hero, curve, gap_limit, leap, tick, speed)
+  landing_tick(constraints, leap, tick, speed)
 }
 
 // When the hero has landed from the latest press.
-pub spec fn landing_tick(
-  hero: Hero,
-  curve: Curve,
-  gap_limit: Length?,
-  leap: Leap,
-  tick: Tick,
-  speed: Int,
-) -> Int {
-  window = window_for(hero, curve, gap_limit, leap, tick, speed)
-  tick + window / 2 + air_ticks(hero, leap.strength, leap.rise)
+pub spec fn landing_tick(constraints: Constraints, leap: Leap, tick: Tick, speed: Int) -> Int {
+  window = window_for(constraints, leap, tick, speed)
+  tick + window / 2 + air_ticks(constraints.hero, leap.strength, leap.rise)
 }
 
 // The window that a jump needs. For the sake of its gap, that may be more than its arc has room
 // for.
-spec fn window_for(
-  hero: Hero,
-  curve: Curve,
-  gap_limit: Length?,
-  leap: Leap,
-  tick: Tick,
-  speed: Int,
-) -> Int {
+spec fn window_for(constraints: Constraints, leap: Leap, tick: Tick, speed: Int) -> Int {
+  (hero, curve) = (constraints.hero, constraints.curve)
   asked =
     min(curve.at(tick).min_window + leap.extra_slack, widest_window(hero, leap.strength, leap.rise))
-  limit = gap_limit else return asked
+  limit = constraints.gap_limit else return asked
   max(asked, window_within(hero, air_ticks(hero, leap.strength, leap.rise), speed, limit))
 }
 

@@ -1,7 +1,7 @@
 // What it means for a section's jumps to keep to a gap limit. Only claims use these terms.
 
 import ./arc { Arc }
-import ./difficulty { Curve }
+import ./constraints { Constraints }
 import ./jump { Jump, gap_width }
 import ./movement { Hero, Length, Strength }
 import ./rhythm { Cue, Leap }
@@ -15,16 +15,11 @@ pub spec fn is_within_limit(jump: Jump, gap_limit: Length?) -> Bool {
   jump.gap() <= limit
 }
 
-pub spec fn widens_only_as_needed(
-  jumps: [Jump],
-  cues: [Cue],
-  curve: Curve,
-  gap_limit: Length?,
-) -> Bool {
+pub spec fn widens_only_as_needed(jumps: [Jump], cues: [Cue], constraints: Constraints) -> Bool {
   every cue in cues {
     every jump in jumps {
       if jump.tick == cue.start.tick and cue.action.move is :jump(leap) {
-        has_least_window(jump, leap, curve, gap_limit)
+        has_least_window(jump, leap, constraints)
       }
     }
   }
@@ -32,11 +27,12 @@ pub spec fn widens_only_as_needed(
 
 // Whether the window is the one that the curve and the leap ask for, or else is wider, and with one
 // tick less the gap would be over the limit.
-pub spec fn has_least_window(jump: Jump, leap: Leap, curve: Curve, gap_limit: Length?) -> Bool {
-  asked = min(curve.at(jump.tick).min_window + leap.extra_slack, jump.arc.widest_window())
+pub spec fn has_least_window(jump: Jump, leap: Leap, constraints: Constraints) -> Bool {
+  min_window = constraints.curve.at(jump.tick).min_window
+  asked = min(min_window + leap.extra_slack, jump.arc.widest_window())
   jump.window() == asked
     or (jump.window() > asked
-      and gap_limit is some(limit)
+      and constraints.gap_limit is some(limit)
       and jump.gap() + jump.start.arrival_speed > limit)
 }
 

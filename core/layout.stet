@@ -4,10 +4,10 @@ part proofs/layout
 
 import ./arc { Arc, NoArc, max_air_ticks }
 import ./ceilings { add_ceilings }
+import ./constraints { Constraints }
 import ./difficulty { Curve, Difficulty }
 import ./fitting {
-  can_jump_at, can_take_off, fits, is_playable, landing_tick, settled_after, speed_after,
-  window_within,
+  can_go_on, can_take_off, fits, landing_tick, settled_after, speed_after, window_within,
 }
 import ./gaps { has_least_window, is_within_limit, keeps_to_limit, widens_only_as_needed }
 import ./jump { Jump, gap_width, ticks_before_press }
@@ -45,38 +45,33 @@ Misfit is Shown {
 }
 
 pub type Layout {
-  pub readonly hero: Hero,
-  // This is borrowed, since a copy would cost each section time in step with the points.
-  pub readonly curve: read Curve,
-  pub readonly gap_limit: Length?,
+  pub readonly constraints: Constraints,
   pub readonly start: Footing,
   pub readonly end: Footing,
   pub readonly jumps: List<Jump> = [],
   pub readonly cues: List<Cue> = [],
   pub readonly speed_changes: List<SpeedChange> = [],
 }
-  claim is_playable(@hero, @curve, @gap_limit)
-    and can_jump_at(@hero, @gap_limit, @end.arrival_speed)
-  claim is_route(@hero, @start, @jumps) and keeps_to_curve(@jumps, @curve)
-  claim keeps_to_limit(@jumps, @gap_limit)
-  claim widens_only_as_needed(@jumps, @cues, @curve, @gap_limit)
+  claim can_go_on(@constraints, @end)
+  claim is_route(@constraints.hero, @start, @jumps) and keeps_to_curve(@jumps, @constraints.curve)
+  claim keeps_to_limit(@jumps, @constraints.gap_limit)
+  claim widens_only_as_needed(@jumps, @cues, @constraints)
   claim follows_rhythm(@start, @jumps, @cues, @end)
   claim follows_speeds(@start, @speed_changes, @jumps, @end)
-  claim keeps_pace(@hero, @curve, @start, @speed_changes, @cues)
+  claim keeps_pace(@constraints, @start, @speed_changes, @cues)
   claim cues_are_on_track(@start, @speed_changes, @cues)
   claim every jump in @jumps { jump.end.tick <= @end.tick }
   claim is_run(run_start(@start, @jumps, @jumps.size), @end)
-  claim @end.tick >= @start.tick + @cues.size and @end.is_in_reach()
+  claim @end.tick >= @start.tick + @cues.size
 
-pub fn Layout.new(hero: Hero, curve: Curve, gap_limit: Length?, start: Footing) -> Layout {
-  proved require is_playable(hero, curve, gap_limit) and start.is_in_reach()
-  proved require can_jump_at(hero, gap_limit, start.arrival_speed)
+pub fn Layout.new(constraints: Constraints, start: Footing) -> Layout {
+  proved require can_go_on(constraints, start)
 
-  Layout { hero, curve, gap_limit, start, end: start }
+  Layout { constraints, start, end: start }
 }
 
 // The difficulty where the layout starts.
-pub fn Layout.difficulty(self) -> Difficulty { @curve.at(@start.tick) }
+pub fn Layout.difficulty(self) -> Difficulty { @constraints.curve.at(@start.tick) }
 
 // The tick that the next jump's run-up counts from: the start, a landing or a change of speed.
 pub fn Layout.settled(self) -> Tick {
@@ -87,17 +82,20 @@ pub fn Layout.settled(self) -> Tick {
 pub fn Layout.add(edit self, action: Action) fails Misfit {
   spec speed_before = old @end.arrival_speed
 
-  claim @has_same_setting(old self)
-  claim succeeds
-    == fits(@hero, @curve, @gap_limit, action, old @end.tick, speed_before, (old self).settled())
+  claim @has_same_start(old self)
+  claim succeeds == fits(@constraints, action, old @end.tick, speed_before, (old self).settled())
   claim if fails { self == old self }
   claim if fails Misfit(misfit) { @is_mendable(action, misfit) }
-  claim if fails :gap_too_wide(narrowest) { @gap_limit is some(limit) and narrowest > limit }
+  claim if fails :gap_too_wide(narrowest) {
+    @constraints.gap_limit is some(limit) and narrowest > limit
+  }
+
   claim if succeeds {
     if action.move is :jump(leap) {
       @jumps.last() is some(jump)
         and @jumps == old @jumps + [jump]
-        and (jump.arc.hero, jump.arc.strength, jump.arc.rise()) == (@hero, leap.strength, leap.rise)
+        and (jump.arc.hero, jump.arc.strength, jump.arc.rise())
+          == (@constraints.hero, leap.strength, leap.rise)
         and (jump.start.y, jump.start.arrival_speed) == (old @end.y, speed_before)
     } else {
       @jumps == old @jumps and @end.y == old @end.y
@@ -107,16 +105,9 @@ pub fn Layout.add(edit self, action: Action) fails Misfit {
   claim if succeeds {
     @cues == old @cues + [Cue { start: old @end, action }]
       and @end.tick == old @end.tick + action.ticks
-      and @end.arrival_speed == speed_after(@hero, @curve, action, old @end.tick, speed_before)
-      and @settled() == settled_after(
-        @hero,
-        @curve,
-        @gap_limit,
-        action,
-        old @end.tick,
-        speed_before,
-        (old self).settled(),
-      )
+      and @end.arrival_speed == speed_after(@constraints, action, old @end.tick, speed_before)
+      and @settled()
+        == settled_after(@constraints, action, old @end.tick, speed_before, (old self).settled())
   }
 
   cue = Cue { start: @end, action }
@@ -130,7 +121,7 @@ pub fn Layout.add(edit self, action: Action) fails Misfit {
     @end.y = jump.end.y
     @jumps.push(jump)
   } else if action.move is :rest {
-    speed = @curve.at(@end.tick).speed_for(@hero)
+    speed = @constraints.curve.at(@end.tick).speed_for(@constraints.hero)
     if speed != @end.arrival_speed {
       change = SpeedChange { tick: @end.tick, x: @end.x, speed }
       proof change_keeps_pace(self, change, cue)
@@ -145,34 +136,34 @@ pub fn Layout.add(edit self, action: Action) fails Misfit {
 
 // Returns the jump that's pressed where the layout now ends.
 fn Layout.fit(self, leap: Leap) -> Jump fails Misfit {
-  spec landing = landing_tick(@hero, @curve, @gap_limit, leap, @end.tick, @end.arrival_speed)
+  spec landing = landing_tick(@constraints, leap, @end.tick, @end.arrival_speed)
 
   claim succeeds
-    == (can_take_off(@hero, @curve, @gap_limit, leap, @end.tick, @end.arrival_speed, @settled())
+    == (can_take_off(@constraints, leap, @end.tick, @end.arrival_speed, @settled())
       and landing <= max_tick)
   claim if succeeds {
-    result.arc.hero == @hero
+    result.arc.hero == @constraints.hero
       and result.arc.strength == leap.strength
       and result.arc.rise() == leap.rise
       and result.tick == @end.tick
       and result.end.tick == landing
       and result.start.y == @end.y
-      and result.start.x >= run_start(@start, @jumps, @jumps.size).x + @hero.width
+      and result.start.x >= run_start(@start, @jumps, @jumps.size).x + @constraints.hero.width
       and result.end.x == @end.x + (result.end.tick - @end.tick) * @end.arrival_speed
       and is_on_track(result.start, @start, @speed_changes)
       and is_steady(@speed_changes, result.start.tick, result.end.tick)
-      and result.start.tick >= @settled() + run_up_ticks(@hero, @end.arrival_speed)
-      and @curve.allows_window(result.tick, result.window())
-      and is_within_limit(result, @gap_limit)
-      and has_least_window(result, leap, @curve, @gap_limit)
+      and result.start.tick >= @settled() + run_up_ticks(@constraints.hero, @end.arrival_speed)
+      and @constraints.curve.allows_window(result.tick, result.window())
+      and is_within_limit(result, @constraints.gap_limit)
+      and has_least_window(result, leap, @constraints)
   }
 
-  arc = Arc(@hero, leap.strength, leap.rise) catch reason { fail :no_arc(reason) }
-  narrowest = @curve.at(@end.tick).min_window
+  arc = Arc(@constraints.hero, leap.strength, leap.rise) catch reason { fail :no_arc(reason) }
+  narrowest = @constraints.curve.at(@end.tick).min_window
   widest = arc.widest_window()
   if widest < narrowest { fail :window_too_narrow(widest) }
   var window = min(narrowest + leap.extra_slack, widest)
-  if @gap_limit is some(limit) {
+  if @constraints.gap_limit is some(limit) {
     speed = @end.arrival_speed
     proof excess_gives_window(arc, speed, widest, limit)
     proof excess_gives_window(arc, speed, window, limit)
@@ -183,7 +174,7 @@ fn Layout.fit(self, leap: Leap) -> Jump fails Misfit {
   }
 
   opening = @end.tick - ticks_before_press(window)
-  ready = @settled() + run_up_ticks(@hero, @end.arrival_speed)
+  ready = @settled() + run_up_ticks(@constraints.hero, @end.arrival_speed)
   if opening < ready { fail :short_run_up(ready - opening) }
   proof opening_is_on_track(self, opening)
   x = @end.x - (@end.tick - opening) * @end.arrival_speed
@@ -192,10 +183,11 @@ fn Layout.fit(self, leap: Leap) -> Jump fails Misfit {
 
 pub fn Layout.finish(self) -> Section {
   require not @cues.is_empty()
-  claim result.hero == @hero and result.start == @start and result.end == @end
+  claim result.hero == @constraints.hero and result.start == @start and result.end == @end
   claim result.jumps == @jumps and result.cues == @cues and result.speed_changes == @speed_changes
 
-  var section = Section(@hero, @start, copy @jumps, @end, copy @cues, copy @speed_changes)
+  var section =
+    Section(@constraints.hero, @start, copy @jumps, @end, copy @cues, copy @speed_changes)
   add_ceilings(edit section)
   section
 }
@@ -214,17 +206,17 @@ pub spec fn Layout.is_mendable(self, action: Action, misfit: Misfit) -> Bool {
       action.move is :jump(leap) and (leap.rise != 0 or leap.strength == :hop)
     :short_run_up(missing) => 1
       <= missing
-      <= @settled() + run_up_ticks(@hero, @end.arrival_speed) + max_air_ticks / 2 - @end.tick
+      <= @settled()
+        + run_up_ticks(@constraints.hero, @end.arrival_speed)
+        + max_air_ticks / 2
+        - @end.tick
     :still_in_air(missing) => 1 <= missing <= max_jump_ticks - action.ticks
     :end_of_world => @end.tick + max(action.ticks, max_jump_ticks) > max_tick
   }
 }
 
-pub spec fn Layout.has_same_setting(self, other: Layout) -> Bool {
-  @hero == other.hero
-    and @curve == other.curve
-    and @gap_limit == other.gap_limit
-    and @start == other.start
+pub spec fn Layout.has_same_start(self, other: Layout) -> Bool {
+  @constraints == other.constraints and @start == other.start
 }
 
 // Whether no window is narrower than the curve allows at the tick of its jump.

@@ -39,9 +39,10 @@ const leeways: [Percent; 4] = [0, 0, 25, 50]
 pub fn add_phrase(edit layout: Layout, edit rng: Rng) fails EndOfWorld {
   spec before = old layout
   spec beat = before.difficulty().beat
-  spec limit = before.end.tick + longest_phrase(before.hero, before.end.arrival_speed, beat)
+  spec limit =
+    before.end.tick + longest_phrase(before.constraints.hero, before.end.arrival_speed, beat)
 
-  claim layout.has_same_setting(before)
+  claim layout.has_same_start(before)
   claim if succeeds { not layout.cues.is_empty() }
   claim if succeeds { layout.end.tick <= limit } else { limit > max_tick }
   claim if succeeds {
@@ -55,7 +56,8 @@ pub fn add_phrase(edit layout: Layout, edit rng: Rng) fails EndOfWorld {
     invariant (layout.jumps.size > before.jumps.size) == has_jump(notes[..index])
     invariant layout.end.arrival_speed == before.end.arrival_speed
     invariant layout.end.tick
-      <= before.end.tick + index * longest_note(layout.hero, before.end.arrival_speed, beat)
+      <= before.end.tick
+        + index * longest_note(layout.constraints.hero, before.end.arrival_speed, beat)
 
     add_note(edit layout, note)
   }
@@ -127,13 +129,13 @@ fn inverted(note: Note) -> Note {
 // Offers the note to the layout, and mends whatever doesn't fit until it's accepted.
 fn add_note(edit layout: Layout, note: Note) fails EndOfWorld {
   spec before = old layout
-  spec limit =
-    before.end.tick + longest_note(before.hero, before.end.arrival_speed, before.difficulty().beat)
+  spec limit = before.end.tick
+    + longest_note(before.constraints.hero, before.end.arrival_speed, before.difficulty().beat)
 
   claim never panics
   claim terminates
   claim note.shape == :rest or layout.end.arrival_speed == before.end.arrival_speed
-  claim layout.has_same_setting(before)
+  claim layout.has_same_start(before)
   claim if succeeds { not layout.cues.is_empty() }
   claim if succeeds { layout.end.tick <= limit } else { limit > max_tick }
   claim if succeeds {
@@ -151,7 +153,7 @@ fn add_note(edit layout: Layout, note: Note) fails EndOfWorld {
   }
 
   loop {
-    invariant layout.has_same_setting(before) and layout.settled() == before.settled()
+    invariant layout.has_same_start(before) and layout.settled() == before.settled()
     invariant layout.end.arrival_speed == before.end.arrival_speed
     invariant (action.move == :rest) == (note.shape == :rest)
     invariant (action.move is :jump(_)) == (note.shape is :jump(_, _, _))
@@ -160,7 +162,7 @@ fn add_note(edit layout: Layout, note: Note) fails EndOfWorld {
     invariant action.ticks <= max_jump_ticks + 3 * beat
     invariant layout.end.tick
       <= before.end.tick
-        + run_up_ticks(layout.hero, before.end.arrival_speed)
+        + run_up_ticks(layout.constraints.hero, before.end.arrival_speed)
         + max_air_ticks / 2
         + beat
     decreases (ways_to_ease(action.move), max_tick - action.ticks, max_tick - layout.end.tick)
@@ -199,7 +201,7 @@ fn move_for(shape: Shape, layout: Layout) -> Move {
     :run => :run
     :rest => :rest
     :jump(wanted, slope, leeway) => {
-      hero = layout.hero
+      hero = layout.constraints.hero
       difficulty = layout.difficulty()
       strength = if hero.hop_speed < hero.jump_speed { wanted } else { Strength.full }
       proof hop_lands_too(hero, strength)
@@ -226,11 +228,11 @@ fn steered(rise: Int, y: Int, relief: Int) -> Int {
 // Whether the gap limit would refuse the drop that undoes this move. Such climbs would leave the
 // ground stuck at the top of its relief. One that starts in a pit needs no way back.
 fn is_one_way_climb(move: Move, layout: Layout) -> Bool {
-  limit = layout.gap_limit else return false
+  limit = layout.constraints.gap_limit else return false
   :jump(leap) = move else return false
   leap.rise > 0
     and layout.end.y >= 0
-    and narrowest_drop_gap(layout.hero, layout.end.arrival_speed, leap.rise) > limit
+    and narrowest_drop_gap(layout.constraints.hero, layout.end.arrival_speed, leap.rise) > limit
 }
 
 // Each call comes closer to a full, level jump, which Course.new has checked against the whole
@@ -259,7 +261,7 @@ spec fn longest_note(hero: Hero, speed: Length, beat: Int) -> Int {
 }
 
 pub spec fn can_come_down(layout: Layout) -> Bool {
-  climbs_can_be_undone(layout.jumps, layout.gap_limit)
+  climbs_can_be_undone(layout.jumps, layout.constraints.gap_limit)
 }
 
 spec fn has_jump(notes: [Note]) -> Bool {

@@ -1,9 +1,9 @@
 // What it means for a section's jumps, ground and speeds to follow its rhythm. Only claims use
 // these terms.
 
-import ./difficulty { Curve }
+import ./constraints { Constraints }
 import ./jump { Jump }
-import ./movement { Footing, Hero }
+import ./movement { Footing }
 import ./rhythm { Cue }
 import ./section { run_start }
 import ./speeds { SpeedChange, is_on_track, speed_on }
@@ -64,8 +64,7 @@ pub spec fn is_on_ground(footing: Footing, start: Footing, jumps: [Jump]) -> Boo
 // Whether the speed changes only on the first tick of a rest, and every rest has the curve's speed
 // for that tick.
 pub spec fn keeps_pace(
-  hero: Hero,
-  curve: Curve,
+  constraints: Constraints,
   start: Footing,
   changes: [SpeedChange],
   cues: [Cue],
@@ -76,7 +75,7 @@ pub spec fn keeps_pace(
     and every cue in cues {
       tick = cue.start.tick
       cue.action.move is not :rest
-        or speed_on(start, changes, tick) == curve.at(tick).speed_for(hero)
+        or speed_on(start, changes, tick) == constraints.curve.at(tick).speed_for(constraints.hero)
     }
 }
 

@@ -8,9 +8,12 @@ proof fn opening_is_on_track(layout: Layout, opening: Int) {
   spec landing = run_start(start, layout.jumps, layout.jumps.size)
   spec x = end.x - (end.tick - opening) * end.arrival_speed
 
-  require layout.settled() + run_up_ticks(layout.hero, end.arrival_speed) <= opening <= end.tick
+  require layout.settled() + run_up_ticks(layout.constraints.hero, end.arrival_speed)
+    <= opening
+    <= end.tick
 
-  claim landing.tick < opening and landing.x + layout.hero.width <= x <= opening * max_length
+  claim landing.tick < opening
+    and landing.x + layout.constraints.hero.width <= x <= opening * max_length
   claim position_on(start, changes, opening) == x
   claim speed_on(start, changes, opening - 1) == end.arrival_speed
   claim every change in changes { change.tick < opening }
@@ -41,11 +44,11 @@ proof fn change_keeps_pace(layout: Layout, change: SpeedChange, cue: Cue) {
     and cue.action.move is :rest
     and seam.tick + cue.action.ticks <= max_tick
   require change.tick == seam.tick and change.x == seam.x and change.speed != seam.arrival_speed
-  require change.speed == layout.curve.at(seam.tick).speed_for(layout.hero)
+  require change.speed == layout.constraints.curve.at(seam.tick).speed_for(layout.constraints.hero)
 
   claim follows_speeds(start, changes, layout.jumps, end)
   claim cues_are_on_track(start, changes, layout.cues + [cue])
-  claim keeps_pace(layout.hero, layout.curve, start, changes, layout.cues + [cue])
+  claim keeps_pace(layout.constraints, start, changes, layout.cues + [cue])
 
   tracks_join(start, before, seam, [change])
 
