@@ -5,9 +5,7 @@ import random { Rng }
 import ./arc { Arc, NoArc }
 import ./constraints { Constraints }
 import ./difficulty { Curve }
-import ./fitting {
-  can_go_on, can_jump_at, fits, is_playable, level_gap, settled_after, speed_after,
-}
+import ./fitting { Approach, can_go_on, can_jump_at, fits, is_playable, level_gap, next_approach }
 import ./gaps { climbs_can_be_undone, keeps_to_limit, widens_only_as_needed }
 import ./jump { gap_width }
 import ./layout { Layout, Misfit, keeps_to_curve }
@@ -171,8 +169,7 @@ pub fn Course.build(edit self, rhythm: [Action]) -> Section fails BadRhythm uses
   var layout = Layout(@constraints(), @end)
   for index, action in rhythm {
     invariant layout.cues.size == index and layout.end.tick == @end.tick + duration(rhythm[..index])
-    invariant @has_room_for(rhythm, index) and layout.settled() == @settled_after(rhythm, index)
-    invariant layout.end.arrival_speed == @speed_after(rhythm, index)
+    invariant @has_room_for(rhythm, index) and layout.approach() == @approach_to(rhythm, index)
     invariant every at, cue in layout.cues {
       cue.action == rhythm[at] and cue.start.tick == @end.tick + duration(rhythm[..at])
     }
@@ -192,23 +189,15 @@ spec fn duration(rhythm: [Action]) -> Int { rhythm.sum(action => action.ticks) }
 // Whether each of the rhythm's first `count` actions fits after those before it.
 spec fn Course.has_room_for(self, rhythm: [Action], count: Int) -> Bool {
   every index, action in rhythm {
-    tick = @end.tick + duration(rhythm[..index])
-    speed = @speed_after(rhythm, index)
-    index >= count or fits(@constraints(), action, tick, speed, @settled_after(rhythm, index))
+    index >= count or fits(@constraints(), @approach_to(rhythm, index), action)
   }
 }
 
-spec fn Course.speed_after(self, rhythm: [Action], count: Int) -> Int {
-  action = rhythm.get(count - 1) else return @end.arrival_speed
-  tick = @end.tick + duration(rhythm[..count - 1])
-  speed_after(@constraints(), action, tick, @speed_after(rhythm, count - 1))
-}
-
-spec fn Course.settled_after(self, rhythm: [Action], count: Int) -> Int {
-  action = rhythm.get(count - 1) else return @end.tick
-  tick = @end.tick + duration(rhythm[..count - 1])
-  speed = @speed_after(rhythm, count - 1)
-  settled_after(@constraints(), action, tick, speed, @settled_after(rhythm, count - 1))
+// How the hero would come up to the rhythm's action at this index.
+spec fn Course.approach_to(self, rhythm: [Action], index: Int) -> Approach {
+  previous = rhythm.get(index - 1)
+    else return Approach { tick: @end.tick, speed: @end.arrival_speed, settled: @end.tick }
+  next_approach(@constraints(), @approach_to(rhythm, index - 1), previous)
 }
 
 // Whether section carries on from this course, within its rules, and leaves it as `after`.

@@ -2,7 +2,7 @@
 
 import ./arc { Arc }
 import ./constraints { Constraints }
-import ./movement { Footing, Hero, Length, Strength, Tick, max_length, max_tick }
+import ./movement { Footing, Hero, Length, Strength, max_length, max_tick }
 import ./rhythm { Action, Leap }
 
 // Whether a full, level jump has room for every window that the curve asks for, and can keep to the
@@ -29,74 +29,74 @@ pub spec fn can_jump_at(constraints: Constraints, speed: Int) -> Bool {
 // The narrowest gap that a level jump can have.
 pub spec fn level_gap(hero: Hero, speed: Int) -> Int { max(hero.width, 2 * speed - hero.width) }
 
-// Whether action can start at this tick, when the hero has been running at this speed since the
-// tick `settled`.
-pub spec fn fits(
-  constraints: Constraints,
-  action: Action,
+// How the hero comes up to an action, which is all that the action's fit depends on.
+pub spec data Approach {
+  // The action's first tick.
   tick: Int,
   speed: Int,
+  // The tick since which the hero is sure to have been on the ground at that speed.
   settled: Int,
-) -> Bool {
-  if tick < 0 or tick + action.ticks > max_tick { return false }
+}
+
+// Whether action can come next.
+pub spec fn fits(constraints: Constraints, approach: Approach, action: Action) -> Bool {
+  end = approach.tick + action.ticks
+  if approach.tick < 0 or end > max_tick { return false }
   :jump(leap) = action.move else return true
-  can_take_off(constraints, leap, tick, speed, settled)
-    and settled_after(constraints, action, tick, speed, settled) <= tick + action.ticks
+  can_take_off(constraints, approach, leap) and landing_tick(constraints, approach, leap) <= end
 }
 
-// Whether the jump's arc has room for the window that it needs, and there's a run-up before that.
-pub spec fn can_take_off(
+// How the hero comes up to whatever follows action.
+pub spec fn next_approach(
   constraints: Constraints,
-  leap: Leap,
-  tick: Tick,
-  speed: Int,
-  settled: Int,
-) -> Bool {
-  window = window_for(constraints, leap, tick, speed)
-  run_up = tick - (window - 1) / 2 - settled
-  constraints.curve.at(tick).min_window
-      <= window
-      <= widest_window(constraints.hero, leap.strength, leap.rise)
-    and run_up * speed >= constraints.hero.width
-}
-
-pub spec fn speed_after(constraints: Constraints, action: Action, tick: Int, speed: Int) -> Int {
-  if action.move is :rest and 0 <= tick <= max_tick {
-    constraints.curve.at(tick).speed_for(constraints.hero)
-  } else {
-    speed
+  approach: Approach,
+  action: Action,
+) -> Approach {
+  next = Approach { ..approach, tick: approach.tick + action.ticks }
+  if not (0 <= approach.tick <= max_tick) { return next }
+  match action.move {
+    :run => next
+    :jump(leap) => Approach { ..next, settled: landing_tick(constraints, approach, leap) }
+    :rest => {
+      speed = constraints.curve.at(approach.tick).speed_for(constraints.hero)
+      if speed == approach.speed {
+        next
+      } else {
+        Approach { ..next, speed, settled: approach.tick }
+      }
+    }
   }
 }
 
-// The tick since which the hero is sure to have been on the ground at one speed, once action is
-// over.
-pub spec fn settled_after(
-  constraints: Constraints,
-  action: Action,
-  tick: Int,
-  speed: Int,
-  settled: Int,
-) -> Int {
-  if not (0 <= tick <= max_tick) { return settled }
-  if speed_after(constraints, action, tick, speed) != speed { return tick }
-  :jump(leap) = action.move else return settled
-  landing_tick(constraints, leap, tick, speed)
+// Whether the jump's arc has room for the window that it needs, and there's a run-up before that.
+pub spec fn can_take_off(constraints: Constraints, approach: Approach, leap: Leap) -> Bool {
+  require 0 <= approach.tick <= max_tick
+
+  min_window = constraints.curve.at(approach.tick).min_window
+  window = window_for(constraints, approach, leap)
+  run_up = approach.tick - (window - 1) / 2 - approach.settled
+  min_window <= window <= widest_window(constraints.hero, leap.strength, leap.rise)
+    and run_up * approach.speed >= constraints.hero.width
 }
 
 // When the hero has landed from the latest press.
-pub spec fn landing_tick(constraints: Constraints, leap: Leap, tick: Tick, speed: Int) -> Int {
-  window = window_for(constraints, leap, tick, speed)
-  tick + window / 2 + air_ticks(constraints.hero, leap.strength, leap.rise)
+pub spec fn landing_tick(constraints: Constraints, approach: Approach, leap: Leap) -> Int {
+  require 0 <= approach.tick <= max_tick
+
+  window = window_for(constraints, approach, leap)
+  approach.tick + window / 2 + air_ticks(constraints.hero, leap.strength, leap.rise)
 }
 
 // The window that a jump needs. For the sake of its gap, that may be more than its arc has room
 // for.
-spec fn window_for(constraints: Constraints, leap: Leap, tick: Tick, speed: Int) -> Int {
-  (hero, curve) = (constraints.hero, constraints.curve)
-  asked =
-    min(curve.at(tick).min_window + leap.extra_slack, widest_window(hero, leap.strength, leap.rise))
+spec fn window_for(constraints: Constraints, approach: Approach, leap: Leap) -> Int {
+  require 0 <= approach.tick <= max_tick
+
+  hero = constraints.hero
+  min_window = constraints.curve.at(approach.tick).min_window
+  asked = min(min_window + leap.extra_slack, widest_window(hero, leap.strength, leap.rise))
   limit = constraints.gap_limit else return asked
-  max(asked, window_within(hero, air_ticks(hero, leap.strength, leap.rise), speed, limit))
+  max(asked, window_within(hero, air_ticks(hero, leap.strength, leap.rise), approach.speed, limit))
 }
 
 // The narrowest window that keeps a jump's gap within limit.

@@ -7,7 +7,7 @@ import ./ceilings { add_ceilings }
 import ./constraints { Constraints }
 import ./difficulty { Curve, Difficulty }
 import ./fitting {
-  can_go_on, can_take_off, fits, landing_tick, settled_after, speed_after, window_within,
+  Approach, can_go_on, can_take_off, fits, landing_tick, next_approach, window_within,
 }
 import ./gaps { has_least_window, is_within_limit, keeps_to_limit, widens_only_as_needed }
 import ./jump { Jump, gap_width, ticks_before_press }
@@ -80,35 +80,28 @@ pub fn Layout.settled(self) -> Tick {
 }
 
 pub fn Layout.add(edit self, action: Action) fails Misfit {
-  spec speed_before = old @end.arrival_speed
+  spec before = old self
 
-  claim @has_same_start(old self)
-  claim succeeds == fits(@constraints, action, old @end.tick, speed_before, (old self).settled())
-  claim if fails { self == old self }
-  claim if fails Misfit(misfit) { @is_mendable(action, misfit) }
-  claim if fails :gap_too_wide(narrowest) {
-    @constraints.gap_limit is some(limit) and narrowest > limit
+  claim @has_same_start(before)
+  claim succeeds == fits(@constraints, before.approach(), action)
+  claim if succeeds {
+    @approach() == next_approach(@constraints, before.approach(), action)
   }
 
+  claim if succeeds { @cues == before.cues + [Cue { start: before.end, action }] }
   claim if succeeds {
     if action.move is :jump(leap) {
       @jumps.last() is some(jump)
-        and @jumps == old @jumps + [jump]
-        and (jump.arc.hero, jump.arc.strength, jump.arc.rise())
-          == (@constraints.hero, leap.strength, leap.rise)
-        and (jump.start.y, jump.start.arrival_speed) == (old @end.y, speed_before)
+        and @jumps == before.jumps + [jump]
+        and before.leads_into(jump, leap)
     } else {
-      @jumps == old @jumps and @end.y == old @end.y
+      @jumps == before.jumps and @end.y == before.end.y
     }
   }
 
-  claim if succeeds {
-    @cues == old @cues + [Cue { start: old @end, action }]
-      and @end.tick == old @end.tick + action.ticks
-      and @end.arrival_speed == speed_after(@constraints, action, old @end.tick, speed_before)
-      and @settled()
-        == settled_after(@constraints, action, old @end.tick, speed_before, (old self).settled())
-  }
+  claim if fails { self == before }
+  claim if fails Misfit(misfit) { @is_mendable(action, misfit) }
+  claim if fails :gap_too_wide(gap) { @constraints.gap_limit is some(limit) and gap > limit }
 
   cue = Cue { start: @end, action }
   end_tick = Tick.of(@end.tick + action.ticks) else fail :end_of_world
@@ -136,18 +129,13 @@ pub fn Layout.add(edit self, action: Action) fails Misfit {
 
 // Returns the jump that's pressed where the layout now ends.
 fn Layout.fit(self, leap: Leap) -> Jump fails Misfit {
-  spec landing = landing_tick(@constraints, leap, @end.tick, @end.arrival_speed)
+  spec landing = landing_tick(@constraints, @approach(), leap)
 
-  claim succeeds
-    == (can_take_off(@constraints, leap, @end.tick, @end.arrival_speed, @settled())
-      and landing <= max_tick)
+  claim succeeds == (can_take_off(@constraints, @approach(), leap) and landing <= max_tick)
   claim if succeeds {
-    result.arc.hero == @constraints.hero
-      and result.arc.strength == leap.strength
-      and result.arc.rise() == leap.rise
+    @leads_into(result, leap)
       and result.tick == @end.tick
       and result.end.tick == landing
-      and result.start.y == @end.y
       and result.start.x >= run_start(@start, @jumps, @jumps.size).x + @constraints.hero.width
       and result.end.x == @end.x + (result.end.tick - @end.tick) * @end.arrival_speed
       and is_on_track(result.start, @start, @speed_changes)
@@ -193,6 +181,19 @@ pub fn Layout.finish(self) -> Section {
 }
 
 // The terms that claims use.
+
+// How the hero comes up to the next action.
+pub spec fn Layout.approach(self) -> Approach {
+  Approach { tick: @end.tick, speed: @end.arrival_speed, settled: @settled() }
+}
+
+// Whether jump is the one that leap asks for, from the height and the speed that the layout ends
+// at.
+spec fn Layout.leads_into(self, jump: Jump, leap: Leap) -> Bool {
+  (jump.arc.hero, jump.arc.strength, jump.arc.rise())
+      == (@constraints.hero, leap.strength, leap.rise)
+    and (jump.start.y, jump.start.arrival_speed) == (@end.y, @end.arrival_speed)
+}
 
 // The most ticks from a press until the hero is sure to have landed: half a window, and an arc.
 pub const max_jump_ticks = max_air_ticks / 2 + max_air_ticks
