@@ -5,8 +5,10 @@ import random { Rng }
 import ./arc { Arc, NoArc }
 import ./constraints { Constraints }
 import ./difficulty { Curve }
-import ./fitting { Approach, can_go_on, can_jump_at, fits, is_playable, level_gap, next_approach }
-import ./gaps { climbs_can_be_undone, keeps_to_limit, widens_only_as_needed }
+import ./fitting { Approach, can_go_on, fits, is_playable, next_approach }
+import ./gaps {
+  can_jump_at, climbs_can_be_undone, keeps_to_limit, level_gap, widens_only_as_needed,
+}
 import ./jump { gap_width }
 import ./layout { Layout, Misfit, keeps_to_curve }
 import ./movement { Footing, Hero, Length, max_length, max_tick }

@@ -2,7 +2,8 @@
 
 import ./arc { Arc }
 import ./constraints { Constraints }
-import ./movement { Footing, Hero, Length, Strength, max_length, max_tick }
+import ./gaps { can_jump_at, window_within }
+import ./movement { Footing, Hero, Strength, max_length, max_tick }
 import ./rhythm { Action, Leap }
 
 // Whether a full, level jump has room for every window that the curve asks for, and can keep to the
@@ -20,14 +21,6 @@ pub spec fn is_playable(constraints: Constraints) -> Bool {
 pub spec fn can_go_on(constraints: Constraints, end: Footing) -> Bool {
   is_playable(constraints) and can_jump_at(constraints, end.arrival_speed) and end.is_in_reach()
 }
-
-pub spec fn can_jump_at(constraints: Constraints, speed: Int) -> Bool {
-  limit = constraints.gap_limit else return true
-  level_gap(constraints.hero, speed) <= limit
-}
-
-// The narrowest gap that a level jump can have.
-pub spec fn level_gap(hero: Hero, speed: Int) -> Int { max(hero.width, 2 * speed - hero.width) }
 
 // How the hero comes up to an action, which is all that the action's fit depends on.
 pub spec data Approach {
@@ -97,15 +90,6 @@ spec fn window_for(constraints: Constraints, approach: Approach, leap: Leap) -> 
   asked = min(min_window + leap.extra_slack, widest_window(hero, leap.strength, leap.rise))
   limit = constraints.gap_limit else return asked
   max(asked, window_within(hero, air_ticks(hero, leap.strength, leap.rise), approach.speed, limit))
-}
-
-// The narrowest window that keeps a jump's gap within limit.
-pub spec fn window_within(hero: Hero, arc_ticks: Int, speed: Int, limit: Length) -> Int {
-  if speed < 1 { return 0 }
-
-  // The most ticks that there can be from the latest press until the landing from the earliest.
-  crossing = (limit - hero.width + 2 * min(hero.width, speed)).floor_div(speed)
-  arc_ticks + 1 - crossing
 }
 
 // These two are 0 for a jump that has no arc.

@@ -48,6 +48,10 @@ pub fn narrowest_drop_gap(hero: Hero, speed: Length, depth: Length) -> Int {
   gap_crossed_in(hero, speed, ticks_to_fall(hero, -depth))
 }
 
+// The distance from takeoff_edge to landing_edge, if the arc is `ticks` longer than the window. A
+// window's last press is window - 1 ticks after its first, so the hero's front travels for
+// ticks + 1 between the latest takeoff and the earliest landing. The gap starts a width further
+// back, at its heels, and then each edge reaches in under the body by a foothold.
 fn gap_crossed_in(hero: Hero, speed: Length, ticks: Int) -> Int {
   (ticks + 1) * speed + hero.width - 2 * foothold(hero, speed)
 }

@@ -6,10 +6,11 @@ import ./arc { Arc, NoArc, max_air_ticks }
 import ./ceilings { add_ceilings }
 import ./constraints { Constraints }
 import ./difficulty { Curve, Difficulty }
-import ./fitting {
-  Approach, can_go_on, can_take_off, fits, landing_tick, next_approach, window_within,
+import ./fitting { Approach, can_go_on, can_take_off, fits, landing_tick, next_approach }
+import ./gaps {
+  excess_gives_window, has_least_window, is_within_limit, keeps_to_limit, widen_for_limit,
+  widens_only_as_needed,
 }
-import ./gaps { has_least_window, is_within_limit, keeps_to_limit, widens_only_as_needed }
 import ./jump { Jump, gap_width, ticks_before_press }
 import ./movement { Footing, Hero, Length, Tick, max_length, max_tick }
 import ./rhythm { Action, Cue, Leap }
@@ -23,7 +24,9 @@ import ./timing { cues_are_on_track, follows_rhythm, is_on_ground, keeps_pace }
 // Why an action can't come next.
 pub type Misfit =
   | no_arc(NoArc)
+  // The widest window that the arc has room for, in ticks.
   | window_too_narrow(widest: Int)
+  // The narrowest gap that the jump could have.
   | gap_too_wide(narrowest: Int)
   | short_run_up(missing_ticks: Int)
   | still_in_air(missing_ticks: Int)
@@ -34,7 +37,7 @@ Misfit is Shown {
     match self {
       :no_arc(reason) => "{reason}"
       :window_too_narrow(widest) => "the difficulty asks for a wider window than this jump's {widest.with_noun("tick", "ticks")}"
-      :gap_too_wide(narrowest) => "the jump's narrowest gap is {narrowest}, which is over the limit"
+      :gap_too_wide(gap) => "the jump's narrowest gap is {gap}, which is over the limit"
       :short_run_up(missing) =>
         "the run before the jump is {missing.with_noun("tick", "ticks")} too short"
       :still_in_air(missing) =>
@@ -147,26 +150,29 @@ fn Layout.fit(self, leap: Leap) -> Jump fails Misfit {
   }
 
   arc = Arc(@constraints.hero, leap.strength, leap.rise) catch reason { fail :no_arc(reason) }
-  narrowest = @constraints.curve.at(@end.tick).min_window
-  widest = arc.widest_window()
-  if widest < narrowest { fail :window_too_narrow(widest) }
-  var window = min(narrowest + leap.extra_slack, widest)
-  if @constraints.gap_limit is some(limit) {
-    speed = @end.arrival_speed
-    proof excess_gives_window(arc, speed, widest, limit)
-    proof excess_gives_window(arc, speed, window, limit)
-    narrowest_gap = gap_width(arc, speed, widest)
-    if narrowest_gap > limit { fail :gap_too_wide(narrowest_gap) }
-    excess = gap_width(arc, speed, window) - limit
-    if excess > 0 { window += excess.ceil_div(speed) }
-  }
-
+  window = @choose_window(arc, leap.extra_slack)
   opening = @end.tick - ticks_before_press(window)
   ready = @settled() + run_up_ticks(@constraints.hero, @end.arrival_speed)
   if opening < ready { fail :short_run_up(ready - opening) }
   proof opening_is_on_track(self, opening)
   x = @end.x - (@end.tick - opening) * @end.arrival_speed
   Jump(arc, Footing { ..@end, tick: opening, x }, window) else fail :end_of_world
+}
+
+// The window of a jump that's pressed where the layout now ends. It's the one that the curve and
+// the extra slack ask for, unless the gap limit needs a wider one.
+fn Layout.choose_window(self, arc: Arc, extra_slack: Tick) -> Int fails Misfit {
+  min_window = @constraints.curve.at(@end.tick).min_window
+  widest_window = arc.widest_window()
+  if widest_window < min_window { fail :window_too_narrow(widest_window) }
+  asked = min(min_window + extra_slack, widest_window)
+
+  limit = @constraints.gap_limit else return asked
+  speed = @end.arrival_speed
+  proof excess_gives_window(arc, speed, widest_window, limit)
+  narrowest_gap = gap_width(arc, speed, widest_window)
+  if narrowest_gap > limit { fail :gap_too_wide(narrowest_gap) }
+  widen_for_limit(arc, speed, asked, limit)
 }
 
 pub fn Layout.finish(self) -> Section {

@@ -1,4 +1,4 @@
-// Why a layout's speeds and gaps stay right as it grows.
+// Why a layout's speeds and heights stay right as it grows.
 
 part of layout
 
@@ -74,15 +74,4 @@ proof fn cues_stay_on_ground(layout: Layout, jump: Jump) {
   claim every cue in layout.cues { is_on_ground(cue.start, layout.start, jumps) }
 
   end_is_on_ground(layout)
-}
-
-// How far a gap is over the limit says how many ticks its window lacks.
-proof fn excess_gives_window(arc: Arc, speed: Length, window: Int, limit: Length) {
-  spec excess = gap_width(arc, speed, window) - limit
-  spec needed = window_within(arc.hero, arc.ticks(), speed, limit)
-
-  require 1 <= window <= arc.ticks()
-
-  claim (excess > 0) == (window < needed)
-  claim if excess > 0 { window + excess.ceil_div(speed) == needed }
 }
