@@ -3,12 +3,11 @@
 import random { Rng }
 
 import ./arc { Arc, NoArc }
+import ./climbs { has_no_one_way_climb }
 import ./constraints { Constraints }
 import ./difficulty { Curve }
 import ./fitting { Approach, can_go_on, fits, is_playable, next_approach }
-import ./gaps {
-  can_jump_at, climbs_can_be_undone, keeps_to_limit, level_gap, widens_only_as_needed,
-}
+import ./gaps { can_jump_at, keeps_to_limit, level_gap, widens_only_as_needed }
 import ./jump { gap_width }
 import ./layout { Layout, Misfit, keeps_to_curve }
 import ./movement { Footing, Hero, Length, max_length, max_tick }
@@ -136,7 +135,7 @@ pub fn Course.grow(edit self, edit rng: Rng) -> Section fails EndOfWorld uses no
   }
 
   // The gap limit never lets the ground go up by more than it could come down.
-  claim if succeeds { climbs_can_be_undone(result.jumps, @gap_limit) }
+  claim if succeeds { has_no_one_way_climb(result.jumps, @gap_limit) }
 
   var layout = Layout(@constraints(), @end)
   add_phrase(edit layout, edit rng)

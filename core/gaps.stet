@@ -3,7 +3,7 @@
 import ./arc { Arc }
 import ./constraints { Constraints }
 import ./jump { Jump, gap_width }
-import ./movement { Hero, Length, Strength }
+import ./movement { Hero, Length }
 import ./rhythm { Cue, Leap }
 
 // Widens a window by the fewest ticks that bring its gap within limit. The caller has to see that
@@ -65,30 +65,6 @@ pub spec fn has_least_window(jump: Jump, leap: Leap, constraints: Constraints) -
     or (jump.window() > asked
       and constraints.gap_limit is some(limit)
       and jump.gap() + jump.start.arrival_speed > limit)
-}
-
-// Whether each climb from height 0 or above is matched by a drop that can keep to the limit.
-pub spec fn climbs_can_be_undone(jumps: [Jump], gap_limit: Length?) -> Bool {
-  every jump in jumps {
-    (arc, start) = (jump.arc, jump.start)
-    start.y < 0 or allows_drop(arc.hero, gap_limit, arc.strength, arc.rise(), start.arrival_speed)
-  }
-}
-
-// Whether a drop of this depth, if there is one, has a narrowest gap that's within the limit.
-pub spec fn allows_drop(
-  hero: Hero,
-  gap_limit: Length?,
-  strength: Strength,
-  depth: Int,
-  speed: Length,
-) -> Bool {
-  limit = gap_limit else return true
-  if depth > 0 and Arc(hero, strength, -depth) returns drop {
-    gap_width(drop, speed, drop.widest_window()) <= limit
-  } else {
-    true
-  }
 }
 
 // How far a gap is over the limit says how many ticks its window lacks.

@@ -4,9 +4,8 @@
 import random { Rng }
 
 import ./arc { Arc, hop_lands_too, max_air_ticks }
+import ./climbs { has_no_one_way_climb, is_one_way_climb }
 import ./difficulty { Difficulty, Percent, Ticks }
-import ./gaps { climbs_can_be_undone }
-import ./jump { narrowest_drop_gap }
 import ./layout { Layout, max_jump_ticks }
 import ./movement { Hero, Length, Strength, max_length, max_tick }
 import ./rhythm { Action, Leap, Move }
@@ -49,7 +48,7 @@ pub fn add_phrase(edit layout: Layout, edit rng: Rng) fails EndOfWorld {
     (layout.jumps.size > before.jumps.size) == (before.difficulty().jump_percent > 0)
   }
 
-  claim if can_come_down(before) { can_come_down(layout) }
+  claim adds_no_one_way_climb(before, layout)
 
   notes = compose(layout.difficulty(), edit rng)
   for index, note in notes {
@@ -142,7 +141,7 @@ fn add_note(edit layout: Layout, note: Note) fails EndOfWorld {
     layout.jumps.size == before.jumps.size + if note.shape is :jump(_, _, _) { 1 } else { 0 }
   }
 
-  claim if can_come_down(before) { can_come_down(layout) }
+  claim adds_no_one_way_climb(before, layout)
 
   // A phrase keeps the beat that it began with.
   beat = layout.difficulty().beat
@@ -167,7 +166,7 @@ fn add_note(edit layout: Layout, note: Note) fails EndOfWorld {
         + beat
     decreases (ways_to_ease(action.move), max_tick - action.ticks, max_tick - layout.end.tick)
 
-    if is_one_way_climb(action.move, layout) {
+    if action.move is :jump(leap) and is_one_way_climb(layout.constraints, layout.end, leap.rise) {
       action.move = easier(action.move)
       continue
     }
@@ -225,16 +224,6 @@ fn steered(rise: Int, y: Int, relief: Int) -> Int {
   (target - y).clamp(-rise.abs(), rise.abs())
 }
 
-// Whether the gap limit would refuse the drop that undoes this move. Such climbs would leave the
-// ground stuck at the top of its relief. One that starts in a pit needs no way back.
-fn is_one_way_climb(move: Move, layout: Layout) -> Bool {
-  limit = layout.constraints.gap_limit else return false
-  :jump(leap) = move else return false
-  leap.rise > 0
-    and layout.end.y >= 0
-    and narrowest_drop_gap(layout.constraints.hero, layout.end.arrival_speed, leap.rise) > limit
-}
-
 // Each call comes closer to a full, level jump, which Course.new has checked against the whole
 // curve and the gap limit.
 fn easier(move: Move) -> Move {
@@ -260,8 +249,9 @@ spec fn longest_note(hero: Hero, speed: Length, beat: Int) -> Int {
   run_up_ticks(hero, speed) + 2 * max_air_ticks + 4 * beat
 }
 
-pub spec fn can_come_down(layout: Layout) -> Bool {
-  climbs_can_be_undone(layout.jumps, layout.constraints.gap_limit)
+spec fn adds_no_one_way_climb(before: Layout, after: Layout) -> Bool {
+  gap_limit = before.constraints.gap_limit
+  if has_no_one_way_climb(before.jumps, gap_limit) { has_no_one_way_climb(after.jumps, gap_limit) }
 }
 
 spec fn has_jump(notes: [Note]) -> Bool {
