@@ -32,6 +32,13 @@ type Shape = run | jump(strength: Strength, slope: Slope, leeway: Percent) | res
 
 type Variation = repeat | invert | reverse | contrast
 
+// What came of offering an action to a layout. Only a jump is ever sent back to be mended.
+type Verdict =
+  | accepted
+  | too_hard(Leap)
+  | too_brief(missing_ticks: Int)
+  | too_soon(missing_ticks: Int)
+
 const slopes: [Slope; 6] = [-60, -30, 0, 0, 30, 60]
 const leeways: [Percent; 4] = [0, 0, 25, 50]
 
@@ -143,10 +150,11 @@ fn add_note(edit layout: Layout, note: Note) fails EndOfWorld {
 
   claim adds_no_one_way_climb(before, layout)
 
-  // A phrase keeps the beat that it began with.
-  beat = layout.difficulty().beat
+  // A phrase keeps the difficulty that it began with.
+  difficulty = layout.difficulty()
+  beat = difficulty.beat
   var action = Action {
-    move: move_for(note.shape, layout),
+    move: move_for(note.shape, difficulty, layout),
     ticks: in_whole_beats(note.beats * beat, beat),
     has_ceiling: note.has_ceiling,
   }
@@ -166,42 +174,53 @@ fn add_note(edit layout: Layout, note: Note) fails EndOfWorld {
         + beat
     decreases (ways_to_ease(action.move), max_tick - action.ticks, max_tick - layout.end.tick)
 
-    if action.move is :jump(leap) and is_one_way_climb(layout.constraints, layout.end, leap.rise) {
-      action.move = easier(action.move)
-      continue
+    match offer(edit layout, action) {
+      :accepted => return
+      :too_hard(leap) => action.move = :jump(easier(leap))
+      :too_brief(missing) => action.ticks = in_whole_beats(action.ticks + missing, beat)
+      :too_soon(missing) =>
+        add_run_or_rest(edit layout, Action.run(in_whole_beats(missing, beat), note.has_ceiling))
     }
-
-    layout.add(action) catch misfit {
-      match misfit {
-        :no_arc(_) | :window_too_narrow(_) | :gap_too_wide(_) => action.move = easier(action.move)
-        :still_in_air(missing) => action.ticks = in_whole_beats(action.ticks + missing, beat)
-        :short_run_up(missing) => {
-          run = Action.run(in_whole_beats(missing, beat), note.has_ceiling)
-
-          // The end of the world is all that can stop a run.
-          layout.add(run) catch _ { fail EndOfWorld {} }
-        }
-        :end_of_world => fail EndOfWorld {}
-      }
-
-      continue
-    }
-
-    return
   }
+}
+
+// Adds the action if a phrase may have it next, or else says what's wrong with it.
+fn offer(edit layout: Layout, action: Action) -> Verdict fails EndOfWorld {
+  :jump(leap) = action.move else {
+    add_run_or_rest(edit layout, action)
+    return :accepted
+  }
+
+  if is_one_way_climb(layout.constraints, layout.end, leap.rise) { return :too_hard(leap) }
+  layout.add(action) catch misfit {
+    match misfit {
+      :no_arc(_) | :window_too_narrow(_) | :gap_too_wide(_) => return :too_hard(leap)
+      :still_in_air(missing) => return :too_brief(missing)
+      :short_run_up(missing) => return :too_soon(missing)
+      :end_of_world => fail EndOfWorld {}
+    }
+  }
+
+  :accepted
+}
+
+// The end of the world is all that can stop these.
+fn add_run_or_rest(edit layout: Layout, action: Action) fails EndOfWorld {
+  proved require action.move is not :jump(_)
+
+  layout.add(action) catch _ { fail EndOfWorld {} }
 }
 
 fn in_whole_beats(ticks: Int, beat: Ticks) -> Ticks fails EndOfWorld {
   Ticks.of(ticks.round_up(beat)) else fail EndOfWorld {}
 }
 
-fn move_for(shape: Shape, layout: Layout) -> Move {
+fn move_for(shape: Shape, difficulty: Difficulty, layout: Layout) -> Move {
   match shape {
     :run => :run
     :rest => :rest
     :jump(wanted, slope, leeway) => {
       hero = layout.constraints.hero
-      difficulty = layout.difficulty()
       strength = if hero.hop_speed < hero.jump_speed { wanted } else { Strength.full }
       proof hop_lands_too(hero, strength)
       level = Arc(hero, strength, 0) catch _ { panic("a course's hero can make a level jump") }
@@ -226,14 +245,14 @@ fn steered(rise: Int, y: Int, relief: Int) -> Int {
 
 // Each call comes closer to a full, level jump, which Course.new has checked against the whole
 // curve and the gap limit.
-fn easier(move: Move) -> Move {
-  proved require ways_to_ease(move) > 0
-  claim result is :jump(_) and ways_to_ease(result) < ways_to_ease(move)
+fn easier(leap: Leap) -> Leap {
+  proved require leap.rise != 0 or leap.strength == :hop
+  claim ways_to_ease(:jump(result)) < ways_to_ease(:jump(leap))
 
-  match move {
-    :jump(leap) if leap.rise != 0 => :jump(Leap { ..leap, rise: leap.rise / 2 })
-    :jump(leap) if leap.strength == :hop => :jump(Leap { ..leap, strength: :full })
-    else => panic("a run, a rest and a full, level jump suit any course")
+  if leap.rise != 0 {
+    Leap { ..leap, rise: leap.rise / 2 }
+  } else {
+    Leap { ..leap, strength: :full }
   }
 }
 
