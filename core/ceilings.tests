@@ -1,5 +1,6 @@
 import ./course { Course }
 import ./difficulty { Curve, Difficulty }
+import ./helpers { poses_through }
 import ./movement { Pose }
 import ./rhythm { Action }
 import ./samples { Sketches, SmallCourse, frog, tightest_rhythm }
@@ -37,14 +38,8 @@ test "a hop's ceiling is too low for a full jump" {
 // The ceilings that NOTES.md describes, found from where the hero goes when it's played.
 fn expected_ceilings(section: Section) -> List<Rect> {
   hero = section.hero
-  ground = section.platforms()
-  var pose = hero.pose_at(section.start), poses: List<Pose> = [pose]
-  for at, input in section.inputs() {
-    pose = hero.step(ground, pose, input, section.speed_at(section.start.tick + at))
-      else panic("crashed")
-    poses.push(pose)
-  }
-
+  poses = poses_through(section, section.platforms(), hero.pose_at(section.start), section.inputs())
+    else panic("crashed")
   start = section.start.tick
   var ceilings = List<Rect>()
   for cue in section.cues.filter(cue => cue.action.has_ceiling) {

@@ -4,10 +4,13 @@ import sha256
 import sim
 
 import ./difficulty { CurvePoint, Difficulty, Pace, Ticks }
+import ./helpers {
+  earliest_presses, gaps, grown, grown_from_seeds, joined, latest_presses, pressing, random_presses,
+  spans,
+}
 import ./movement { Input, Length, Rect, max_length, max_tick }
 import ./samples {
-  LimitedCourse, Sketches, SmallCourse, frog, gaps, paced, rising, short_rhythm, spans,
-  tightest_rhythm,
+  LimitedCourse, Sketches, SmallCourse, frog, paced, rising, short_rhythm, tightest_rhythm,
 }
 import ./section { Piece }
 
@@ -122,9 +125,8 @@ test "the first point that's too fast is named, once the jump and every window h
 // The other jumps are pressed anywhere in their windows.
 fn expect_only_windows_get_across(section: Section) {
   start = section.start.tick
-  presses = section.jumps.map(jump => jump.earliest() + Sim.below(jump.window()))
-  var inputs = List.filled(section.end.tick - start, Input.run)
-  for index, jump in section.jumps { inputs[presses[index] - start] = jump.input() }
+  presses = random_presses(section)
+  inputs = pressing(section, presses)
 
   goal = section.hero.pose_at(section.end)
   var landed: Int = start
@@ -265,13 +267,7 @@ fn digest(sections: [Section]) -> Text {
 }
 
 fn digest_of_seeds(curve: Curve) -> Text {
-  var sections = List<Section>()
-  for seed in 1..=20 {
-    var course = Course(runner, copy curve), rng = random.new(seed)
-    for _ in 0..30 { sections.push(course.grow(edit rng)) }
-  }
-
-  digest(sections)
+  digest(grown_from_seeds(Course(runner, curve), 30).flat_map(sections => sections))
 }
 
 // Games rely on their seeds. The first digest is of the courses from before a difficulty had a
@@ -284,24 +280,13 @@ test "each seed still gives the course that it always has" {
 }
 
 fn expect_earliest_and_latest_get_across(section: Section) {
-  for is_late in [false, true] {
-    var inputs = List.filled(section.end.tick, Input.run)
-    for jump in section.jumps {
-      inputs[if is_late { jump.latest } else { jump.earliest() }] = jump.input()
-    }
-
-    expect section.replay(inputs) == runner.pose_at(section.end)
+  for presses in [earliest_presses(section), latest_presses(section)] {
+    expect section.replay(pressing(section, presses)) == section.hero.pose_at(section.end)
   }
 }
 
-fn hundred_sections(take course: Course, seed: Int) -> Section {
-  var rng = random.new(seed), section = course.grow(edit rng)
-  for _ in 1..100 { section.append(course.grow(edit rng)) }
-  section
-}
-
 test "README.md's course speeds up in its rests, and its earliest and latest presses cross it" {
-  section = hundred_sections(Course(runner, ending_at(200)), each(1..=20))
+  section = joined(grown(Course(runner, ending_at(200)), each(1..=20), 100))
   rests = section.cues.filter(cue => cue.action.move == :rest).map(cue => Int(cue.start.tick))
   fastest_from = rests.first_where(tick => tick >= 3600) else panic("the course is long enough")
   expect section.speed_at(0) == 48
@@ -316,11 +301,11 @@ test "README.md's course speeds up in its rests, and its earliest and latest pre
 
 test "at three times the pace, a limit keeps its gaps within 200 pixels" {
   seed = each(1..=20)
-  free = hundred_sections(Course(runner, ending_at(300)), seed)
+  free = joined(grown(Course(runner, ending_at(300)), seed, 100))
   expect gaps(free).any(gap => gap > 3200)
-  expect hundred_sections(Course(runner, ending_at(300), max_length), seed) == free
+  expect joined(grown(Course(runner, ending_at(300), max_length), seed, 100)) == free
 
-  section = hundred_sections(Course(runner, ending_at(300), gap_limit: 3200), seed)
+  section = joined(grown(Course(runner, ending_at(300), gap_limit: 3200), seed, 100))
   expect section.jumps.size >= 100
   expect gaps(section).all(gap => gap <= 3200)
   expect_earliest_and_latest_get_across(section)
@@ -330,8 +315,8 @@ test "a limit that would take the jumps away at four times the pace is refused a
   expect Course(runner, ending_at(400), gap_limit: each(200, 223)) fails :gap_too_wide(1, 224)
   expect Course(runner, ending_at(400), gap_limit: 159) fails :gap_too_wide(0, 224)
 
-  var course = Course(runner, ending_at(400), gap_limit: 224), rng = random.new(1)
-  for _ in 0..100 { expect not course.grow(edit rng).jumps.is_empty() }
+  sections = grown(Course(runner, ending_at(400), gap_limit: 224), 1, 100)
+  expect sections.all(section => not section.jumps.is_empty())
 }
 
 const hilly = Difficulty { min_window: 4, beat: 12, relief: 1600, pace: 300 }
@@ -339,10 +324,8 @@ const hilly = Difficulty { min_window: 4, beat: 12, relief: 1600, pace: 300 }
 fn rises(section: Section) -> List<Int> { section.jumps.map(jump => jump.arc.rise()) }
 
 test "under a tight limit, the ground wanders over the whole of its relief" {
-  sections = List.filled_by(20, index => {
-    hundred_sections(Course(runner, Curve.steady(hilly), gap_limit: 1000), index + 1)
-  })
-
+  course = Course(runner, Curve.steady(hilly), gap_limit: 1000)
+  sections = grown_from_seeds(course, 100).map(joined)
   expect sections.flat_map(rises).max() == 146
   expect sections.flat_map(rises).min() == -146
 
@@ -359,14 +342,13 @@ test "where no drop fits, the ground doesn't climb" {
     CurvePoint { tick: 3601, difficulty: Difficulty { ..hilly, pace: 1000, relief: 0 } },
   ])
 
-  var course = Course(Hero { ..runner, gravity: 1 }, curve, gap_limit: 1200), rng = random.new(1)
+  var course = Course(Hero { ..runner, gravity: 1 }, curve, gap_limit: 1200)
   expect course.build([Action.run(300), Action.jump(600, rise: -1)]) fails :misfit(
     1,
     :gap_too_wide(1280),
   )
 
-  for _ in 0..100 {
-    section = course.grow(edit rng)
+  for section in grown(course, 1, 100) {
     expect not section.jumps.is_empty()
     expect section.platforms().all(platform => platform.top == 0)
   }
@@ -390,19 +372,18 @@ test "a climb out of a pit may be larger than any drop" {
     CurvePoint { tick: 100, difficulty: Difficulty { min_window: 4, beat: 12, pace: 300 } },
   ])
 
-  var course = Course(runner, curve, gap_limit: 1000), rng = random.new(1)
+  var course = Course(runner, curve, gap_limit: 1000)
   _ = course.build([Action.run(30), Action.jump(90, rise: -1000), Action.rest(12)])
-  var section = course.grow(edit rng)
-  expect section.end.y == 0
-  for _ in 1..10 { section.append(course.grow(edit rng)) }
+  sections = grown(course, 1, 10)
+  expect sections[0].end.y == 0
+
+  section = joined(sections)
   expect rises(section).max() == 630
   expect digest([section]) == "d50f8a4a3eb936061bc5b977ffda186dde373f1b84a060a8e0fecf688919ff71"
 }
 
 fn digest_at_triple_pace(gap_limit: Length?) -> Text {
-  digest(List.filled_by(20, index => {
-    hundred_sections(Course(runner, ending_at(300), gap_limit), index + 1)
-  }))
+  digest(grown_from_seeds(Course(runner, ending_at(300), gap_limit), 100).map(joined))
 }
 
 // These digests are of the courses from before a limit held back any climb.

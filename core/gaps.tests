@@ -4,10 +4,11 @@ import random
 import ./arc { max_air_ticks }
 import ./course { Course }
 import ./difficulty { Curve, CurvePoint, Difficulty, Percent, Ticks }
+import ./helpers { gaps, grown, joined, spans }
 import ./jump { narrowest_drop_gap }
 import ./movement { Hero, Input, Length, Pose, Rect, Strength, max_length }
 import ./rhythm { Action }
-import ./samples { LimitedCourse, Small, SmallHero, frog, gaps, least_limit, paced, rising, spans }
+import ./samples { LimitedCourse, Small, SmallHero, frog, least_limit, paced, rising }
 import ./section { Piece, Section }
 
 fn limited(gap_limit: Length?) -> Course { Course(frog, paced([(0, 100)]), gap_limit) }
@@ -181,13 +182,9 @@ test "any limit is accepted, or else has to be raised only once" (small: Limited
 
 // The strength and rise of each jump in phrases that start far above their relief.
 fn descent(gap_limit: Length?) -> List<(Strength, Int)> {
-  var course = limited(gap_limit), rng = random.new(1), jumps = List<(Strength, Int)>()
+  var course = limited(gap_limit)
   for _ in 0..200 { _ = course.build([Action.run(10), Action.jump(14, rise: 6)]) }
-  for _ in 0..20 {
-    jumps += course.grow(edit rng).jumps.map(jump => (jump.arc.strength, jump.arc.rise()))
-  }
-
-  jumps
+  joined(grown(course, 1, 20)).jumps.map(jump => (jump.arc.strength, jump.arc.rise()))
 }
 
 // At their narrowest, a drop of 7 leaves a gap of 10, one of 3 leaves 7, and one of 1 leaves 4.
@@ -232,8 +229,7 @@ test "the limit never refuses the drop that would undo a grown climb" (
 // The rise of a course's first jump. With a window of 1, every climb has room.
 fn first_rise(hero: Hero, gap_limit: Length?, seed: Int) -> Int {
   curve = Curve.steady(Difficulty { min_window: 1, beat: 4, relief: max_length })
-  var course = Course(hero, curve, gap_limit), rng = random.new(seed)
-  course.grow(edit rng).jumps[0].arc.rise()
+  grown(Course(hero, curve, gap_limit), seed, 1)[0].jumps[0].arc.rise()
 }
 
 test "a grown climb is halved only until the drop that would undo it is within the limit" {

@@ -1,9 +1,9 @@
 import sim
 import ./course { Course }
 import ./difficulty { Curve, CurvePoint, Pace }
+import ./helpers { gaps, grown, joined, stepped }
 import ./movement { Hero, Pose, Rect, max_length, max_tick }
-import ./samples { Small, SmallHero, frog, gaps, least_limit, paced }
-import ./section { Section }
+import ./samples { Small, SmallHero, frog, least_limit, paced }
 
 const busy = Difficulty {
   min_window: 2,
@@ -13,14 +13,8 @@ const busy = Difficulty {
   relief: 20,
 }
 
-fn grown(hero: Hero, curve: Curve, seed: Int, count: Int) -> List<Section> {
-  var course = Course(hero, copy curve), rng = random.new(seed), sections = List<Section>()
-  for _ in 0..count { sections.push(course.grow(edit rng)) }
-  sections
-}
-
 fn grown_actions(hero: Hero, difficulty: Difficulty, seed: Int, count: Int) -> List<Action> {
-  grown(hero, Curve.steady(difficulty), seed, count)
+  grown(Course(hero, Curve.steady(difficulty)), seed, count)
     .flat_map(section => section.cues.map(cue => cue.action))
 }
 
@@ -55,15 +49,11 @@ test "any hero can cross whatever grows, within the difficulty" (
     CurvePoint { tick: 200, difficulty: ends[1].suited_to(hero) },
   ])
 
-  sections = grown(hero, curve, seed, 4)
+  sections = grown(Course(hero, curve), seed, 4)
   solids = sections.flat_map(section => section.solids())
   var pose = hero.pose_at(sections[0].start)
   for section in sections {
-    for at, input in section.inputs() {
-      speed = section.speed_at(section.start.tick + at)
-      pose = hero.step(solids, pose, input, speed) else panic("crashed")
-    }
-
+    pose = stepped(section, solids, pose, section.inputs())
     expect pose == hero.pose_at(section.end)
     expect section.jumps.all(jump => jump.window() >= curve.at(jump.tick).min_window)
     expect section.platforms().all(platform => 0 <= platform.top <= 20)
@@ -131,13 +121,8 @@ test "a long course grows for a hero of any size, as its window, relief and pace
   }))
 
   var pose = Pose { x: 0, y: 0, vertical_speed: 0, is_grounded: true }
-  for section in grown(hero, curve, seed, 30) {
-    solids = section.solids()
-    for at, input in section.inputs() {
-      speed = section.speed_at(section.start.tick + at)
-      pose = hero.step(solids, pose, input, speed) else panic("crashed")
-    }
-
+  for section in grown(Course(hero, curve), seed, 30) {
+    pose = stepped(section, section.solids(), pose, section.inputs())
     expect pose == hero.pose_at(section.end)
 
     // If the relief has shrunk, the ground may start above it, but doesn't go higher.
@@ -162,9 +147,7 @@ test "a hero of any size keeps to a gap limit of any size, unless no jump can fi
     return
   }
 
-  var course = Course(hero, curve, limit.value()), rng = random.new(seed)
-  for _ in 0..5 {
-    section = course.grow(edit rng)
+  for section in grown(Course(hero, curve, limit.value()), seed, 5) {
     expect gaps(section).all(gap => gap <= limit.value())
     expect section.replay(section.inputs()) == hero.pose_at(section.end)
     expect not section.jumps.is_empty()
@@ -204,7 +187,7 @@ test "a phrase is refused only if it would itself pass the last tick" (
 ) {
   hero = small.hero()
   curve = Curve.steady(wanted.suited_to(hero))
-  ticks = grown(hero, curve, seed, 1)[0].end.tick
+  ticks = grown(Course(hero, curve), seed, 1)[0].end.tick
   for room in [ticks, ticks - 1, Sim.below(ticks)] {
     var course = Course(hero, copy curve), rng = random.new(seed)
     _ = course.build([Action.rest(max_tick - room)])
@@ -217,28 +200,24 @@ test "a phrase is refused only if it would itself pass the last tick" (
 }
 
 test "a beat that's too long for a phrase to fit is a failure and not a panic" (seed: Int) {
-  expect grown(
-    frog,
-    Curve.steady(Difficulty { ..busy, beat: max_tick }),
-    seed,
-    1,
-  ) fails EndOfWorld {}
+  course = Course(frog, Curve.steady(Difficulty { ..busy, beat: max_tick }))
+  expect grown(course, seed, 1) fails EndOfWorld {}
 }
 
 test "a seed always gives the same course, and another seed a different one" {
   curve = Curve.steady(busy)
-  expect grown(frog, curve, 1, 5) == grown(frog, curve, 1, 5)
-  expect grown(frog, curve, 1, 5) != grown(frog, curve, 2, 5)
+  expect grown(Course(frog, curve), 1, 5) == grown(Course(frog, curve), 1, 5)
+  expect grown(Course(frog, curve), 1, 5) != grown(Course(frog, curve), 2, 5)
 }
 
 test "a grown section can be built again from its rhythm" (seed: Int) {
-  section = grown(frog, Curve.steady(busy), seed, 1)[0]
+  section = grown(Course(frog, Curve.steady(busy)), seed, 1)[0]
   var course = Course(frog, Curve.steady(busy))
   expect course.build(section.cues.map(cue => cue.action)) == section
 }
 
 test "phrases use every kind of jump, and ceilings" {
-  sections = grown(frog, Curve.steady(busy), 1, 20)
+  sections = grown(Course(frog, Curve.steady(busy)), 1, 20)
   jumps = sections.flat_map(section => copy section.jumps)
   expect Set.of(jumps.map(jump => (jump.arc.strength, jump.arc.rise().sign()))).size == 6
   expect Set.of(jumps.map(jump => jump.window())) == Set.of([2, 3])
@@ -247,12 +226,12 @@ test "phrases use every kind of jump, and ceilings" {
 
 test "a chance of 0 means never" {
   calm = Difficulty { ..busy, jump_percent: 0, ceiling_percent: 0 }
-  expect grown(frog, Curve.steady(calm), 1, 50).all(section => section.solids().size == 1)
+  expect grown(Course(frog, Curve.steady(calm)), 1, 50).all(section => section.solids().size == 1)
 }
 
 test "the run-up to a phrase's first jump can have a ceiling" {
   tunnel = Difficulty { min_window: 2, beat: 12, jump_percent: 100, ceiling_percent: 100 }
-  section = grown(frog, Curve.steady(tunnel), 1, 1)[0]
+  section = grown(Course(frog, Curve.steady(tunnel)), 1, 1)[0]
   expect section.cues[0].action == Action.run(12, has_ceiling: true)
   expect section.pieces[0].rect == Rect { left: 0, right: 32, bottom: 10, top: 14 }
 }
@@ -292,11 +271,11 @@ test "in between, runs and jumps each get their share of ceilings" {
 
 test "any other chance of a jump puts one in every phrase" {
   rare = Difficulty { ..busy, jump_percent: 1 }
-  expect grown(frog, Curve.steady(rare), 1, 50).all(section => not section.jumps.is_empty())
+  expect grown(Course(frog, Curve.steady(rare)), 1, 50).all(section => not section.jumps.is_empty())
 }
 
 test "extra slack doesn't use up a gap" {
-  sections = grown(frog, Curve.steady(Difficulty { min_window: 5, beat: 4 }), 1, 50)
+  sections = grown(Course(frog, Curve.steady(Difficulty { min_window: 5, beat: 4 })), 1, 50)
   full_jumps =
     sections.flat_map(section => section.jumps.filter(jump => jump.arc.strength == :full))
   expect full_jumps.all(jump => jump.window() < jump.arc.widest_window())
@@ -304,14 +283,14 @@ test "extra slack doesn't use up a gap" {
 
 test "a hop that has no room for the window becomes a full jump" {
   (min_window, hops, full_jumps) = each((5, 141, 147), (6, 0, 288))
-  strengths = grown(frog, Curve.steady(Difficulty { min_window, beat: 4 }), 1, 50)
+  strengths = grown(Course(frog, Curve.steady(Difficulty { min_window, beat: 4 })), 1, 50)
     .flat_map(section => section.jumps.map(jump => jump.arc.strength))
   expect strengths.count(strength => strength == :hop) == hops
   expect strengths.count(strength => strength == :full) == full_jumps
 }
 
 test "a hero with one kind of jump is never asked to hop" {
-  sections = grown(Hero { ..frog, hop_speed: frog.jump_speed }, Curve.steady(busy), 1, 20)
+  sections = grown(Course(Hero { ..frog, hop_speed: frog.jump_speed }, Curve.steady(busy)), 1, 20)
   expect not sections.any(section => section.inputs().has(:jump(:hop)))
 }
 
@@ -346,12 +325,8 @@ test "the largest hero runs to the end of the world, which is a failure and not 
 
 test "a course that swings between the slowest and the fastest pace keeps growing" (seed: Int) {
   hero = Hero { ..frog, run_speed: each(1, 100, max_length / 10), width: each(1, 2000) }
-  var course = Course(hero, paced(List.filled_by(200, index => {
-    (100 * index, if index % 4 < 2 { 1000 } else { 1 })
-  })))
-
-  var rng = random.new(seed), section = course.grow(edit rng)
-  for _ in 0..8 { section.append(course.grow(edit rng)) }
+  curve = paced(List.filled_by(200, index => (100 * index, if index % 4 < 2 { 1000 } else { 1 })))
+  section = joined(grown(Course(hero, curve), seed, 9))
   expect section.replay(section.inputs()) == hero.pose_at(section.end)
 }
 

@@ -31,17 +31,6 @@ pub fn decoration(left: Int, right: Int, bottom: Int, top: Int) -> Piece {
   Piece { kind: :decoration, rect: Rect { left, right, bottom, top } }
 }
 
-// The left and right of each platform.
-pub fn spans(section: Section) -> List<(Int, Int)> {
-  section.platforms().map(platform => (platform.left, platform.right))
-}
-
-// The width of each gap.
-pub fn gaps(section: Section) -> List<Int> {
-  platforms = section.platforms()
-  List.filled_by(platforms.size - 1, index => platforms[index + 1].left - platforms[index].right)
-}
-
 pub type Small = Int where 1 <= it <= 12
 
 // A hero to generate. Small numbers make edges meet exactly, which is where mistakes hide.

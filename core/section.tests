@@ -1,11 +1,14 @@
 import sim
 import ./arc { Arc }
 import ./course { Course }
+import ./helpers {
+  earliest_presses, latest_presses, poses_through, pressing, random_presses, spans, stepped,
+}
 import ./movement { Strength }
 import ./rhythm { Action }
 import ./samples {
-  Sketches, Small, SmallCourse, SmallHero, decoration, frog, paced, short_rhythm, spans,
-  steady_footing, tightest_rhythm,
+  Sketches, Small, SmallCourse, SmallHero, decoration, frog, paced, short_rhythm, steady_footing,
+  tightest_rhythm,
 }
 
 type Rise = Int where -20 <= it <= 20
@@ -53,19 +56,9 @@ test "the supplied inputs reach the end" (small: SmallHero, wishes: List<Wish>, 
   expect section.replay(section.inputs()) == section.hero.pose_at(section.end)
 }
 
-// Inputs that press each jump this many ticks into its window.
-fn Section.delayed_inputs(self, delay: fn(Jump) -> Int) -> List<Input> {
-  var inputs = List.filled(@end.tick - @start.tick, Input.run)
-  for jump in @jumps {
-    inputs[jump.earliest() + delay(jump) - @start.tick] = jump.input()
-  }
-
-  inputs
-}
-
 test "so do presses anywhere in the windows" (small: SmallHero, wishes: List<Wish>) {
   section = section_of(small.hero(), origin(small.hero()), wishes, 1)
-  inputs = section.delayed_inputs(jump => Sim.below(jump.window()))
+  inputs = pressing(section, random_presses(section))
   expect section.replay(inputs) == section.hero.pose_at(section.end)
 }
 
@@ -141,16 +134,11 @@ test "a piece can lie across a seam only once the sections are joined" {
 
 // Whether adding rect would change any tick of any well-timed replay.
 fn Section.is_disturbed_by(self, rect: Rect) -> Bool {
-  before = @solids()
-  after = before + [rect]
+  (solids, start) = (@solids(), @hero.pose_at(@start))
   for delay in 0..(@jumps.map(jump => jump.window()).max() else 1) {
-    var pose = @hero.pose_at(@start)
-    for at, input in @delayed_inputs(jump => min(delay, jump.window() - 1)) {
-      speed = @speed_at(@start.tick + at)
-      next = @hero.step(before, pose, input, speed) else panic("crashed")
-      if @hero.step(after, pose, input, speed) != next { return true }
-      pose = next
-    }
+    inputs = pressing(self, @jumps.map(jump => min(jump.earliest() + delay, jump.latest)))
+    poses = poses_through(self, solids, start, inputs) else panic("crashed")
+    if poses_through(self, solids + [rect], start, inputs) != poses { return true }
   }
 
   false
@@ -221,42 +209,37 @@ fn Section.clutter_ends(edit self) {
   }
 }
 
-test "pieces in one section don't obstruct its neighbor" (small: SmallHero, wishes: [Wish; 2]) {
-  hero = small.hero()
-  var first = section_of(hero, origin(hero), wishes[..1], 0)
-  var second = section_of(hero, first.end, wishes[1..], 0)
+// Fills both sections with pieces near their ends, and plays them apart and then joined.
+fn expect_cluttered_seam_is_crossed(
+  take first: Section,
+  take second: Section,
+  inputs: (List<Input>, List<Input>),
+) {
   first.clutter_ends()
   second.clutter_ends()
   solids = first.solids() + second.solids()
-  inputs = first.delayed_inputs(jump => jump.window() - 1) + second.delayed_inputs(_ => 0)
-  var pose = hero.pose_at(first.start)
-  for input in inputs {
-    pose = hero.step(solids, pose, input, hero.run_speed) else panic("crashed")
-  }
-
-  expect pose == hero.pose_at(second.end)
+  seam = stepped(first, solids, first.hero.pose_at(first.start), inputs.0)
+  end = stepped(second, solids, seam, inputs.1)
+  expect end == second.hero.pose_at(second.end)
 
   first.append(second)
-  expect first.replay(inputs) == pose
+  expect first.replay(inputs.0 + inputs.1) == end
+}
+
+test "pieces in one section don't obstruct its neighbor" (small: SmallHero, wishes: [Wish; 2]) {
+  hero = small.hero()
+  first = section_of(hero, origin(hero), wishes[..1], 0)
+  second = section_of(hero, first.end, wishes[1..], 0)
+  expect second.end.x == second.end.tick * hero.run_speed
+
+  inputs = (pressing(first, latest_presses(first)), pressing(second, earliest_presses(second)))
+  expect_cluttered_seam_is_crossed(first, second, inputs)
 }
 
 test "nor do they when the speed changes at the seam" (small: SmallCourse, rhythms: [Sketches; 2]) {
   var course = small.course()
-  var first = next_section(edit course, rhythms[0]), second = next_section(edit course, rhythms[1])
-  first.clutter_ends()
-  second.clutter_ends()
-  solids = first.solids() + second.solids()
-  var pose = course.hero.pose_at(first.start), inputs = List<Input>()
-  for section in [first, second] {
-    for at, input in section.delayed_inputs(jump => Sim.below(jump.window())) {
-      speed = section.speed_at(section.start.tick + at)
-      pose = course.hero.step(solids, pose, input, speed) else panic("crashed")
-      inputs.push(input)
-    }
-  }
-
-  expect pose == course.hero.pose_at(second.end)
-
-  first.append(second)
-  expect first.replay(inputs) == pose
+  first = next_section(edit course, rhythms[0])
+  second = next_section(edit course, rhythms[1])
+  inputs = (pressing(first, random_presses(first)), pressing(second, random_presses(second)))
+  expect_cluttered_seam_is_crossed(first, second, inputs)
 }

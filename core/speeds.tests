@@ -1,21 +1,11 @@
 import ./course { Course }
+import ./helpers { spans, stepped }
 import ./movement { Input, Pose, Rect }
 import ./rhythm { Action }
-import ./samples { decoration, frog, paced, rising, spans }
+import ./samples { decoration, frog, paced, rising }
 import ./section { NotConsecutive, Section }
 
 fn standing_at(x: Int) -> Pose { Pose { x, y: 0, vertical_speed: 0, is_grounded: true } }
-
-// Plays inputs a tick at a time, as a game would.
-fn stepped(section: Section, inputs: [Input]) -> Pose? {
-  solids = section.solids()
-  var pose = section.hero.pose_at(section.start)
-  for at, input in inputs {
-    pose = try section.hero.step(solids, pose, input, section.speed_at(section.start.tick + at))
-  }
-
-  pose
-}
 
 fn quickening() -> Section {
   var course = Course(frog, rising())
@@ -46,12 +36,12 @@ test "well-timed presses cross a change of speed, and the last speed holds past 
   inputs[each(3, 4, 5)] = :jump(:full)
   inputs[each(17, 18, 19)] = :jump(:full)
   expect section.replay(inputs) == standing_at(138)
-  expect stepped(section, inputs) == standing_at(138)
+  expect stepped(section, section.solids(), standing_at(0), inputs) == standing_at(138)
 
   inputs.push(:run)
   falling = Pose { x: 144, y: -2, vertical_speed: -2, is_grounded: false }
   expect section.replay(inputs) == falling
-  expect stepped(section, inputs) == falling
+  expect stepped(section, section.solids(), standing_at(0), inputs) == falling
 }
 
 test "pieces have to leave clear where the hero really goes" {
