@@ -1,14 +1,7 @@
-import ./course { Course }
-import ./difficulty { Curve, Difficulty }
 import ./helpers { poses_through }
 import ./movement { Pose }
 import ./rhythm { Action }
-import ./samples { Sketches, SmallCourse, frog, tightest_rhythm }
-
-fn built(rhythm: [Action]) -> Section {
-  var course = Course(frog, Curve.steady(Difficulty { min_window: 3, beat: 4 }))
-  course.build(rhythm)
-}
+import ./samples { Sketches, SmallCourse, built, frog, tightest_rhythm }
 
 test "a run's ceiling stops where the hero might take off" {
   section =

@@ -10,16 +10,13 @@ import ./helpers {
 }
 import ./movement { Input, Length, Rect, max_length, max_tick }
 import ./samples {
-  LimitedCourse, Sketches, SmallCourse, frog, paced, rising, short_rhythm, tightest_rhythm,
+  LimitedCourse, Sketches, SmallCourse, frog, paced, rising, short_rhythm, steady_course,
+  tightest_rhythm,
 }
 import ./section { Piece }
 
-fn steady(min_window: Ticks) -> Course {
-  Course(frog, Curve.steady(Difficulty { min_window, beat: 4 }))
-}
-
 test "a rhythm becomes platforms, and presses on its own ticks" {
-  var course = steady(3)
+  var course = steady_course()
   section = course.build([
     Action.run(4),
     Action.jump(12, rise: 7),
@@ -41,7 +38,7 @@ test "a rhythm becomes platforms, and presses on its own ticks" {
 }
 
 test "extra slack widens a window as far as the arc has room" {
-  var course = steady(3)
+  var course = steady_course()
   section =
     course.build([Action.run(9), Action.jump(20, extra_slack: 2), Action.jump(20, extra_slack: 50)])
   expect section.jumps.map(jump => jump.window()) == [5, 7]
@@ -58,7 +55,7 @@ test "each jump gets the window for its own tick, even where the curve eases" {
 }
 
 test "a rhythm that the hero can't follow is refused with the reason, and changes nothing" {
-  var course = steady(3)
+  var course = steady_course()
   run = Action.run(4)
   expect course.build([]) fails :empty
   expect course.build([Action.jump(20)]) fails :misfit(0, :short_run_up(3))
@@ -74,7 +71,7 @@ test "a rhythm that the hero can't follow is refused with the reason, and change
     :no_arc(:too_long),
   )
   expect course.build([run, Action.rest(max_tick)]) fails :misfit(1, :end_of_world)
-  expect course == steady(3)
+  expect course == steady_course()
 
   // This is the tightest rhythm that does fit.
   expect course.build([Action.run(3), Action.jump(12), Action.jump(9)]).jumps.size == 2
@@ -207,13 +204,13 @@ test "a curve with no points, or with two at one tick, is refused in plain words
 }
 
 test "a section that doesn't come next is refused in plain words" {
-  var course = steady(3), section = course.build(short_rhythm)
+  var course = steady_course(), section = course.build(short_rhythm)
   expect refusal_of(() => section.append(copy section))
     == "the second section doesn't continue the first"
 }
 
 test "a course or a jump that would be too long is refused in plain words" {
-  var course = steady(3)
+  var course = steady_course()
   expect refusal_of(() => {
     _ = course.build([Action.run(4), Action.jump(20, rise: -(10.pow(18)))])
   }) == "action 1 doesn't fit: the hero would be in the air for more than 1000000 ticks"

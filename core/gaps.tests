@@ -8,15 +8,10 @@ import ./helpers { gaps, grown, joined, spans }
 import ./jump { narrowest_drop_gap }
 import ./movement { Hero, Input, Length, Pose, Rect, Strength, max_length }
 import ./rhythm { Action }
-import ./samples { LimitedCourse, Small, SmallHero, frog, least_limit, paced, rising }
-import ./section { Piece, Section }
-
-fn limited(gap_limit: Length?) -> Course { Course(frog, paced([(0, 100)]), gap_limit) }
-
-fn built(gap_limit: Length?, rhythm: [Action]) -> Section {
-  var course = limited(gap_limit)
-  course.build(rhythm)
+import ./samples {
+  LimitedCourse, Small, SmallHero, balloon, built, frog, least_limit, paced, rising, steady_course,
 }
+import ./section { Piece, Section }
 
 // Each jump's press, early slack and late slack.
 fn timings(section: Section) -> List<(Int, Int, Int)> {
@@ -25,31 +20,31 @@ fn timings(section: Section) -> List<(Int, Int, Int)> {
 
 test "a window is widened by the fewest ticks that bring its gap within the limit" {
   rhythm = [Action.run(10), Action.jump(14)]
-  expect timings(built(none, rhythm)) == [(10, 1, 1)]
-  expect spans(built(none, rhythm)) == [(0, 32), (48, 72)]
-  expect built(16, rhythm) == built(none, rhythm)
+  expect timings(built(rhythm)) == [(10, 1, 1)]
+  expect spans(built(rhythm)) == [(0, 32), (48, 72)]
+  expect built(rhythm, gap_limit: 16) == built(rhythm)
 
-  expect timings(built(15, rhythm)) == [(10, 1, 2)]
-  expect spans(built(15, rhythm)) == [(0, 35), (48, 72)]
+  expect timings(built(rhythm, gap_limit: 15)) == [(10, 1, 2)]
+  expect spans(built(rhythm, gap_limit: 15)) == [(0, 35), (48, 72)]
 
-  expect timings(built(10, rhythm)) == [(10, 2, 2)]
-  expect spans(built(10, rhythm)) == [(0, 35), (45, 72)]
+  expect timings(built(rhythm, gap_limit: 10)) == [(10, 2, 2)]
+  expect spans(built(rhythm, gap_limit: 10)) == [(0, 35), (45, 72)]
 }
 
 test "a jump that extra slack has brought within the limit keeps its window" {
   rhythm = [Action.run(10), Action.jump(14, extra_slack: 3)]
-  section = built(10, rhythm)
-  expect section == built(none, rhythm)
+  section = built(rhythm, gap_limit: 10)
+  expect section == built(rhythm)
   expect section.jumps[0].window() == 6
   expect spans(section) == [(0, 38), (45, 72)]
 }
 
 test "a widened window needs its own run-up and time to land" {
   (early, brief) = ([Action.run(3), Action.jump(10)], [Action.run(4), Action.jump(9)])
-  expect built(none, early) succeeds
-  expect built(none, brief) succeeds
-  expect built(10, early) fails :misfit(1, :short_run_up(1))
-  expect built(10, brief) fails :misfit(1, :still_in_air(1))
+  expect built(early) succeeds
+  expect built(brief) succeeds
+  expect built(early, gap_limit: 10) fails :misfit(1, :short_run_up(1))
+  expect built(brief, gap_limit: 10) fails :misfit(1, :still_in_air(1))
 }
 
 test "each gap is measured at the speed in force, and its ceiling follows the wider window" {
@@ -77,7 +72,7 @@ test "each gap is measured at the speed in force, and its ceiling follows the wi
 test "a hop's gap and ceiling follow the window that the limit gives it" {
   (limit, window, takeoff, landing, ceiling_right) =
     each((10, 3, 32, 42, 51), (9, 4, 35, 42, 54), (6, 5, 35, 39, 54))
-  section = built(limit, [Action.run(10), Action.jump(12, strength: :hop, has_ceiling: true)])
+  section = built([Action.run(10), Action.jump(12, strength: :hop, has_ceiling: true)], limit)
   expect section.jumps[0].window() == window
   expect spans(section) == [(0, takeoff), (landing, 66)]
   expect section.pieces.map(piece => piece.rect)
@@ -88,14 +83,14 @@ test "a piece has to leave clear the presses that the limit added" {
   // Only a press at tick 12 has the hero's head this high so far along.
   block = Piece { kind: :decoration, rect: Rect { left: 50, right: 51, bottom: 19, top: 30 } }
   rhythm = [Action.run(10), Action.jump(14)]
-  var plain = built(none, rhythm), widened = built(15, rhythm)
+  var plain = built(rhythm), widened = built(rhythm, gap_limit: 15)
   expect plain.place(block) succeeds
   expect widened.place(block) fails :obstructs_jump(0)
 }
 
 test "sections join whatever their limits" {
   rhythm = [Action.run(10), Action.jump(14)]
-  var section = built(10, rhythm), unlimited = limited(none)
+  var section = built(rhythm, gap_limit: 10), unlimited = steady_course()
   _ = unlimited.build(rhythm)
   section.append(unlimited.build(rhythm))
   expect spans(section) == [(0, 35), (45, 104), (120, 144)]
@@ -103,27 +98,30 @@ test "sections join whatever their limits" {
 
 test "a jump whose widest window leaves too wide a gap is refused, and changes nothing" {
   drop = Action.jump(20, rise: -20)
-  section = built(16, [Action.run(10), drop])
+  section = built([Action.run(10), drop], gap_limit: 16)
   expect section.jumps[0].window() == 5
   expect spans(section) == [(0, 35), (51, 90)]
 
-  var course = limited(15)
+  var course = steady_course(gap_limit: 15)
   expect course.build([Action.run(10), drop]) fails :misfit(1, :gap_too_wide(16))
-  expect course.end.tick == 0 and course == limited(15)
+  expect course.end.tick == 0 and course == steady_course(gap_limit: 15)
 }
 
 test "the gap is checked after the room for the window, and before the run-up" {
-  expect built(4, [Action.run(10), Action.jump(20, rise: 12)]) fails :misfit(
+  expect built([Action.run(10), Action.jump(20, rise: 12)], gap_limit: 4) fails :misfit(
     1,
     :window_too_narrow(2),
   )
-  expect built(15, [Action.run(1), Action.jump(20, rise: -20)]) fails :misfit(1, :gap_too_wide(16))
+  expect built([Action.run(1), Action.jump(20, rise: -20)], gap_limit: 15) fails :misfit(
+    1,
+    :gap_too_wide(16),
+  )
 }
 
 // The frog's narrowest gap is 4, for a full, level jump with a window of 7.
 test "a limit that no jump can meet is refused at the start" {
-  expect gaps(built(4, [Action.run(10), Action.jump(14)])) == [4]
-  expect limited(each(1..4)) fails :gap_too_wide(0, 4)
+  expect gaps(built([Action.run(10), Action.jump(14)], gap_limit: 4)) == [4]
+  expect steady_course(gap_limit: each(1..4)) fails :gap_too_wide(0, 4)
 }
 
 // The frog's narrowest gaps at these points are 4, 8 and 14.
@@ -182,7 +180,7 @@ test "any limit is accepted, or else has to be raised only once" (small: Limited
 
 // The strength and rise of each jump in phrases that start far above their relief.
 fn descent(gap_limit: Length?) -> List<(Strength, Int)> {
-  var course = limited(gap_limit)
+  var course = steady_course(gap_limit)
   for _ in 0..200 { _ = course.build([Action.run(10), Action.jump(14, rise: 6)]) }
   joined(grown(course, 1, 20)).jumps.map(jump => (jump.arc.strength, jump.arc.rise()))
 }
@@ -262,17 +260,7 @@ test "a drop's narrowest gap is the one that its arc gives, at either strength" 
 test "only the limit holds a climb back, even where the drop would be too long to make" {
   set_time_limit(120s)
 
-  // It rises for one tick, and then sinks by 1 on each. A drop of d would leave a gap of 3d + 4.
-  speed = max_air_ticks - 2
-  balloon = Hero {
-    ..frog,
-    jump_speed: speed,
-    hop_speed: speed,
-    gravity: max_length,
-    max_fall_speed: 1,
-  }
-
-  // This seed starts with the steepest climb.
+  // A drop of d would leave a gap of 3d + 4. This seed starts with the steepest climb.
   (limit, rise) = each((max_length, 599_998), (1000, 292))
   expect first_rise(balloon, limit, 6) == rise
   expect Arc(balloon, :full, -rise) fails :too_long

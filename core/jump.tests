@@ -1,5 +1,5 @@
 import ./movement { Strength, max_tick }
-import ./samples { Small, SmallHero, frog, steady_footing }
+import ./samples { Rise, Small, SmallHero, frog, steady_footing }
 
 fn sample() -> Jump {
   Jump(Arc(frog, :full, 0), steady_footing(frog, 10), 4) else panic("it's in range")
@@ -44,8 +44,6 @@ fn gets_across(hero: Hero, jump: Jump, press: Int) -> Bool {
 
   pose == hero.pose_at(jump.end)
 }
-
-type Rise = Int where -20 <= it <= 20
 
 test "the presses that get across are those in the window" (
   small: SmallHero,

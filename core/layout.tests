@@ -1,7 +1,7 @@
 // Compares `build` with a plain model of README.md and NOTES.md. They share only `Curve.at`.
 import ./course { BadRhythm, Course }
 import ./movement { Strength, max_tick }
-import ./samples { LimitedCourse, Sketches, Small, SmallCourse, tightest_rhythm }
+import ./samples { LimitedCourse, Sketches, Small, SmallCourse, built, tightest_rhythm }
 
 // The heights that the feet pass, from 0 until they're falling below rise.
 fn flight(hero: Hero, first_speed: Int, rise: Int) -> List<Int> {

@@ -3,7 +3,7 @@ import ./course { Course }
 import ./difficulty { Curve, CurvePoint, Pace }
 import ./helpers { gaps, grown, joined, stepped }
 import ./movement { Hero, Pose, Rect, max_length, max_tick }
-import ./samples { Small, SmallHero, frog, least_limit, paced }
+import ./samples { Small, SmallHero, balloon, frog, least_limit, paced }
 
 const busy = Difficulty {
   min_window: 2,
@@ -157,21 +157,10 @@ test "a hero of any size keeps to a gap limit of any size, unless no jump can fi
 test "a hero whose level jump is the longest allowed still gets a section" {
   set_time_limit(120s)
 
-  // It rises for one tick and then sinks slowly, so any drop would be too long.
-  speed = max_air_ticks - 2
-  balloon = Hero {
-    ..frog,
-    jump_speed: speed,
-    hop_speed: speed,
-    gravity: max_length,
-    max_fall_speed: 1,
-  }
-
   expect Arc(balloon, :full, 0).ticks() == max_air_ticks
   expect Arc(balloon, :full, -1) fails :too_long
-  expect Course(Hero { ..balloon, jump_speed: speed + 1 }, Curve.steady(busy)) fails :no_arc(
-    :too_long
-  )
+  stronger = Hero { ..balloon, jump_speed: balloon.jump_speed + 1 }
+  expect Course(stronger, Curve.steady(busy)) fails :no_arc(:too_long)
 
   // The ground starts above the relief, so the phrase would like to drop.
   var course = Course(balloon, Curve.steady(busy)), rng = random.new(1)

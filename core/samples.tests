@@ -1,13 +1,22 @@
 // Heroes, courses and rhythms that the tests share.
-import ./arc { Arc }
+import ./arc { Arc, max_air_ticks }
 import ./course { Course }
 import ./difficulty { Curve, CurvePoint, Difficulty, Pace }
-import ./movement { Footing, Height, Hero, Length, Rect, Strength, Tick }
+import ./movement { Footing, Height, Hero, Length, Rect, Strength, Tick, max_length }
 import ./rhythm { Action }
 import ./section { Piece, Section }
 
 // Its full jump passes the heights 6, 10, 12, 12, 10, 6 and 0, and its hop 4, 6, 6, 4 and 0.
 pub const frog = Hero { run_speed: 3, jump_speed: 6, hop_speed: 4, gravity: 2, width: 4, height: 8 }
+
+// It rises for one tick and then sinks by 1 on each, so its level jump is the longest allowed.
+pub const balloon = Hero {
+  ..frog,
+  jump_speed: max_air_ticks - 2,
+  hop_speed: max_air_ticks - 2,
+  gravity: max_length,
+  max_fall_speed: 1,
+}
 
 // A curve of ticks and paces, with a window of 3 and a beat of 4 throughout.
 pub fn paced(points: [(Tick, Pace)]) -> Curve {
@@ -19,12 +28,23 @@ pub fn paced(points: [(Tick, Pace)]) -> Curve {
 
 pub fn rising() -> Curve { paced([(0, 100), (20, 200)]) }
 
+// A new course for the frog, with a window of 3, a beat of 4 and no change of pace.
+pub fn steady_course(gap_limit: Length? = none) -> Course {
+  Course(frog, Curve.steady(Difficulty { min_window: 3, beat: 4 }), gap_limit)
+}
+
+// That course's first section.
+pub fn built(rhythm: [Action], gap_limit: Length? = none) -> Section {
+  var course = steady_course(gap_limit)
+  course.build(rhythm)
+}
+
 // Where a hero is at this tick, if it has kept to its run speed from the start.
 pub fn steady_footing(hero: Hero, tick: Tick, y: Height = 0) -> Footing {
   Footing { tick, x: tick * hero.run_speed, y, arrival_speed: hero.run_speed }
 }
 
-// Its platforms go from 0 to 14 and from 30 to 42, for the frog with a window of 3.
+// On the steady course, its platforms go from 0 to 14 and from 30 to 42.
 pub const short_rhythm = [Action.run(4), Action.jump(10)]
 
 pub fn decoration(left: Int, right: Int, bottom: Int, top: Int) -> Piece {
@@ -32,6 +52,7 @@ pub fn decoration(left: Int, right: Int, bottom: Int, top: Int) -> Piece {
 }
 
 pub type Small = Int where 1 <= it <= 12
+pub type Rise = Int where -20 <= it <= 20
 
 // A hero to generate. Small numbers make edges meet exactly, which is where mistakes hide.
 pub data SmallHero {
@@ -100,11 +121,13 @@ pub fn LimitedCourse.course(self) -> Course {
 }
 
 pub type Kind = run | rest | jump(Strength) | plunge(Strength)
-pub type Rise = Int where -12 <= it <= 12
 pub type Slack = Int where 0 <= it <= 6
 
+// This is narrower than a Rise, so that more of a rhythm's jumps can be made.
+pub type GentleRise = Int where -12 <= it <= 12
+
 // An action to generate. A plunge is a drop of many times the hero's height.
-pub data Sketch { kind: Kind, ticks: Small, rise: Rise, slack: Slack, has_ceiling: Bool }
+pub data Sketch { kind: Kind, ticks: Small, rise: GentleRise, slack: Slack, has_ceiling: Bool }
 
 pub type Sketches = List<Sketch> where it.size <= 10
 

@@ -7,11 +7,9 @@ import ./helpers {
 import ./movement { Strength }
 import ./rhythm { Action }
 import ./samples {
-  Sketches, Small, SmallCourse, SmallHero, decoration, frog, paced, short_rhythm, steady_footing,
-  tightest_rhythm,
+  Rise, Sketches, Small, SmallCourse, SmallHero, built, decoration, frog, short_rhythm,
+  steady_course, steady_footing, tightest_rhythm,
 }
-
-type Rise = Int where -20 <= it <= 20
 
 // A jump to generate. Its rise and window are cut down to what the hero can do.
 data Wish { strength: Strength, rise: Rise, window: Small, run: Small }
@@ -62,24 +60,20 @@ test "so do presses anywhere in the windows" (small: SmallHero, wishes: List<Wis
   expect section.replay(inputs) == section.hero.pose_at(section.end)
 }
 
-fn speck(x: Int, y: Int) -> Piece {
-  Piece { kind: :decoration, rect: Rect { left: x, right: x + 1, bottom: y, top: y + 1 } }
-}
-
 test "a piece that's in the way is rejected, and changes nothing" {
   var section = step_up()
-  expect section.place(speck(1, 7)) fails :obstructs_run(0)
-  expect section.place(speck(22, 19)) fails :obstructs_jump(0)
-  expect section.place(speck(38, 7)) fails :obstructs_run(1)
-  expect section.place(speck(-1, 99)) fails :outside_section
-  expect section.place(speck(39, 99)) fails :outside_section
+  expect section.place(decoration(1, 2, 7, 8)) fails :obstructs_run(0)
+  expect section.place(decoration(22, 23, 19, 20)) fails :obstructs_jump(0)
+  expect section.place(decoration(38, 39, 7, 8)) fails :obstructs_run(1)
+  expect section.place(decoration(-1, 0, 99, 100)) fails :outside_section
+  expect section.place(decoration(39, 40, 99, 100)) fails :outside_section
   expect section == step_up()
 }
 
 test "a piece can touch an arc from above or below" {
   var section = step_up()
-  section.place(speck(22, 20))
-  section.place(speck(22, 5))
+  section.place(decoration(22, 23, 20, 21))
+  section.place(decoration(22, 23, 5, 6))
   expect section.solids().size == 4
   expect section.replay(section.inputs()) == frog.pose_at(section.end)
 }
@@ -92,13 +86,8 @@ test "a piece can have any size that an Int holds" {
   expect section.place(Piece { kind: :platform, rect: wall }) fails :obstructs_jump(0)
 }
 
-fn short_section() -> Section {
-  var course = Course(frog, paced([(0, 100)]))
-  course.build(short_rhythm)
-}
-
 test "pieces may overlap a platform or one another, and are listed as they were placed" {
-  var section = short_section()
+  var section = built(short_rhythm)
   expect spans(section) == [(0, 14), (30, 42)]
 
   pieces = [decoration(20, 22, 20, 24), decoration(2, 6, -3, 0), decoration(20, 22, 20, 24)]
@@ -115,13 +104,13 @@ test "a rejection names the section's ends first, then the earliest run, and the
     (0, 43, "the piece reaches outside the section"),
   )
 
-  var section = short_section()
+  var section = built(short_rhythm)
   section.place(decoration(left, right, 0, 1)) catch rejection { expect "{rejection}" == message }
   expect section.pieces.is_empty()
 }
 
 test "a piece can lie across a seam only once the sections are joined" {
-  var course = Course(frog, paced([(0, 100)]))
+  var course = steady_course()
   var first = course.build(short_rhythm), second = course.build([Action.run(4)])
   overhead = decoration(40, 44, 8, 9)
   expect first.place(overhead) fails :outside_section
@@ -199,12 +188,14 @@ test "only the section that comes next can be joined on" {
   expect section.platforms().last() == Rect { left: 24, right: 51, bottom: 3, top: 7 }
 }
 
-// Puts a speck wherever one is accepted near either end.
+// Puts the smallest decoration wherever one is accepted near either end.
 fn Section.clutter_ends(edit self) {
   for offset in -12..12 {
     for y in -2..26 {
-      @place(speck(@left() + offset, @start.y + y)) catch _ {}
-      @place(speck(@right() + offset, @end.y + y)) catch _ {}
+      for end in [@start, @end] {
+        (left, bottom) = (end.x + offset, end.y + y)
+        @place(decoration(left, left + 1, bottom, bottom + 1)) catch _ {}
+      }
     }
   }
 }

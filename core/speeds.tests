@@ -2,7 +2,7 @@ import ./course { Course }
 import ./helpers { spans, stepped }
 import ./movement { Input, Pose, Rect }
 import ./rhythm { Action }
-import ./samples { decoration, frog, paced, rising }
+import ./samples { decoration, frog, paced, rising, steady_course }
 import ./section { NotConsecutive, Section }
 
 fn standing_at(x: Int) -> Pose { Pose { x, y: 0, vertical_speed: 0, is_grounded: true } }
@@ -75,7 +75,7 @@ test "a run-up counts from a change of speed, and a refusal leaves the speed as 
 
 test "only a rest that changes the speed asks for a new run-up" {
   rhythm = [Action.run(10), Action.rest(1), Action.jump(10)]
-  var steady = Course(frog, paced([(0, 100)])), course = Course(frog, rising())
+  var steady = steady_course(), course = Course(frog, rising())
   expect spans(steady.build(rhythm)) == [(0, 35), (51, 63)]
   expect course.build(rhythm) fails :misfit(2, :short_run_up(1))
 }
@@ -88,7 +88,7 @@ test "of two changes before a jump, the later one sets its run-up" {
 }
 
 test "sections join whatever their speeds, but not from another position" {
-  var course = Course(frog, rising()), other = Course(frog, paced([(0, 100)]))
+  var course = Course(frog, rising()), other = steady_course()
   var section = course.build([Action.run(4), Action.jump(10), Action.rest(4)])
   expect (section.end.tick, section.end.x) == (18, 66)
 
