@@ -1,17 +1,12 @@
-import codec
-import random
-import sha256
-import sim
-
-import ./difficulty { CurvePoint, Difficulty, Pace, Ticks }
+import ./difficulty { CurvePoint, Difficulty }
 import ./helpers {
-  earliest_presses, gaps, grown, grown_from_seeds, joined, latest_presses, pressing, random_presses,
-  spans,
+  digest, expect_earliest_and_latest_get_across, expect_only_windows_get_across, gaps, grown,
+  grown_from_seeds, joined, spans,
 }
-import ./movement { Input, Length, Rect, max_length, max_tick }
+import ./movement { Rect }
 import ./samples {
-  LimitedCourse, Sketches, SmallCourse, frog, paced, rising, short_rhythm, steady_course,
-  tightest_rhythm,
+  LimitedCourse, Sketches, SmallCourse, ending_at, frog, hard, paced, rising, runner, short_rhythm,
+  steady_course, tightest_rhythm,
 }
 import ./section { Piece }
 
@@ -118,30 +113,6 @@ test "the first point that's too fast is named, once the jump and every window h
   expect Course(Hero { ..swift, jump_speed: 1_000_000 }, curve) fails :no_arc(:too_long)
 }
 
-// Moves each press to every tick from the landing before it to its own, and leaves it out too.
-// The other jumps are pressed anywhere in their windows.
-fn expect_only_windows_get_across(section: Section) {
-  start = section.start.tick
-  presses = random_presses(section)
-  inputs = pressing(section, presses)
-
-  goal = section.hero.pose_at(section.end)
-  var landed: Int = start
-  for index, jump in section.jumps {
-    var others = copy inputs
-    others[presses[index] - start] = :run
-    expect section.replay(others) != goal
-
-    for press in landed..jump.end.tick {
-      var moved = copy others
-      moved[press - start] = jump.input()
-      expect (section.replay(moved) == goal) == (jump.earliest() <= press <= jump.latest)
-    }
-
-    landed = presses[index] + jump.arc.ticks()
-  }
-}
-
 test "a press outside its window misses, among a rhythm's other platforms and ceilings" (
   small: SmallCourse,
   sketches: Sketches,
@@ -225,44 +196,6 @@ test "a course or a jump that would be too long is refused in plain words" {
     == "the course would leave the range of ticks or heights"
 }
 
-// The hero and the harder difficulty from README.md, at 60 ticks a second.
-const runner = Hero {
-  run_speed: 48,
-  jump_speed: 128,
-  hop_speed: 90,
-  gravity: 7,
-  width: 160,
-  height: 256,
-}
-
-const hard = Difficulty {
-  min_window: 4,
-  beat: 12,
-  jump_percent: 80,
-  ceiling_percent: 50,
-  relief: 1600,
-}
-
-const easy = Difficulty { min_window: 12, beat: 24 }
-
-// README.md's first curve, ending at this pace.
-fn ending_at(pace: Pace) -> Curve {
-  Curve([
-    CurvePoint { tick: 0, difficulty: easy },
-    CurvePoint { tick: 3600, difficulty: Difficulty { ..hard, pace } },
-  ])
-}
-
-fn digest(sections: [Section]) -> Text {
-  var record = ""
-  for section in sections {
-    record.add("{section.solids()} {section.cues.map(cue => cue.action)}")
-    record.add("{section.jumps.map(jump => (jump.earliest(), jump.tick, jump.latest))}")
-  }
-
-  codec.hex(sha256.sha256(record))
-}
-
 fn digest_of_seeds(curve: Curve) -> Text {
   digest(grown_from_seeds(Course(runner, curve), 30).flat_map(sections => sections))
 }
@@ -274,12 +207,6 @@ test "each seed still gives the course that it always has" {
     == "3f170aad0683070a66027255ece281e167375a9cd93eb17f67a0f91643e651b7"
   expect digest_of_seeds(ending_at(300))
     == "e3627766413764132448b05fde727d77ad44d2713e168bd7de77876de512f971"
-}
-
-fn expect_earliest_and_latest_get_across(section: Section) {
-  for presses in [earliest_presses(section), latest_presses(section)] {
-    expect section.replay(pressing(section, presses)) == section.hero.pose_at(section.end)
-  }
 }
 
 test "README.md's course speeds up in its rests, and its earliest and latest presses cross it" {

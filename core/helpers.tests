@@ -1,5 +1,7 @@
-// Ways to grow, play and measure sections, which the tests share.
+// Ways to grow, play, measure and check sections, which the tests share.
+import codec
 import random
+import sha256
 import sim
 
 import ./course { Course }
@@ -74,4 +76,44 @@ pub fn spans(section: Section) -> List<(Int, Int)> {
 pub fn gaps(section: Section) -> List<Int> {
   platforms = section.platforms()
   List.filled_by(platforms.size - 1, index => platforms[index + 1].left - platforms[index].right)
+}
+
+pub fn digest(sections: [Section]) -> Text {
+  var record = ""
+  for section in sections {
+    record.add("{section.solids()} {section.cues.map(cue => cue.action)}")
+    record.add("{section.jumps.map(jump => (jump.earliest(), jump.tick, jump.latest))}")
+  }
+
+  codec.hex(sha256.sha256(record))
+}
+
+pub fn expect_earliest_and_latest_get_across(section: Section) {
+  for presses in [earliest_presses(section), latest_presses(section)] {
+    expect section.replay(pressing(section, presses)) == section.hero.pose_at(section.end)
+  }
+}
+
+// Moves each press to every tick from the landing before it to its own, and leaves it out too.
+// The other jumps are pressed anywhere in their windows.
+pub fn expect_only_windows_get_across(section: Section) {
+  start = section.start.tick
+  presses = random_presses(section)
+  inputs = pressing(section, presses)
+
+  goal = section.hero.pose_at(section.end)
+  var landed: Int = start
+  for index, jump in section.jumps {
+    var others = copy inputs
+    others[presses[index] - start] = :run
+    expect section.replay(others) != goal
+
+    for press in landed..jump.end.tick {
+      var moved = copy others
+      moved[press - start] = jump.input()
+      expect (section.replay(moved) == goal) == (jump.earliest() <= press <= jump.latest)
+    }
+
+    landed = presses[index] + jump.arc.ticks()
+  }
 }

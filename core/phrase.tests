@@ -1,17 +1,10 @@
 import sim
+
 import ./course { Course }
 import ./difficulty { Curve, CurvePoint, Pace }
 import ./helpers { gaps, grown, joined, stepped }
-import ./movement { Hero, Pose, Rect, max_length, max_tick }
-import ./samples { Small, SmallHero, balloon, frog, least_limit, paced }
-
-const busy = Difficulty {
-  min_window: 2,
-  beat: 4,
-  jump_percent: 80,
-  ceiling_percent: 40,
-  relief: 20,
-}
+import ./movement { Pose, Rect }
+import ./samples { Magnitude, Small, SmallHero, balloon, busy, frog, hero_of, least_limit, paced }
 
 fn grown_actions(hero: Hero, difficulty: Difficulty, seed: Int, count: Int) -> List<Action> {
   grown(Course(hero, Curve.steady(difficulty)), seed, count)
@@ -62,29 +55,6 @@ test "any hero can cross whatever grows, within the difficulty" (
     expect rest.action.move == :rest
     expect section.speed_changes.all(change => change.tick == rest.start.tick)
     expect section.end.arrival_speed == (hero.run_speed * curve.at(rest.start.tick).pace + 99) / 100
-  }
-}
-
-type Digit = Int where 1 <= it <= 10
-type Exponent = Int where 0 <= it <= 8
-
-// A number of any size from 1 to max_length.
-data Magnitude { digit: Digit, exponent: Exponent }
-
-fn Magnitude.value(self) -> Int { @digit * 10.pow(@exponent) }
-
-// Any size of hero, with jumps and run-ups that are short enough to replay.
-fn hero_of(numbers: [Magnitude; 7]) -> Hero {
-  n = numbers.map(number => number.value())
-  jump_speed = max(n[0], n[1])
-  Hero {
-    jump_speed,
-    hop_speed: min(n[0], n[1]),
-    gravity: max(n[2], jump_speed / 30),
-    max_fall_speed: max(n[3], jump_speed / 4),
-    run_speed: n[4],
-    width: min(n[5], 50 * n[4]),
-    height: n[6],
   }
 }
 

@@ -9,6 +9,43 @@ import ./section { Piece, Section }
 // Its full jump passes the heights 6, 10, 12, 12, 10, 6 and 0, and its hop 4, 6, 6, 4 and 0.
 pub const frog = Hero { run_speed: 3, jump_speed: 6, hop_speed: 4, gravity: 2, width: 4, height: 8 }
 
+// The hero from README.md, at 60 ticks a second, and the two ends of its first curve.
+pub const runner = Hero {
+  run_speed: 48,
+  jump_speed: 128,
+  hop_speed: 90,
+  gravity: 7,
+  width: 160,
+  height: 256,
+}
+
+pub const easy = Difficulty { min_window: 12, beat: 24 }
+
+pub const hard = Difficulty {
+  min_window: 4,
+  beat: 12,
+  jump_percent: 80,
+  ceiling_percent: 50,
+  relief: 1600,
+}
+
+// README.md's first curve, ending at this pace.
+pub fn ending_at(pace: Pace) -> Curve {
+  Curve([
+    CurvePoint { tick: 0, difficulty: easy },
+    CurvePoint { tick: 3600, difficulty: Difficulty { ..hard, pace } },
+  ])
+}
+
+// A difficulty at which the frog meets every kind of jump, and ceilings.
+pub const busy = Difficulty {
+  min_window: 2,
+  beat: 4,
+  jump_percent: 80,
+  ceiling_percent: 40,
+  relief: 20,
+}
+
 // It rises for one tick and then sinks by 1 on each, so its level jump is the longest allowed.
 pub const balloon = Hero {
   ..frog,
@@ -73,6 +110,29 @@ pub fn SmallHero.hero(self) -> Hero {
     max_fall_speed: @max_fall_speed,
     width: @width,
     height: @height,
+  }
+}
+
+pub type Digit = Int where 1 <= it <= 10
+pub type Exponent = Int where 0 <= it <= 8
+
+// A number of any size from 1 to max_length.
+pub data Magnitude { digit: Digit, exponent: Exponent }
+
+pub fn Magnitude.value(self) -> Int { @digit * 10.pow(@exponent) }
+
+// Any size of hero, with jumps and run-ups that are short enough to replay.
+pub fn hero_of(numbers: [Magnitude; 7]) -> Hero {
+  n = numbers.map(number => number.value())
+  jump_speed = max(n[0], n[1])
+  Hero {
+    jump_speed,
+    hop_speed: min(n[0], n[1]),
+    gravity: max(n[2], jump_speed / 30),
+    max_fall_speed: max(n[3], jump_speed / 4),
+    run_speed: n[4],
+    width: min(n[5], 50 * n[4]),
+    height: n[6],
   }
 }
 
