@@ -1,12 +1,12 @@
 import ./difficulty { CurvePoint, Difficulty }
 import ./helpers {
-  digest, expect_earliest_and_latest_get_across, expect_only_windows_get_across, gaps, grown,
-  grown_from_seeds, joined, spans,
+  digest, expect_earliest_and_latest_get_across, expect_only_windows_get_across, grown,
+  grown_from_seeds, joined,
 }
 import ./movement { Rect }
 import ./samples {
-  LimitedCourse, Sketches, SmallCourse, ending_at, frog, hard, paced, rising, runner, short_rhythm,
-  steady_course, tightest_rhythm,
+  Sketches, SmallCourse, ending_at, frog, hard, paced, rising, runner, short_rhythm, steady_course,
+  tightest_rhythm,
 }
 import ./section { Piece }
 
@@ -126,16 +126,6 @@ test "it misses in a grown section too" (small: SmallCourse, seed: Int) {
   expect_only_windows_get_across(course.grow(edit rng))
 }
 
-test "a window that a gap limit has widened is just as exact" (
-  limited: LimitedCourse,
-  sketches: Sketches,
-  seed: Int,
-) {
-  var course = limited.course(), rng = random.new(seed)
-  expect_only_windows_get_across(course.build(tightest_rhythm(course, sketches, _ => {})))
-  expect_only_windows_get_across(course.grow(edit rng))
-}
-
 test "a refusal's message says what to change" {
   refusals: List<BadRhythm> = [
     :empty,
@@ -221,104 +211,6 @@ test "README.md's course speeds up in its rests, and its earliest and latest pre
   }
 
   expect_earliest_and_latest_get_across(section)
-}
-
-test "at three times the pace, a limit keeps its gaps within 200 pixels" {
-  seed = each(1..=20)
-  free = joined(grown(Course(runner, ending_at(300)), seed, 100))
-  expect gaps(free).any(gap => gap > 3200)
-  expect joined(grown(Course(runner, ending_at(300), max_length), seed, 100)) == free
-
-  section = joined(grown(Course(runner, ending_at(300), gap_limit: 3200), seed, 100))
-  expect section.jumps.size >= 100
-  expect gaps(section).all(gap => gap <= 3200)
-  expect_earliest_and_latest_get_across(section)
-}
-
-test "a limit that would take the jumps away at four times the pace is refused at the start" {
-  expect Course(runner, ending_at(400), gap_limit: each(200, 223)) fails :gap_too_wide(1, 224)
-  expect Course(runner, ending_at(400), gap_limit: 159) fails :gap_too_wide(0, 224)
-
-  sections = grown(Course(runner, ending_at(400), gap_limit: 224), 1, 100)
-  expect sections.all(section => not section.jumps.is_empty())
-}
-
-const hilly = Difficulty { min_window: 4, beat: 12, relief: 1600, pace: 300 }
-
-fn rises(section: Section) -> List<Int> { section.jumps.map(jump => jump.arc.rise()) }
-
-test "under a tight limit, the ground wanders over the whole of its relief" {
-  course = Course(runner, Curve.steady(hilly), gap_limit: 1000)
-  sections = grown_from_seeds(course, 100).map(joined)
-  expect sections.flat_map(rises).max() == 146
-  expect sections.flat_map(rises).min() == -146
-
-  landings = sections.flat_map(section => section.jumps.map(jump => jump.end.y))
-  for quarter in 0..4 {
-    count = landings.count(y => min(y / 400, 3) == quarter)
-    expect 10 * landings.size <= 100 * count <= 45 * landings.size
-  }
-}
-
-test "where no drop fits, the ground doesn't climb" {
-  curve = Curve([
-    CurvePoint { tick: 3600, difficulty: Difficulty { ..hilly, pace: 1000 } },
-    CurvePoint { tick: 3601, difficulty: Difficulty { ..hilly, pace: 1000, relief: 0 } },
-  ])
-
-  var course = Course(Hero { ..runner, gravity: 1 }, curve, gap_limit: 1200)
-  expect course.build([Action.run(300), Action.jump(600, rise: -1)]) fails :misfit(
-    1,
-    :gap_too_wide(1280),
-  )
-
-  for section in grown(course, 1, 100) {
-    expect not section.jumps.is_empty()
-    expect section.platforms().all(platform => platform.top == 0)
-  }
-}
-
-fn one_hilly_jump(rise: Int) -> Section {
-  var course = Course(runner, Curve.steady(hilly), gap_limit: 1000)
-  course.build([Action.run(30), Action.jump(60, rise)])
-}
-
-test "a rhythm of your own may climb further than it could drop" {
-  expect one_hilly_jump(600).jumps[0].window() == 27
-  expect spans(one_hilly_jump(600)) == [(0, 6176), (7056, 12960)]
-  expect one_hilly_jump(-146).jumps[0].window() == 33
-  expect one_hilly_jump(-147) fails :misfit(1, :gap_too_wide(1024))
-}
-
-test "a climb out of a pit may be larger than any drop" {
-  curve = Curve([
-    CurvePoint { tick: 0, difficulty: Difficulty { min_window: 4, beat: 12 } },
-    CurvePoint { tick: 100, difficulty: Difficulty { min_window: 4, beat: 12, pace: 300 } },
-  ])
-
-  var course = Course(runner, curve, gap_limit: 1000)
-  _ = course.build([Action.run(30), Action.jump(90, rise: -1000), Action.rest(12)])
-  sections = grown(course, 1, 10)
-  expect sections[0].end.y == 0
-
-  section = joined(sections)
-  expect rises(section).max() == 630
-  expect digest([section]) == "d50f8a4a3eb936061bc5b977ffda186dde373f1b84a060a8e0fecf688919ff71"
-}
-
-fn digest_at_triple_pace(gap_limit: Length?) -> Text {
-  digest(grown_from_seeds(Course(runner, ending_at(300), gap_limit), 100).map(joined))
-}
-
-// These digests are of the courses from before a limit held back any climb.
-test "a limit that leaves room for every drop changes no climb" {
-  expect digest_at_triple_pace(each(none, max_length))
-    == "f9cbb0e3048f3663bc2a71ca50e7776aac627cedbdd0d8dd17546a4d69b3caa1"
-}
-
-test "nor does README.md's limit at three times the pace" {
-  expect digest_at_triple_pace(3200)
-    == "fa6a98fdbb9511e70239c1cd41d2e3b61ab774cc800ad7a2c1bb3077a4e8321b"
 }
 
 test "an eight-hour course is replayed whole" {

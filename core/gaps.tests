@@ -1,21 +1,40 @@
-// Tests of a course's gap limit.
+// Tests of a course's gap limit. Those of the climbs that it holds back are in climbs.tests, and
+// layout.tests compares it with a model along with the rest of `build`.
 import random
 
-import ./arc { max_air_ticks }
 import ./course { Course }
 import ./difficulty { Curve, CurvePoint, Difficulty, Percent, Ticks }
-import ./helpers { gaps, grown, joined, spans }
-import ./jump { narrowest_drop_gap }
-import ./movement { Hero, Input, Length, Pose, Rect, Strength, max_length }
+import ./helpers {
+  expect_earliest_and_latest_get_across, expect_only_windows_get_across, gaps, grown, joined, spans,
+}
+import ./movement { Input, Pose, Rect, Strength, max_length }
 import ./rhythm { Action }
 import ./samples {
-  LimitedCourse, Small, SmallHero, balloon, built, frog, least_limit, paced, rising, steady_course,
+  LimitedCourse, Magnitude, Sketches, built, busy, ending_at, frog, hero_of, least_limit, paced,
+  rising, runner, steady_course, tightest_rhythm,
 }
 import ./section { Piece, Section }
 
 // Each jump's press, early slack and late slack.
 fn timings(section: Section) -> List<(Int, Int, Int)> {
   section.jumps.map(jump => (Int(jump.tick), jump.early_slack(), jump.late_slack()))
+}
+
+// The frog's narrowest gaps at these points are 4, 8 and 14.
+fn tripling(jump_percent: Percent, last_window: Ticks = 3) -> Curve {
+  first = Difficulty { min_window: 3, beat: 4, jump_percent }
+  Curve([
+    CurvePoint { tick: 0, difficulty: first },
+    CurvePoint { tick: 20, difficulty: Difficulty { ..first, pace: 200 } },
+    CurvePoint { tick: 40, difficulty: Difficulty { ..first, pace: 300, min_window: last_window } },
+  ])
+}
+
+// The strength and rise of each jump in phrases that start far above their relief.
+fn descent(gap_limit: Length?) -> List<(Strength, Int)> {
+  var course = steady_course(gap_limit)
+  for _ in 0..200 { _ = course.build([Action.run(10), Action.jump(14, rise: 6)]) }
+  joined(grown(course, 1, 20)).jumps.map(jump => (jump.arc.strength, jump.arc.rise()))
 }
 
 test "a window is widened by the fewest ticks that bring its gap within the limit" {
@@ -45,6 +64,16 @@ test "a widened window needs its own run-up and time to land" {
   expect built(brief) succeeds
   expect built(early, gap_limit: 10) fails :misfit(1, :short_run_up(1))
   expect built(brief, gap_limit: 10) fails :misfit(1, :still_in_air(1))
+}
+
+test "a window that a gap limit has widened is just as exact" (
+  limited: LimitedCourse,
+  sketches: Sketches,
+  seed: Int,
+) {
+  var course = limited.course(), rng = random.new(seed)
+  expect_only_windows_get_across(course.build(tightest_rhythm(course, sketches, _ => {})))
+  expect_only_windows_get_across(course.grow(edit rng))
 }
 
 test "each gap is measured at the speed in force, and its ceiling follows the wider window" {
@@ -88,6 +117,14 @@ test "a piece has to leave clear the presses that the limit added" {
   expect widened.place(block) fails :obstructs_jump(0)
 }
 
+test "having no limit isn't the same as having the largest" {
+  swift = Hero { ..frog, run_speed: max_length / 2 }
+  rhythm = [Action.run(10), Action.jump(14)]
+  var free = Course(swift, paced([(0, 100)])), held = Course(swift, paced([(0, 100)]), max_length)
+  expect gaps(free.build(rhythm)) == [3 * max_length - 4]
+  expect gaps(held.build(rhythm)) == [max_length - 4]
+}
+
 test "sections join whatever their limits" {
   rhythm = [Action.run(10), Action.jump(14)]
   var section = built(rhythm, gap_limit: 10), unlimited = steady_course()
@@ -124,16 +161,6 @@ test "a limit that no jump can meet is refused at the start" {
   expect steady_course(gap_limit: each(1..4)) fails :gap_too_wide(0, 4)
 }
 
-// The frog's narrowest gaps at these points are 4, 8 and 14.
-fn tripling(jump_percent: Percent, last_window: Ticks = 3) -> Curve {
-  first = Difficulty { min_window: 3, beat: 4, jump_percent }
-  Curve([
-    CurvePoint { tick: 0, difficulty: first },
-    CurvePoint { tick: 20, difficulty: Difficulty { ..first, pace: 200 } },
-    CurvePoint { tick: 40, difficulty: Difficulty { ..first, pace: 300, min_window: last_window } },
-  ])
-}
-
 test "the refusal names the first point that's too fast to jump, and the limit that all need" {
   curve = tripling(jump_percent: each(60, 0))
   (limit, point) = each((3, 0), (4, 1), (7, 1), (8, 2), (13, 2))
@@ -165,6 +192,20 @@ test "a curve that's too fast to jump for a while is refused, though it slows ag
   expect speeds == [3, 12, 3]
 }
 
+test "a limit that would take the jumps away at four times the pace is refused at the start" {
+  expect Course(runner, ending_at(400), gap_limit: each(200, 223)) fails :gap_too_wide(1, 224)
+  expect Course(runner, ending_at(400), gap_limit: 159) fails :gap_too_wide(0, 224)
+
+  sections = grown(Course(runner, ending_at(400), gap_limit: 224), 1, 100)
+  expect sections.all(section => not section.jumps.is_empty())
+}
+
+test "a hero that's too fast for the largest limit can still run with none" {
+  swift = Hero { ..frog, run_speed: 600_000_000 }
+  expect Course(swift, paced([(0, 100)]), max_length) fails :gap_too_wide(0, 1_199_999_996)
+  expect Course(swift, paced([(0, 100)])) succeeds
+}
+
 test "any limit is accepted, or else has to be raised only once" (small: LimitedCourse) {
   free = small.small.course()
   least = least_limit(free.hero, free.curve)
@@ -176,13 +217,6 @@ test "any limit is accepted, or else has to be raised only once" (small: Limited
   }
 
   expect small.wanted_limit() >= least
-}
-
-// The strength and rise of each jump in phrases that start far above their relief.
-fn descent(gap_limit: Length?) -> List<(Strength, Int)> {
-  var course = steady_course(gap_limit)
-  for _ in 0..200 { _ = course.build([Action.run(10), Action.jump(14, rise: 6)]) }
-  joined(grown(course, 1, 20)).jumps.map(jump => (jump.arc.strength, jump.arc.rise()))
 }
 
 // At their narrowest, a drop of 7 leaves a gap of 10, one of 3 leaves 7, and one of 1 leaves 4.
@@ -206,76 +240,34 @@ test "whatever grows keeps to the limit, and has a jump" (small: LimitedCourse, 
   }
 }
 
-test "the limit never refuses the drop that would undo a grown climb" (
-  small: LimitedCourse,
+test "at three times the pace, a limit keeps its gaps within 200 pixels" {
+  seed = each(1..=20)
+  free = joined(grown(Course(runner, ending_at(300)), seed, 100))
+  expect gaps(free).any(gap => gap > 3200)
+  expect joined(grown(Course(runner, ending_at(300), max_length), seed, 100)) == free
+
+  section = joined(grown(Course(runner, ending_at(300), gap_limit: 3200), seed, 100))
+  expect section.jumps.size >= 100
+  expect gaps(section).all(gap => gap <= 3200)
+  expect_earliest_and_latest_get_across(section)
+}
+
+test "a hero of any size keeps to a gap limit of any size, unless no jump can fit it" (
+  numbers: [Magnitude; 7],
+  limit: Magnitude,
   seed: Int,
 ) {
-  var course = small.course(), rng = random.new(seed)
-  for _ in 0..6 {
-    before = copy course
-    for jump in course.grow(edit rng).jumps.filter(jump => jump.arc.rise() > 0) {
-      // The speed holds until the phrase's rest.
-      var trial = copy before
-      drop = Action.jump(1000, rise: -jump.arc.rise(), strength: jump.arc.strength)
-      _ = trial.build([Action.run(1000), drop]) catch refusal {
-        expect refusal is :misfit(1, :window_too_narrow(_))
-      }
-    }
+  hero = hero_of(numbers)
+  curve = Curve.steady(Difficulty { ..busy, min_window: 1, relief: max_length })
+  least = least_limit(hero, curve)
+  if limit.value() < least {
+    expect Course(hero, curve, limit.value()) fails :gap_too_wide(0, least)
+    return
   }
-}
 
-// The rise of a course's first jump. With a window of 1, every climb has room.
-fn first_rise(hero: Hero, gap_limit: Length?, seed: Int) -> Int {
-  curve = Curve.steady(Difficulty { min_window: 1, beat: 4, relief: max_length })
-  grown(Course(hero, curve, gap_limit), seed, 1)[0].jumps[0].arc.rise()
-}
-
-test "a grown climb is halved only until the drop that would undo it is within the limit" {
-  (limit, highest) = each((10, 7), (9, 3), (7, 3), (6, 1), (4, 1))
-  free = List.filled_by(60, seed => first_rise(frog, none, seed))
-  expect Set.of(free) == Set.of([0, 1, 3, 7])
-  expect List.filled_by(60, seed => first_rise(frog, limit, seed))
-    == free.map(rise => min(rise, highest))
-}
-
-test "a climb is held back from height 0, but not from just below it" {
-  (built_rise, grown_rise) = each((0, 1), (-1, 3))
-  curve = Curve.steady(Difficulty { min_window: 1, beat: 4, relief: 100 })
-  var course = Course(frog, curve, gap_limit: 4), rng = random.new(5)
-  _ = course.build([Action.run(10), Action.jump(14, rise: built_rise)])
-  expect course.grow(edit rng).jumps[0].arc.rise() == grown_rise
-}
-
-test "a drop's narrowest gap is the one that its arc gives, at either strength" (
-  small: SmallHero,
-  speed: Small,
-  depth: [Small; 2],
-) {
-  hero = small.hero()
-  drop = Arc(hero, each(Strength.all), -depth[0] * depth[1])
-  expect narrowest_drop_gap(hero, speed, -drop.rise())
-    == gap_width(drop, speed, drop.widest_window())
-}
-
-test "only the limit holds a climb back, even where the drop would be too long to make" {
-  set_time_limit(120s)
-
-  // A drop of d would leave a gap of 3d + 4. This seed starts with the steepest climb.
-  (limit, rise) = each((max_length, 599_998), (1000, 292))
-  expect first_rise(balloon, limit, 6) == rise
-  expect Arc(balloon, :full, -rise) fails :too_long
-}
-
-test "having no limit isn't the same as having the largest" {
-  swift = Hero { ..frog, run_speed: max_length / 2 }
-  rhythm = [Action.run(10), Action.jump(14)]
-  var free = Course(swift, paced([(0, 100)])), held = Course(swift, paced([(0, 100)]), max_length)
-  expect gaps(free.build(rhythm)) == [3 * max_length - 4]
-  expect gaps(held.build(rhythm)) == [max_length - 4]
-}
-
-test "a hero that's too fast for the largest limit can still run with none" {
-  swift = Hero { ..frog, run_speed: 600_000_000 }
-  expect Course(swift, paced([(0, 100)]), max_length) fails :gap_too_wide(0, 1_199_999_996)
-  expect Course(swift, paced([(0, 100)])) succeeds
+  for section in grown(Course(hero, curve, limit.value()), seed, 5) {
+    expect gaps(section).all(gap => gap <= limit.value())
+    expect section.replay(section.inputs()) == hero.pose_at(section.end)
+    expect not section.jumps.is_empty()
+  }
 }

@@ -2,9 +2,9 @@ import sim
 
 import ./course { Course }
 import ./difficulty { Curve, CurvePoint, Pace }
-import ./helpers { gaps, grown, joined, stepped }
+import ./helpers { grown, joined, stepped }
 import ./movement { Pose, Rect }
-import ./samples { Magnitude, Small, SmallHero, balloon, busy, frog, hero_of, least_limit, paced }
+import ./samples { Magnitude, Small, SmallHero, balloon, busy, frog, hero_of, paced }
 
 fn grown_actions(hero: Hero, difficulty: Difficulty, seed: Int, count: Int) -> List<Action> {
   grown(Course(hero, Curve.steady(difficulty)), seed, count)
@@ -101,26 +101,6 @@ test "a long course grows for a hero of any size, as its window, relief and pace
     expect section.platforms().all(platform => 0 <= platform.top <= highest)
     expect section.jumps.all(jump => jump.window() >= curve.at(jump.tick).min_window)
     expect section.cues.all(cue => cue.action.ticks % difficulty.beat == 0)
-  }
-}
-
-test "a hero of any size keeps to a gap limit of any size, unless no jump can fit it" (
-  numbers: [Magnitude; 7],
-  limit: Magnitude,
-  seed: Int,
-) {
-  hero = hero_of(numbers)
-  curve = Curve.steady(Difficulty { ..busy, min_window: 1, relief: max_length })
-  least = least_limit(hero, curve)
-  if limit.value() < least {
-    expect Course(hero, curve, limit.value()) fails :gap_too_wide(0, least)
-    return
-  }
-
-  for section in grown(Course(hero, curve, limit.value()), seed, 5) {
-    expect gaps(section).all(gap => gap <= limit.value())
-    expect section.replay(section.inputs()) == hero.pose_at(section.end)
-    expect not section.jumps.is_empty()
   }
 }
 
