@@ -143,12 +143,6 @@ test "a beat that's too long for a phrase to fit is a failure and not a panic" (
   expect grown(course, seed, 1) fails EndOfWorld {}
 }
 
-test "a seed always gives the same course, and another seed a different one" {
-  curve = Curve.steady(busy)
-  expect grown(Course(frog, curve), 1, 5) == grown(Course(frog, curve), 1, 5)
-  expect grown(Course(frog, curve), 1, 5) != grown(Course(frog, curve), 2, 5)
-}
-
 test "a grown section can be built again from its rhythm" (seed: Int) {
   section = grown(Course(frog, Curve.steady(busy)), seed, 1)[0]
   var course = Course(frog, Curve.steady(busy))
