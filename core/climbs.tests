@@ -136,13 +136,13 @@ test "a climb out of a pit may be larger than any drop" {
   expect digest([section]) == "d50f8a4a3eb936061bc5b977ffda186dde373f1b84a060a8e0fecf688919ff71"
 }
 
-// These digests are of the courses from before a limit held back any climb.
+// This digest and the next are of the courses from before a limit held back any climb.
 test "a limit that leaves room for every drop changes no climb" {
   expect digest_at_triple_pace(each(none, max_length))
     == "f9cbb0e3048f3663bc2a71ca50e7776aac627cedbdd0d8dd17546a4d69b3caa1"
 }
 
-test "nor does README.md's limit at three times the pace" {
+test "a limit of 3,200 changes no climb of README.md's course at three times the pace" {
   expect digest_at_triple_pace(3200)
     == "fa6a98fdbb9511e70239c1cd41d2e3b61ab774cc800ad7a2c1bb3077a4e8321b"
 }

@@ -66,7 +66,7 @@ test "a widened window needs its own run-up and time to land" {
   expect built(brief, gap_limit: 10) fails :misfit(1, :still_in_air(1))
 }
 
-test "a window that a gap limit has widened is just as exact" (
+test "only the presses in a window get across, when a gap limit has widened it" (
   limited: LimitedCourse,
   sketches: Sketches,
   seed: Int,
@@ -240,7 +240,7 @@ test "whatever grows keeps to the limit, and has a jump" (small: LimitedCourse, 
   }
 }
 
-test "at three times the pace, a limit keeps its gaps within 200 pixels" {
+test "a limit keeps README.md's course to gaps of 200 pixels at three times the pace" {
   seed = each(1..=20)
   free = joined(grown(Course(runner, ending_at(300)), seed, 100))
   expect gaps(free).any(gap => gap > 3200)

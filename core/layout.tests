@@ -170,12 +170,15 @@ test "rhythms are built and refused as the model says" (
   for sketches in rhythms { _ = course.build(compare_with_model(course, sketches)) }
 }
 
-test "so are rhythms under a gap limit" (limited: LimitedCourse, rhythms: [Sketches; 2]) {
+test "rhythms under a gap limit are built and refused as the model says" (
+  limited: LimitedCourse,
+  rhythms: [Sketches; 2],
+) {
   var course = limited.course()
   for sketches in rhythms { _ = course.build(compare_with_model(course, sketches)) }
 }
 
-test "so are rhythms that run into the last tick" (
+test "rhythms that run into the last tick are built and refused as the model says" (
   small: SmallCourse,
   sketches: Sketches,
   room: Small,

@@ -157,7 +157,7 @@ test "phrases use every kind of jump, and ceilings" {
   expect sections.any(section => not section.pieces.is_empty())
 }
 
-test "a chance of 0 means never" {
+test "chances of 0 give phrases with no jumps and no ceilings" {
   calm = Difficulty { ..busy, jump_percent: 0, ceiling_percent: 0 }
   expect grown(Course(frog, Curve.steady(calm)), 1, 50).all(section => section.solids().size == 1)
 }
@@ -186,7 +186,7 @@ test "at a chance of 0 or 100, no run or jump has a ceiling, or all of them do" 
   }
 }
 
-test "in between, runs and jumps each get their share of ceilings" {
+test "at a chance between 0 and 100, runs and jumps each get their share of ceilings" {
   difficulty = Difficulty {
     ..busy,
     jump_percent: each(20, 60, 100),
@@ -202,7 +202,7 @@ test "in between, runs and jumps each get their share of ceilings" {
   }
 }
 
-test "any other chance of a jump puts one in every phrase" {
+test "even the smallest chance of a jump puts one in every phrase" {
   rare = Difficulty { ..busy, jump_percent: 1 }
   expect grown(Course(frog, Curve.steady(rare)), 1, 50).all(section => not section.jumps.is_empty())
 }

@@ -34,7 +34,7 @@ test "a long section is built, furnished and played in time, whatever the order 
 }
 
 // This runs out of steps if a call goes over all of the changes for each tick, action or piece.
-test "so is one whose speed changes at every rest, with a question on each tick" {
+test "a long section whose speed keeps changing is built, asked about and played in time" {
   count = 50_000
 
   // The pace goes up or down by one for each bar of 70 ticks.

@@ -54,7 +54,7 @@ test "the supplied inputs reach the end" (small: SmallHero, wishes: List<Wish>, 
   expect section.replay(section.inputs()) == section.hero.pose_at(section.end)
 }
 
-test "so do presses anywhere in the windows" (small: SmallHero, wishes: List<Wish>) {
+test "presses anywhere in the windows reach the end" (small: SmallHero, wishes: List<Wish>) {
   section = section_of(small.hero(), origin(small.hero()), wishes, 1)
   inputs = pressing(section, random_presses(section))
   expect section.replay(inputs) == section.hero.pose_at(section.end)
@@ -155,7 +155,7 @@ fn next_section(edit course: Course, sketches: Sketches) -> Section {
   section
 }
 
-test "so is a piece among changes of speed" (
+test "a piece among changes of speed is rejected exactly when it would change a replay" (
   small: SmallCourse,
   rhythms: [Sketches; 2],
   y: Rise,
@@ -227,7 +227,10 @@ test "pieces in one section don't obstruct its neighbor" (small: SmallHero, wish
   expect_cluttered_seam_is_crossed(first, second, inputs)
 }
 
-test "nor do they when the speed changes at the seam" (small: SmallCourse, rhythms: [Sketches; 2]) {
+test "pieces in one section don't obstruct its neighbor when the speed changes at the seam" (
+  small: SmallCourse,
+  rhythms: [Sketches; 2],
+) {
   var course = small.course()
   first = next_section(edit course, rhythms[0])
   second = next_section(edit course, rhythms[1])

@@ -32,7 +32,7 @@ test "a press outside its window misses, among a rhythm's other platforms and ce
   expect_only_windows_get_across(course.build(tightest_rhythm(course, sketches, _ => {})))
 }
 
-test "it misses in a grown section too" (small: SmallCourse, seed: Int) {
+test "a press outside its window misses in a grown section" (small: SmallCourse, seed: Int) {
   var course = small.course(), rng = random.new(seed)
   expect_only_windows_get_across(course.grow(edit rng))
 }
