@@ -211,17 +211,18 @@ pub spec fn Layout.is_mendable(self, action: Action, misfit: Misfit) -> Bool {
   match misfit {
     :no_arc(_) | :window_too_narrow(_) | :gap_too_wide(_) =>
       action.move is :jump(leap) and (leap.rise != 0 or leap.strength == :hop)
-    :short_run_up(missing) => 1
-      <= missing
-      <= @settled()
-        + run_up_ticks(@constraints.hero, @end.arrival_speed)
-        + max_air_ticks / 2
-        - @end.tick
+    :short_run_up(missing) => 1 <= missing <= @ready_for_any_jump() - @end.tick
     :still_in_air(missing) => 1 <= missing <= max_jump_ticks - action.ticks
     :end_of_world => @end.tick + max(action.ticks, max_jump_ticks) > max_tick
   }
 }
 
+// A press on this tick or later has its run-up, even with the early half of the widest window.
+spec fn Layout.ready_for_any_jump(self) -> Int {
+  @settled() + run_up_ticks(@constraints.hero, @end.arrival_speed) + max_air_ticks / 2
+}
+
+// Whether the layouts start at the same place, under the same constraints.
 pub spec fn Layout.has_same_start(self, other: Layout) -> Bool {
   @constraints == other.constraints and @start == other.start
 }

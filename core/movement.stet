@@ -69,11 +69,13 @@ pub fn Hero.launch_speed(self, strength: Strength) -> Length {
   }
 }
 
-// Plays one tick: the hero moves forward by that tick's run_speed, and then up or down. It lands on
-// the first top that its feet would sink into. Any other overlap with a solid is a crash, which
-// returns none.
+// Plays one tick: the hero moves forward by run_speed, and then up or down. It lands on the first
+// top that its feet would sink into. Any other overlap with a solid is a crash, which returns none.
+//
+// run_speed is this tick's speed, from Section.speed_at. It isn't the hero's field of that name,
+// which is its speed at a pace of 100.
 pub fn Hero.step(self, solids: [Rect], pose: Pose, input: Input, run_speed: Length) -> Pose? {
-  spec speed = @next_speed(pose, input)
+  spec vertical_speed = @next_vertical_speed(pose, input)
   spec ahead = pose.x + run_speed
 
   require pose.is_in_range()
@@ -85,28 +87,28 @@ pub fn Hero.step(self, solids: [Rect], pose: Pose, input: Input, run_speed: Leng
   }
 
   // With nothing in the way it flies, and with only a floor in the way it lands.
-  claim if @is_clear(solids, pose.x, run_speed, pose.y, pose.y + speed) {
-    result is some(next) and next.is_flying(pose.y + speed, speed)
+  claim if @is_clear(solids, pose.x, run_speed, pose.y, pose.y + vertical_speed) {
+    result is some(next) and next.is_flying(pose.y + vertical_speed, vertical_speed)
   }
 
   claim every floor in solids {
     if @is_over(floor, ahead)
-        and pose.y + speed < floor.top <= pose.y
+        and pose.y + vertical_speed < floor.top <= pose.y
         and @is_clear(solids, pose.x, run_speed, pose.y, floor.top) {
       result is some(next) and next.is_standing(floor.top)
     }
   }
 
   // Anything else is a crash.
-  claim if result is some(next) and not next.is_flying(pose.y + speed, speed) {
+  claim if result is some(next) and not next.is_flying(pose.y + vertical_speed, vertical_speed) {
     any floor in solids {
       @is_over(floor, ahead)
-        and pose.y + speed < floor.top <= pose.y
+        and pose.y + vertical_speed < floor.top <= pose.y
         and next.is_standing(floor.top)
     }
   }
 
-  vertical_speed = @next_speed(pose, input)
+  vertical_speed = @next_vertical_speed(pose, input)
   x = pose.x + run_speed
   free_y = pose.y + vertical_speed
   y = @stop_fall(solids, x, pose.y, free_y)
@@ -114,7 +116,7 @@ pub fn Hero.step(self, solids: [Rect], pose: Pose, input: Input, run_speed: Leng
   if y == free_y { Pose { x, y, vertical_speed, is_grounded: false } } else { standing(x, y) }
 }
 
-fn Hero.next_speed(self, pose: Pose, input: Input) -> Int {
+fn Hero.next_vertical_speed(self, pose: Pose, input: Input) -> Int {
   proved require pose.is_in_range()
 
   if pose.is_grounded and input is :jump(strength) { return @launch_speed(strength) }

@@ -11,7 +11,8 @@ import ./movement { Hero, Length, Strength, max_length, max_tick }
 import ./rhythm { Action, Leap, Move }
 import ./section { run_up_ticks }
 
-// The course has reached the last tick or height that a Footing can hold.
+// The next phrase would pass the last tick. The message also names heights, but ticks always run
+// out first, as Footing.is_in_reach explains.
 pub data EndOfWorld {}
 
 EndOfWorld is Shown {
