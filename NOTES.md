@@ -23,16 +23,12 @@ These are the rules that neither SPEC.md nor README.md gives.
 - `Course` accepts a beat or a run-up of hundreds of millions of ticks, which `build` can still use, though even the first phrase may not fit.
 
 ### Jumps
-- The hero never stands still. A rest is a breather: level ground under open sky, which never has a ceiling.
 - The hop and the full jump each have a fixed strength. Holding a button longer doesn't make a jump higher.
 - The supplied press is in the middle of its window. A tick left over goes on the late side.
 - A hop's gap needn't rule out a full jump, even from outside the hop's window. A ceiling over the hop may stop that.
 
 ### Grown phrases
 - A phrase is a motif of two to four actions, one or two variations, and a rest.
-- A phrase takes its settings from the tick where it starts, apart from `min_window` and `pace`. Settings between two points of a curve are rounded up.
-- `jump_percent` isn't the share of jumps that a player sees. It's the chance for each action of a motif, before a motif is given its one sure jump and before run-ups are added. For the README's hero at a beat of 12, a setting of 1 gives 32% jumps and 100 gives 72%.
-- A hero whose `hop_speed` equals its `jump_speed` gets no hops.
 - Where a grown jump doesn't fit, for its window or its gap, its rise is halved until it's level, and then a hop becomes a full jump. Missing time is added in whole beats. A run that's added to lead up to a jump has a ceiling if the jump does.
 - Only the matching drop's gap holds a climb back, even if that drop has no room for its window or would take over a million ticks.
 
