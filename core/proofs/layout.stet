@@ -22,7 +22,6 @@ proof fn opening_is_on_track(layout: Layout, opening: Int) {
   landing_is_on_track(start, changes, layout.jumps, end, layout.jumps.size)
   moves_right(start, changes, landing.tick, settled)
   runs_through(start, changes, end, settled)
-  runs_through(start, changes, end, opening - 1)
   runs_through(start, changes, end, opening)
 }
 
