@@ -26,8 +26,10 @@ pub type Course {
 }
   claim can_go_on(@constraints(), @end)
 
-// These are three fields of a course because games read them, and a Constraints only borrows.
+// A course keeps these as fields of its own, since games read them and it has to own the curve.
 fn Course.constraints(self) -> Constraints {
+  claim result.hero == @hero and result.curve == @curve and result.gap_limit == @gap_limit
+
   Constraints { hero: @hero, curve: @curve, gap_limit: @gap_limit }
 }
 
